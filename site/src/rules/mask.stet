@@ -1,0 +1,66 @@
+// The painted opening: a square grid of cells, with the telescope's round aperture inside it.
+
+// The aperture is this many cells across, whatever its diameter.
+pub const side = 128
+pub const cell_count = side * side
+
+// `quarters` is how much of the light that falls on a cell gets through it.
+pub table Shade | quarters: Int | label: Str {
+  blocked       | 0             | "Blocked"
+  dark          | 1             | "25% light"
+  half          | 2             | "50% light"
+  pale          | 3             | "75% light"
+  clear         | 4             | "Clear"
+}
+
+// Cells are numbered row by row, from the top left.
+pub type Cell = Int where 0 <= it < cell_count
+pub type Line = Int where 0 <= it < side
+
+// Whether a cell's center is inside the telescope's rim. This counts in half cells, to stay exact.
+pub fn is_in_aperture(cell: Cell) -> Bool {
+  across = 2 * (cell % side) + 1 - side
+  down = 2 * (cell / side) + 1 - side
+  across * across + down * down <= side * side
+}
+
+// The number of cells inside the rim.
+pub const open_area = 12_892
+
+pub type Mask { pub readonly cells: List<Shade> }
+  claim @cells.size == cell_count
+  // No light gets in from outside the rim.
+  claim every cell in 0..cell_count { is_in_aperture(cell) or @cells[cell] == :blocked }
+
+// Gives each cell inside the rim the shade that `shade_of` chooses for it.
+pub fn Mask.drawn(shade_of: fn(Cell) -> Shade) -> Mask {
+  Mask {
+    cells: List.filled_by(cell_count, cell => if is_in_aperture(cell) {
+      shade_of(cell)
+    } else {
+      :blocked
+    }),
+  }
+}
+
+pub fn Mask.filled(shade: Shade) -> Mask { Mask.drawn(_ => shade) }
+
+pub fn Mask.at(self, column: Line, row: Line) -> Shade { @cells[row * side + column] }
+
+// The share of the bare telescope's light that gets through, from 0 to 1.
+pub fn Mask.light(self) -> F64 {
+  F64(@cells.sum(shade => shade.quarters)) / F64(4 * open_area)
+}
+
+// A digit for each cell, which is how a mask is saved.
+pub fn Mask.digits(self) -> Text {
+  var digits = ""
+  for shade in @cells { digits.add("{shade.quarters}") }
+
+  digits
+}
+
+pub fn Mask.from_digits(digits: Str) -> Mask? {
+  if digits.size != cell_count or not digits.bytes.all(digit => digit is '0'..='4') { return none }
+  Mask.drawn(cell => Shade.all[digits[cell] - '0'])
+}
