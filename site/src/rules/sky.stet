@@ -1,0 +1,78 @@
+// The star and its companion as they're seen: in three colors, and with the mask turned.
+import ./point { Point, Turn }
+import ./star { StarImage }
+
+// The star shines equally in three colors. On the sky, λ/D means that of green.
+pub table Color | nanometers: F64 {
+  red           | 610.0
+  green         | 550.0
+  blue          | 480.0
+}
+
+// A bluer image is smaller than a green one by this factor.
+pub fn Color.shrink(self) -> F64 { Color.green.nanometers / @nanometers }
+
+// The telescope's diameter, in millimeters.
+pub type Diameter = Int where 50 <= it <= 600, "Enter a diameter from 50 to 600 mm."
+
+// How many arcseconds there are in λ/D.
+pub fn resolution(diameter: Diameter) -> F64 {
+  (Color.green.nanometers * 1e-6 / F64(diameter)).to_degrees() * 3600.0
+}
+
+// How far the mask is turned counterclockwise, in degrees. A half turn gives the same image again.
+pub const rotation_count = 180
+pub type Rotation = Int where 0 <= it < rotation_count
+
+// Further out than this many λ/D, the cells are too coarse to stand for a real opening.
+pub const farthest = 40.0
+
+pub type Arcseconds = F64 where 0.1 <= it <= 99.0, "Enter from 0.1 to 99 arcseconds."
+pub type Bearing = Int where 0 <= it < 360, "Enter whole degrees from 0 to 359."
+pub type Magnitudes = F64 where 1.0 <= it <= 16.0, "Enter from 1 to 16 magnitudes."
+
+// `bearing` is the position angle, from north through east. It's `faintness` dimmer than the star.
+pub data Companion { separation: Arcseconds, bearing: Bearing, faintness: Magnitudes }
+
+// The companion's light, as a share of the star's. Five magnitudes are a factor of 100.
+pub fn Companion.contrast(self) -> F64 { 10.0.pow(-0.4 * @faintness) }
+
+// Where the companion is, in λ/D, or none if that's too far out to work out.
+pub fn Companion.place(self, diameter: Diameter) -> Place? {
+  distance = Distance.of(@separation / resolution(diameter)) else return none
+  Place { distance, bearing: @bearing }
+}
+
+pub type Distance = F64 where 0.0 <= it <= farthest
+pub data Place { distance: Distance, bearing: Bearing }
+
+// The brightness of one color, at an offset from the star in the mask's own frame. A smaller image
+// is brighter, since it holds the same light.
+pub fn brightness(image: StarImage, offset: Point, color: Color) -> F64 {
+  image.at(offset.times(color.shrink())) * color.shrink() * color.shrink()
+}
+
+// A companion's own image is about one λ/D wide, so its glare is measured over that much sky. A
+// single point might fall in a dark line that's too thin to see anything in.
+const spot = [Point {}] + List.filled_by(6, corner => Point.polar(0.5, 60 * corner))
+
+// Glare is counted in trillionths of the bare telescope's peak. Whole numbers let rotations that
+// are equal by symmetry tie, where floats would differ in their last digits.
+pub const glare_unit = 1e-12
+
+// The star's light at a place, averaged over the spot and the colors, with the mask turned.
+pub fn glare(image: StarImage, place: Place, rotation: Rotation) -> Int {
+  // Turning the mask one way is the same as turning the sky the other.
+  turn = Turn.by(place.bearing - rotation)
+  var total = 0.0
+  for point in spot {
+    offset = point.plus(Point { y: -place.distance }).turned(turn)
+    for color in Color.all { total += brightness(image, offset, color) }
+  }
+
+  (total / F64(spot.size * Color.all.size) / glare_unit).round()
+    .to_int_clamped(0, 10_000_000_000_000)
+}
+
+// The star's light at its own center, measured as glare is.
+pub fn core(image: StarImage) -> Int { glare(image, Place { distance: 0.0, bearing: 0 }, 0) }

@@ -1,0 +1,41 @@
+import ./mask { Mask }
+import ./models { summed_glare }
+import ./painting { Shape, painted }
+
+// One strut, off center, and a shaded patch. No mirror or turn leaves this mask the same.
+fn lopsided() -> Mask {
+  strut = Shape.bar(Point { x: -70.0, y: -10.0 }, Point { x: 70.0, y: 35.0 }, 3.0)
+  painted(
+    painted(Mask.filled(:clear), strut, :blocked),
+    :disc(Point { x: 20.0, y: -30.0 }, 15.0),
+    :dark,
+  )
+}
+
+expect resolution(200).is_near(0.5672, 0.0001)
+expect Companion { separation: 5.0, bearing: 0, faintness: 7.5 }.contrast().is_near(0.001, 1e-12)
+
+test "a companion has a place only while it's within reach" {
+  companion = Companion { separation: 22.6, bearing: 10, faintness: 5.0 }
+  expect companion.place(200) is some(place) and place.distance.is_near(39.84, 0.01)
+  expect companion.place(201) is none
+}
+
+test "glare is within 1% of the sum of the cells' waves" (
+  tenths: u16,
+  bearing: Bearing,
+  rotation: Rotation,
+) {
+  set_time_limit(120s)
+  distance = F64(tenths % 401) / 10.0
+  measured =
+    F64(glare(StarImage.of(lopsided()), Place { distance, bearing }, rotation)) * glare_unit
+  expect (measured / summed_glare(lopsided(), distance, bearing - rotation)).is_near(1.0, 0.01)
+}
+
+test "the farthest place can be measured in every direction" {
+  image = StarImage.of(lopsided())
+  for bearing in 0..360 {
+    expect glare(image, Place { distance: farthest, bearing }, 0) > 0
+  }
+}
