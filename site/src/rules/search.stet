@@ -1,9 +1,10 @@
 // Finding the rotation that puts the least glare on the companion, and judging the result.
+import ./brightness { Brightness }
 import ./sky { Place, Rotation, glare, rotation_count }
 import ./star { StarImage }
 
 // The glare at every rotation, and the one to recommend.
-pub type Sweep { pub readonly glares: List<Int>, pub readonly best: Rotation }
+pub type Sweep { pub readonly glares: List<Brightness>, pub readonly best: Rotation }
   claim @glares.size == rotation_count
   // No rotation has less glare than the best, and of those that tie it's the smallest turn.
   claim every rotation in 0..rotation_count { @glares[@best] <= @glares[rotation] }
@@ -20,7 +21,7 @@ pub fn Sweep.of(image: StarImage, place: Place) -> Sweep {
   Sweep.among(List.filled_by(rotation_count, rotation => glare(image, place, rotation)))
 }
 
-fn Sweep.among(take glares: List<Int>) -> Sweep {
+fn Sweep.among(take glares: List<Brightness>) -> Sweep {
   require glares.size == rotation_count
 
   var best: Rotation = 0
@@ -41,8 +42,8 @@ pub table Verdict | label: Str {
 // A companion has to be this many times as bright as its glare to stand out from it.
 pub const clear_margin = 3
 
-// Both are in units of glare. `signal` is the companion's own light, over the same spot.
-pub fn verdict(signal: Int, glare_there: Int, light: F64) -> Verdict {
+// `signal` is the companion's own light, over the same spot.
+pub fn verdict(signal: Brightness, glare_there: Brightness, light: F64) -> Verdict {
   // Nobody is told that they'll see a companion that's dark, or that the glare outshines.
   claim if result is :visible | :marginal { light > 0.0 and signal > 0 and signal >= glare_there }
   claim (result == :visible)

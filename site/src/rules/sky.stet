@@ -1,4 +1,5 @@
 // The star and its companion as they're seen: in three colors, and with the mask turned.
+import ./brightness { Brightness, from_share }
 import ./point { Point, Turn }
 import ./star { StarImage }
 
@@ -11,6 +12,9 @@ pub table Color | nanometers: F64 {
 
 // A bluer image is smaller than a green one by this factor.
 pub fn Color.shrink(self) -> F64 { Color.green.nanometers / @nanometers }
+
+// A smaller image is brighter, since it holds the same light.
+pub fn Color.gain(self) -> F64 { @shrink() * @shrink() }
 
 // The telescope's diameter, in millimeters.
 pub type Diameter = Int where 50 <= it <= 600, "Enter a diameter from 50 to 600 mm."
@@ -46,33 +50,24 @@ pub fn Companion.place(self, diameter: Diameter) -> Place? {
 pub type Distance = F64 where 0.0 <= it <= farthest
 pub data Place { distance: Distance, bearing: Bearing }
 
-// The brightness of one color, at an offset from the star in the mask's own frame. A smaller image
-// is brighter, since it holds the same light.
-pub fn brightness(image: StarImage, offset: Point, color: Color) -> F64 {
-  image.at(offset.times(color.shrink())) * color.shrink() * color.shrink()
-}
-
 // A companion's own image is about one λ/D wide, so its glare is measured over that much sky. A
 // single point might fall in a dark line that's too thin to see anything in.
 const spot = [Point {}] + List.filled_by(6, corner => Point.polar(0.5, 60 * corner))
 
-// Glare is counted in trillionths of the bare telescope's peak. Whole numbers let rotations that
-// are equal by symmetry tie, where floats would differ in their last digits.
-pub const glare_unit = 1e-12
-
 // The star's light at a place, averaged over the spot and the colors, with the mask turned.
-pub fn glare(image: StarImage, place: Place, rotation: Rotation) -> Int {
+pub fn glare(image: StarImage, place: Place, rotation: Rotation) -> Brightness {
   // Turning the mask one way is the same as turning the sky the other.
   turn = Turn.by(place.bearing - rotation)
   var total = 0.0
   for point in spot {
     offset = point.plus(Point { y: -place.distance }).turned(turn)
-    for color in Color.all { total += brightness(image, offset, color) }
+    for color in Color.all {
+      total += image.at(offset.times(color.shrink())) * color.gain()
+    }
   }
 
-  (total / F64(spot.size * Color.all.size) / glare_unit).round()
-    .to_int_clamped(0, 10_000_000_000_000)
+  from_share(total / F64(spot.size * Color.all.size))
 }
 
 // The star's light at its own center, measured as glare is.
-pub fn core(image: StarImage) -> Int { glare(image, Place { distance: 0.0, bearing: 0 }, 0) }
+pub fn core(image: StarImage) -> Brightness { glare(image, Place { distance: 0.0, bearing: 0 }, 0) }

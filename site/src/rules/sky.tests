@@ -1,3 +1,4 @@
+import ./brightness { to_share }
 import ./mask { Mask }
 import ./models { summed_glare }
 import ./painting { Shape, painted }
@@ -28,8 +29,7 @@ test "glare is within 1% of the sum of the cells' waves" (
 ) {
   set_time_limit(120s)
   distance = F64(tenths % 401) / 10.0
-  measured =
-    F64(glare(StarImage.of(lopsided()), Place { distance, bearing }, rotation)) * glare_unit
+  measured = to_share(glare(StarImage.of(lopsided()), Place { distance, bearing }, rotation))
   expect (measured / summed_glare(lopsided(), distance, bearing - rotation)).is_near(1.0, 0.01)
 }
 

@@ -108,3 +108,13 @@ fn cubic(t: F64, value: fn(Int) -> F64) -> F64 {
   inner = (t + 1.0) * (t - 2.0) * ((t - 1.0) * value(0) - t * value(1)) / 2.0
   outer + inner
 }
+
+// A quicker blend of four samples, which is close enough for a picture. It's dark past the edge.
+pub fn StarImage.roughly_at(self, offset: Point) -> F64 {
+  if not (offset.x.abs() <= reach and offset.y.abs() <= reach) { return 0.0 }
+  (column, across) = locate(offset.x)
+  (row, down) = locate(offset.y)
+  linear(across, right => linear(down, below => @sample(column + right, row + below)))
+}
+
+fn linear(t: F64, value: fn(Int) -> F64) -> F64 { (1.0 - t) * value(0) + t * value(1) }
