@@ -1,6 +1,6 @@
-// A slow, plain model of the optics, which shares no arithmetic with the code that it checks.
+// Slow, plain models for the tests, which share no arithmetic with the code that they check.
 import math { tau }
-import ./mask { Mask }
+import ./mask { Mask, Shade }
 
 // Adds up the wave from every cell, at `right` and `down` λ/D from the star.
 pub fn summed_brightness(mask: Mask, right: F64, down: F64) -> F64 {
@@ -31,4 +31,25 @@ pub fn summed_glare(mask: Mask, distance: F64, degrees: Int) -> F64 {
   }
 
   total / 21.0
+}
+
+// Reads back the cells that a path of `M3 7H9v1H3z` rectangles fills, and gives them a shade.
+pub fn fill_cells(edit cells: List<Shade>, path: Str, shade: Shade) {
+  for rectangle in path.split('z') {
+    if rectangle.is_empty() { continue }
+    words = rectangle.replace("M", "").replace("v1H", " ").replace("H", " ")
+    [left, row, right, back] = words.split(' ').list().filter_map(it => it.to_int())
+      else panic("{rectangle} isn't a rectangle")
+    expect back == left and right <= 128
+    for column in left..right {
+      expect cells[row * 128 + column] == :blocked
+      cells[row * 128 + column] = shade
+    }
+  }
+}
+
+// Repeats some shades over the aperture, in a pattern that has no symmetry.
+pub fn patchwork(first: Shade, rest: [Shade]) -> Mask {
+  shades = [first] + rest
+  Mask.drawn(cell => shades[(cell % 128 / 5 + cell / 128 * (cell % 128) / 90) % shades.size])
 }

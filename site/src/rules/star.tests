@@ -1,14 +1,8 @@
 import ./mask { Shade }
-import ./models { summed_brightness }
+import ./models { patchwork, summed_brightness }
 import ./painting { painted }
 
 type Sample = Int where -500 <= it <= 500
-
-// Repeats some shades over the aperture, in a pattern that has no symmetry.
-fn patchwork(first: Shade, rest: [Shade]) -> Mask {
-  shades = [first] + rest
-  Mask.drawn(cell => shades[(cell % side / 5 + cell / side * (cell % side) / 90) % shades.size])
-}
 
 test "the bare telescope forms Airy's pattern" {
   image = StarImage.of(Mask.filled(:clear))
