@@ -1,0 +1,21 @@
+// Drawings of a mask. A cell is one unit wide, and the origin is the middle of the aperture.
+import ../rules/mask { Mask, Shade }
+import ../rules/runs { fill_path, runs }
+
+// The card is drawn first, and stands for the blocked cells.
+pub view Cells(mask: Mask) {
+  live rectangles = runs(mask)
+
+  <circle class="shade-blocked" r="68"/>
+  <g transform="translate(-64 -64)">
+    for shade in Shade.all if shade != :blocked {
+      <path class="shade-{shade.name}" d={fill_path(@rectangles, shade)}/>
+    }
+  </g>
+}
+
+pub view Thumbnail(mask: Mask, rotation: Int = 0) {
+  <svg class="thumbnail" viewBox="-68 -68 136 136" aria-hidden="true">
+    <g transform="rotate({-rotation})"><Cells mask={mask}/></g>
+  </svg>
+}

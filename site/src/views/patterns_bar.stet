@@ -1,0 +1,23 @@
+import ../rules/patterns { Pattern }
+import ../state/bench
+import ./cells { Thumbnail }
+
+pub view PatternsBar() {
+  <div class="patterns" role="group" aria-label="Start from a pattern">
+    for pattern in Pattern.all { <PatternButton pattern={pattern}/> }
+  </div>
+}
+
+view PatternButton(pattern: Pattern) {
+  live mask = pattern.mask()
+
+  <button
+    class="ghost"
+    data-tip={pattern.hint}
+    aria-pressed={bench.mask == @mask}
+    on.click={bench.set_mask(@mask)}
+  >
+    <Thumbnail mask={@mask}/>
+    {pattern.label}
+  </button>
+}
