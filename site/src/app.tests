@@ -1,5 +1,5 @@
-import test_tabs { css, open_tab }
-import ./helpers { drawn_cells }
+import test_tabs { css, open_tab, wait }
+import ./helpers { drawn_cells, sky_color }
 import ./rules/patterns { Pattern }
 
 with test_tabs
@@ -11,4 +11,14 @@ test "choosing a pattern draws its cells, and marks it as the one in use" {
     expect drawn_cells(tab) == pattern.mask().cells
     expect tab.texts(css(".patterns [aria-pressed=true]")) == [pattern.label]
   }
+}
+
+test "the star's center is white through the bare telescope, and black through a solid card" {
+  tab = open_tab("/")
+  tab.click("No mask")
+  wait(1s)
+  expect sky_color(tab, 0.0, 0).g == 255
+  tab.click("Solid card")
+  wait(1s)
+  expect sky_color(tab, 0.0, 0).g == 0
 }

@@ -1,5 +1,5 @@
 // What the page tests share.
-import test_tabs { BrowserTab, css }
+import test_tabs { BrowserTab, TestColor, css }
 import ./rules/mask { Shade, cell_count }
 import ./rules/models { fill_cells }
 
@@ -12,4 +12,20 @@ pub fn drawn_cells(tab: BrowserTab, drawing: Str = "#opening") -> List<Shade> {
   }
 
   cells
+}
+
+// A round picture's color, toward a position angle, where a `share` of 1 is the picture's edge.
+pub fn sky_color(
+  tab: BrowserTab,
+  share: F64,
+  degrees: Int,
+  picture: Str = "#eyepiece canvas",
+) -> TestColor {
+  radius = tab.bounding_box(css(picture)).width / 2.0
+  angle = F64(degrees).to_radians()
+  tab.color_at(
+    css(picture),
+    radius * (1.0 - share * angle.sin()),
+    radius * (1.0 - share * angle.cos()),
+  )
 }

@@ -16,7 +16,7 @@ pub fn summed_brightness(mask: Mask, right: F64, down: F64) -> F64 {
 }
 
 // The glare `distance` λ/D from the star, toward a position angle that's counted from the mask's
-// top. It's the mean over three colors, at that place and at six more that are half a λ/D from it.
+// top. It's the mean over seven colors, at that place and at six more that are half a λ/D from it.
 pub fn summed_glare(mask: Mask, distance: F64, degrees: Int) -> F64 {
   angle = F64(degrees).to_radians()
   var total = 0.0
@@ -25,12 +25,13 @@ pub fn summed_glare(mask: Mask, distance: F64, degrees: Int) -> F64 {
     toward = angle + F64(index) * tau / 6.0
     east = distance * angle.sin() + step * toward.sin()
     north = distance * angle.cos() + step * toward.cos()
-    for scale in [550.0 / 610.0, 1.0, 550.0 / 480.0] {
+    for nanometers in 460..=640 by 30 {
+      scale = 550.0 / F64(nanometers)
       total += summed_brightness(mask, -east * scale, -north * scale) * scale * scale
     }
   }
 
-  total / 21.0
+  total / 49.0
 }
 
 // Reads back the cells that a path of `M3 7H9v1H3z` rectangles fills, and gives them a shade.

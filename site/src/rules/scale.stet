@@ -1,40 +1,57 @@
-// The brightness scale, which turns light into a pixel's level. It's logarithmic, and it's fixed to
-// the bare telescope's peak, so nothing about a mask can change it.
+// The brightness scale, which turns light into a pixel's levels. It's logarithmic, and it's fixed
+// to the bare telescope's peak, so nothing about a mask can change it.
 import ./brightness { Brightness, from_share }
 
-// How many factors of ten there are between white and black.
-pub type Depth = Int where 3 <= it <= 8
+// Black is this many factors of ten below the bare telescope's peak, and white is one below it.
+pub type Depth = Int where 4 <= it <= 8
+pub const white_depth = 1
+
+// A pixel's red, green or blue.
+pub type Channel = Int where 0 <= it < 3
 
 const top_level = 255
 
 // `steps` has the least light that earns each level above black.
-pub type Scale { steps: List<Int> }
+type Ramp { steps: List<Int> }
   claim @steps.size == top_level
   claim every later in 0..top_level {
     every earlier in 0..later { @steps[earlier] <= @steps[later] }
   }
 
-pub fn Scale.new(depth: Depth) -> Scale {
-  steps = List.filled_by(top_level, step => {
-    decades = F64(depth) * (F64(step + 1) / F64(top_level) - 1.0)
-    from_share(10.0.pow(decades))
+// A `lift` above 1 brightens the faint end.
+fn Ramp.new(depth: Depth, lift: F64) -> Ramp {
+  steps: List<Int> = List.filled_by(top_level, step => {
+    height = (F64(step + 1) / F64(top_level)).pow(lift)
+    from_share(10.0.pow(height * F64(depth - white_depth) - F64(depth)))
   })
 
-  Scale { steps: steps.sorted() }
+  Ramp { steps: steps.sorted() }
 }
 
-pub fn Scale.level(self, light: Brightness) -> u8 {
-  claim every step in 0..top_level { (step < result) == (@steps[step] <= light) }
+pub type Scale { ramps: [Ramp; 3] }
 
-  u8(@steps.partition_point(step => step <= light))
+// Faint light is tinted blue, which is easier to see against black than gray is.
+pub fn Scale.new(depth: Depth) -> Scale {
+  Scale { ramps: [Ramp(depth, 1.0), Ramp(depth, 1.2), Ramp(depth, 1.6)] }
 }
 
-pub proof fn more_light_is_never_darker(scale: Scale, less: Brightness, more: Brightness) {
-  claim if less <= more { scale.level(less) <= scale.level(more) }
+pub fn Scale.level(self, channel: Channel, light: Brightness) -> u8 {
+  claim every step in 0..top_level { (step < result) == (@ramps[channel].steps[step] <= light) }
+
+  u8(@ramps[channel].steps.partition_point(step => step <= light))
 }
 
-test "white is the bare telescope's peak, and each factor of ten takes an equal share" {
-  scale = Scale(5)
-  expect [2.0, 1.0, 0.101, 0.0101, 0.000101, 0.00001, 0.0].map(it => scale.level(from_share(it)))
-    == [255, 255, 204, 153, 51, 0, 0]
+pub proof fn more_light_is_never_darker(
+  scale: Scale,
+  channel: Channel,
+  less: Brightness,
+  more: Brightness,
+) {
+  claim if less <= more { scale.level(channel, less) <= scale.level(channel, more) }
+}
+
+test "each factor of ten takes an equal share of red, between black and white" {
+  shares = [2.0, 0.1, 0.0101, 0.00101, 0.0000101, 0.000001, 0.0]
+  expect shares.map(it => Scale(6).level(0, from_share(it))) == [255, 255, 204, 153, 51, 0, 0]
+  expect Scale(6).level(2, from_share(0.1)) == 255 and Scale(6).level(2, 0) == 0
 }

@@ -1,13 +1,17 @@
-// The star and its companion as they're seen: in three colors, and with the mask turned.
+// The star and its companion as they're seen: in white light, and with the mask turned.
 import ./brightness { Brightness, from_share }
 import ./point { Point, Turn }
 import ./star { StarImage }
 
-// The star shines equally in three colors. On the sky, λ/D means that of green.
+// White light is an equal mix of these colors. On the sky, λ/D means that of green.
 pub table Color | nanometers: F64 {
-  red           | 610.0
+  violet        | 460.0
+  blue          | 490.0
+  teal          | 520.0
   green         | 550.0
-  blue          | 480.0
+  yellow        | 580.0
+  orange        | 610.0
+  red           | 640.0
 }
 
 // A bluer image is smaller than a green one by this factor.
