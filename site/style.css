@@ -11,6 +11,9 @@
   --amber: #f2b04e;
   --teal: #6fe0cf;
 
+  /* The opening and the star image shrink on a short screen, to keep their controls in sight. */
+  --round-width: max(20rem, 100dvh - 28rem);
+
   /* The mask's shades run from cardboard to open sky. */
   --blocked: #4b3a2a;
   --dark: #6f6a68;

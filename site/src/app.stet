@@ -1,6 +1,7 @@
 import icons { Icon }
 import site
 import widgets/tooltips
+import ./state/bench
 import ./views/eyepiece { Eyepiece }
 import ./views/painter { Painter }
 import ./views/patterns_bar { PatternsBar }
@@ -20,7 +21,27 @@ view Page() {
       <PatternsBar/>
       <div class="bench">
         <section class="panel">
-          <header><h2>"Paint the opening"</h2></header>
+          <header>
+            <h2>"Paint the opening"</h2>
+            <button
+              class="ghost icon"
+              aria-label="Undo"
+              data-tip="Undo"
+              disabled={not bench.can_undo}
+              on.click={bench.undo_step()}
+            >
+              <Icon name={icons.undo_2}/>
+            </button>
+            <button
+              class="ghost icon"
+              aria-label="Redo"
+              data-tip="Redo"
+              disabled={not bench.can_redo}
+              on.click={bench.redo_step()}
+            >
+              <Icon name={icons.redo_2}/>
+            </button>
+          </header>
           <Painter/>
         </section>
         <section class="panel">

@@ -29,3 +29,17 @@ pub fn sky_color(
     radius * (1.0 - share * angle.cos()),
   )
 }
+
+// Moves the pointer to a place on the opening, in cells right of and below its middle.
+pub fn point_at_opening(tab: BrowserTab, x: F64, y: F64) { tab.point_at(css("#opening"), x, y) }
+
+pub fn drag_on_opening(tab: BrowserTab, from: (F64, F64), to: (F64, F64)) {
+  point_at_opening(tab, from.0, from.1)
+  tab.pointer_down()
+  point_at_opening(tab, to.0, to.1)
+  tab.pointer_up()
+}
+
+pub fn drawn_at(tab: BrowserTab, column: Int, row: Int) -> Shade {
+  drawn_cells(tab)[row * 128 + column]
+}

@@ -1,9 +1,71 @@
-// The opening, on which the mask is painted.
+// The opening, on which the mask is painted. It's drawn turned, as it would sit on the telescope.
+import ../rules/point { Point, Turn }
 import ../state/bench
 import ./cells { Cells }
 
+// The drawing goes this many cells from the middle, which leaves room for the dial.
+const extent = 78.0
+
+// Where the pointer is on the mask, in cells from the middle.
+fn on_mask(event: PointerEvent) -> Point {
+  on_screen = Point { x: event.x / event.width - 0.5, y: event.y / event.height - 0.5 }
+  on_screen.times(2.0 * extent).turned(Turn.by(-bench.setup.rotation))
+}
+
 pub view Painter() {
-  <svg id="opening" viewBox="-78 -78 156 156" role="img" aria-label="The opening">
-    <Cells mask={bench.mask}/>
+  var cursor: Point? = none
+
+  // The pointer that began the stroke. Any other finger is ignored until it ends.
+  var owner: Int? = none
+
+  fn press(event: PointerEvent) {
+    if event.button != 0 or bench.is_painting { return }
+    @owner = event.id
+    @cursor = on_mask(event)
+    bench.begin_stroke(on_mask(event))
+  }
+
+  fn move(event: PointerEvent) {
+    if bench.is_painting and @owner != event.id { return }
+    @cursor = on_mask(event)
+    bench.extend_stroke(on_mask(event))
+  }
+
+  <svg
+    id="opening"
+    viewBox="{-extent} {-extent} {2.0 * extent} {2.0 * extent}"
+    role="application"
+    aria-label="The opening"
+    on.pointerdown={press(event)}
+    on.pointermove={move(event)}
+    on.pointerup={if @owner == event.id { bench.end_stroke() }}
+    on.pointercancel={if @owner == event.id { bench.cancel_stroke() }}
+    on.pointerleave={@cursor = none}
+  >
+    <g class="turned" transform="rotate({-bench.setup.rotation})">
+      <Cells mask={bench.mask}/>
+      <Guides/>
+      if @cursor is some(point) {
+        tip = bench.pen.snap(point)
+        <circle class="cursor" cx={tip.x} cy={tip.y} r={F64(bench.pen.width) / 2.0}/>
+      }
+    </g>
   </svg>
+}
+
+// The rim, and the lines about which strokes are repeated.
+view Guides() {
+  live symmetry = bench.pen.symmetry
+
+  <circle class="rim" r="64.4"/>
+  if @symmetry.folds > 1 or @symmetry.is_mirrored {
+    for fold in 0..@symmetry.folds {
+      <line
+        class="guide"
+        y1={if @symmetry.is_mirrored { 64 } else { 0 }}
+        y2="-64"
+        transform="rotate({fold * 360 / @symmetry.folds})"
+      />
+    }
+  }
 }
