@@ -57,6 +57,12 @@
 .panel h2 { margin: 0 auto 0 0; font-size: 1.05rem }
 .bench h2::before { counter-increment: step; content: counter(step); margin-inline-end: 0.6rem; color: var(--amber) }
 
+/* A slider between its name and its value. */
+.slider { display: grid; grid-template-columns: 4.5rem minmax(0, 1fr) 4.25rem; align-items: center; gap: 0.5rem; margin: 0; font-weight: normal }
+.slider > span { color: var(--muted-foreground) }
+.slider input { width: 100% }
+.slider output { text-align: end; font-variant-numeric: tabular-nums }
+
 @media (max-width: 1100px) {
   .bench { grid-template-columns: repeat(2, minmax(0, 1fr)) }
   .bench > :last-child { grid-column: 1 / -1 }

@@ -2,15 +2,17 @@ import icons { Icon }
 import site
 import widgets/tooltips
 import ./state/bench
+import ./views/commands
 import ./views/eyepiece { Eyepiece }
 import ./views/painter { Painter }
 import ./views/patterns_bar { PatternsBar }
+import ./views/toolbox { Toolbox }
 
 // The transform and the pictures run several times faster as Wasm.
 const config = site.Config { base: "./", wasm: ["site/src/rules/darkroom"] }
 
 view Page() {
-  <div class="app dark">
+  <div class="app dark" on.keydown={commands.press(event)}>
     <header class="masthead">
       <hgroup>
         <h1><Icon name={icons.sparkle}/>"Telescope Star Spikes"</h1>
@@ -43,6 +45,7 @@ view Page() {
             </button>
           </header>
           <Painter/>
+          <Toolbox/>
         </section>
         <section class="panel">
           <header><h2>"Place the companion"</h2></header>

@@ -52,3 +52,50 @@ test "a second finger doesn't disturb a stroke, and a canceled touch leaves no m
   tab.cancel_touch()
   expect drawn_cells(tab) == bare
 }
+
+test "the chosen tool, shade, width and symmetry all reach the stroke" {
+  tab = open_bare()
+  for choice in ["Brush", "50% light", "2-fold", "Mirror"] { tab.click(choice) }
+
+  tab.type("Width", "1")
+  expect tab.is_visible("1.6 mm")
+  drag_on_opening(tab, (10.5, -30.5), (10.5, -30.5))
+  expect drawn_cells(tab).count(it => it == :half) == 4
+  for (column, row) in [(74, 33), (53, 33), (74, 94), (53, 94)] {
+    expect drawn_at(tab, column, row) == :half
+  }
+}
+
+test "Escape or Undo in the middle of a stroke takes back only that stroke" {
+  tab = open_bare()
+  point_at_opening(tab, 0.0, 0.0)
+  tab.pointer_down()
+  point_at_opening(tab, 30.0, 0.0)
+  expect drawn_cells(tab) != bare
+  tab.press(each("escape", "ctrl+z"))
+  point_at_opening(tab, 40.0, 0.0)
+  tab.pointer_up()
+  expect drawn_cells(tab) == bare and tab.is_disabled("Redo")
+}
+
+test "a hole can be cut with the keyboard alone" {
+  tab = open_tab("/")
+  tab.click("Solid card")
+  tab.focus(css("#opening"))
+  for key in ["d", "c", "shift+up", "space", "right", "right", "right", "enter"] { tab.press(key) }
+
+  // A circle of radius 3 round a corner holds the centers of 32 cells.
+  expect drawn_cells(tab).count(it => it == :clear) == 32 and drawn_at(tab, 64, 56) == :clear
+  tab.press("ctrl+z")
+  expect drawn_cells(tab).all(it => it == :blocked)
+}
+
+test "a keyboard stroke ends when the focus leaves" {
+  tab = open_bare()
+  tab.focus(css("#opening"))
+  for key in ["space", "shift+right", "tab"] { tab.press(key) }
+
+  tab.click("Hexagon")
+  tab.click("Undo")
+  expect drawn_at(tab, 70, 64) == :blocked and drawn_at(tab, 64, 2) == :clear
+}

@@ -2,6 +2,7 @@
 import ../rules/point { Point, Turn }
 import ../state/bench
 import ./cells { Cells }
+import ./commands { arrow }
 
 // The drawing goes this many cells from the middle, which leaves room for the dial.
 const extent = 78.0
@@ -9,17 +10,21 @@ const extent = 78.0
 // Where the pointer is on the mask, in cells from the middle.
 fn on_mask(event: PointerEvent) -> Point {
   on_screen = Point { x: event.x / event.width - 0.5, y: event.y / event.height - 0.5 }
-  on_screen.times(2.0 * extent).turned(Turn.by(-bench.setup.rotation))
+  unturned(on_screen.times(2.0 * extent))
 }
+
+fn unturned(on_screen: Point) -> Point { on_screen.turned(Turn.by(-bench.setup.rotation)) }
 
 pub view Painter() {
   var cursor: Point? = none
 
-  // The pointer that began the stroke. Any other finger is ignored until it ends.
+  // The pointer that began the stroke. Any other finger is ignored until it ends. It's none for
+  // a stroke from the keyboard.
   var owner: Int? = none
 
   fn press(event: PointerEvent) {
-    if event.button != 0 or bench.is_painting { return }
+    if event.button != 0 or (bench.is_painting and @owner is not none) { return }
+    bench.end_stroke()
     @owner = event.id
     @cursor = on_mask(event)
     bench.begin_stroke(on_mask(event))
@@ -31,11 +36,44 @@ pub view Painter() {
     bench.extend_stroke(on_mask(event))
   }
 
+  // The arrows move the cursor, and Space or Enter puts the pen down or lifts it.
+  fn press_key(event: KeyEvent) {
+    at = @cursor else Point {}
+    if arrow(event.key) is some((right, down)) {
+      step = Point { x: F64(right), y: F64(down) }.times(if event.shift { 8.0 } else { 1.0 })
+      to = at.plus(unturned(step))
+      @cursor = if to.length() <= extent { to } else { at }
+      bench.extend_stroke(@cursor else at)
+    } else if event.key is " " | "Enter" {
+      if not event.repeat { toggle_pen(at) }
+    } else {
+      return
+    }
+
+    event.prevent_default()
+  }
+
+  fn toggle_pen(at: Point) {
+    @owner = none
+    @cursor = at
+    if bench.is_painting { bench.end_stroke() } else { bench.begin_stroke(at) }
+  }
+
+  // A stroke from the keyboard has no release to end it, so it ends when the focus leaves.
+  fn leave() {
+    if @owner is none { bench.end_stroke() }
+    @cursor = none
+  }
+
   <svg
     id="opening"
     viewBox="{-extent} {-extent} {2.0 * extent} {2.0 * extent}"
     role="application"
     aria-label="The opening"
+    aria-description="Move with the arrow keys. Press Space to begin a stroke, and again to end it."
+    tabindex="0"
+    on.keydown={press_key(event)}
+    on.blur={leave()}
     on.pointerdown={press(event)}
     on.pointermove={move(event)}
     on.pointerup={if @owner == event.id { bench.end_stroke() }}
