@@ -22,6 +22,16 @@
   --clear: #e4f0ff;
 }
 
+.app {
+  --background: #0b0f1a;
+  --card: #0b0f1a;
+  --popover: #182033;
+  --muted: #1b2236;
+  --secondary: #1f273d;
+  --accent: #27314b;
+  --border: var(--line);
+}
+
 @media screen {
   html, body { background: var(--night) }
 }
@@ -59,6 +69,7 @@
 
 /* A slider between its name and its value. */
 .slider { display: grid; grid-template-columns: 4.5rem minmax(0, 1fr) 4.25rem; align-items: center; gap: 0.5rem; margin: 0; font-weight: normal }
+.slider > * { grid-column: auto }
 .slider > span { color: var(--muted-foreground) }
 .slider input { width: 100% }
 .slider output { text-align: end; font-variant-numeric: tabular-nums }

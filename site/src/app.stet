@@ -1,9 +1,11 @@
 import icons { Icon }
 import site
+import widgets/toasts
 import widgets/tooltips
 import ./state/bench
 import ./views/commands
 import ./views/eyepiece { Eyepiece }
+import ./views/observation { Exposure, FieldChoices, Legend, Observation }
 import ./views/painter { Painter }
 import ./views/patterns_bar { PatternsBar }
 import ./views/toolbox { Toolbox }
@@ -21,7 +23,7 @@ view Page() {
     </header>
     <main>
       <PatternsBar/>
-      <div class="bench">
+      <div id="bench" class="bench">
         <section class="panel">
           <header>
             <h2>"Paint the opening"</h2>
@@ -48,11 +50,15 @@ view Page() {
           <Toolbox/>
         </section>
         <section class="panel">
-          <header><h2>"Place the companion"</h2></header>
+          <header><h2>"Place the companion"</h2><FieldChoices/></header>
           <Eyepiece/>
+          <Legend depth={bench.setup.depth}/>
+          <Exposure/>
+          <Observation/>
         </section>
       </div>
     </main>
+    <toasts.ToastList/>
     <tooltips.Tooltips/>
   </div>
 }

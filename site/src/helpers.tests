@@ -1,5 +1,5 @@
 // What the page tests share.
-import test_tabs { BrowserTab, TestColor, css }
+import test_tabs { BrowserTab, TestColor, css, wait }
 import ./rules/mask { Shade, cell_count }
 import ./rules/models { fill_cells }
 
@@ -42,4 +42,11 @@ pub fn drag_on_opening(tab: BrowserTab, from: (F64, F64), to: (F64, F64)) {
 
 pub fn drawn_at(tab: BrowserTab, column: Int, row: Int) -> Shade {
   drawn_cells(tab)[row * 128 + column]
+}
+
+// Types in a field, and waits for the star image to catch up.
+pub fn enter(tab: BrowserTab, field: Str, text: Str) {
+  tab.type(field, text)
+  tab.press("enter")
+  wait(100ms)
 }

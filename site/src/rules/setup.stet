@@ -1,7 +1,7 @@
 // Everything about an observation but the mask.
 import ./picture { Field }
 import ./scale { Depth }
-import ./sky { Companion, Diameter, Place, Rotation }
+import ./sky { Companion, Diameter, Place, Rotation, farthest, resolution }
 
 pub data Setup {
   diameter: Diameter = 200,
@@ -12,3 +12,40 @@ pub data Setup {
 }
 
 pub fn Setup.place(self) -> Place? { @companion.place(@diameter) }
+
+// The companion's distance from the star, in λ/D, whether or not that's within reach.
+pub fn Setup.distance(self) -> F64 { @companion.separation / resolution(@diameter) }
+
+// The farthest separation that can be worked out, rounded down to a hundredth of an arcsecond.
+pub fn Setup.reach(self) -> F64 { (farthest * resolution(@diameter) * 100.0).floor() / 100.0 }
+
+// Widens the field if that's what it takes to show the companion.
+pub fn Setup.framed(self) -> Setup {
+  field = Field.all.first_where(it => it.radius >= max(@field.radius, @distance())) else :wide
+  Setup { ..self, field }
+}
+
+// Moves the companion to the nearest place that's in the field and within reach.
+pub fn Setup.with_companion_at(self, distance: F64, bearing: Int) -> Setup {
+  arcseconds = min(distance, @field.radius - 1.0) * resolution(@diameter)
+  separation = min(arcseconds.round_to(2), @reach()).clamp(0.1, 99.0)
+  Setup {
+    ..self,
+    companion: Companion { ..@companion, separation, bearing: bearing.floor_mod(360) },
+  }
+}
+
+test "wherever the companion is dropped, it can be seen and worked out" (
+  setup: Setup,
+  tenths: u16,
+  bearing: i16,
+) {
+  moved = setup.with_companion_at(F64(tenths) / 10.0, bearing)
+  expect moved.place() is some(place) and place.distance < moved.field.radius
+}
+
+test "the field widens to hold the companion, and never narrows by itself" {
+  expect Setup { field: :close }.framed().field == :middle
+  expect Setup { field: :wide }.framed().field == :wide
+  expect Setup { diameter: 100, field: :close }.framed().field == :close
+}

@@ -21,7 +21,7 @@ pub fn Color.shrink(self) -> F64 { Color.green.nanometers / @nanometers }
 pub fn Color.gain(self) -> F64 { @shrink() * @shrink() }
 
 // The telescope's diameter, in millimeters.
-pub type Diameter = Int where 50 <= it <= 600, "Enter a diameter from 50 to 600 mm."
+pub type Diameter = Int where 50 <= it <= 600
 
 // How many arcseconds there are in λ/D.
 pub fn resolution(diameter: Diameter) -> F64 {
@@ -35,9 +35,9 @@ pub type Rotation = Int where 0 <= it < rotation_count
 // Further out than this many λ/D, the cells are too coarse to stand for a real opening.
 pub const farthest = 40.0
 
-pub type Arcseconds = F64 where 0.1 <= it <= 99.0, "Enter from 0.1 to 99 arcseconds."
-pub type Bearing = Int where 0 <= it < 360, "Enter whole degrees from 0 to 359."
-pub type Magnitudes = F64 where 1.0 <= it <= 16.0, "Enter from 1 to 16 magnitudes."
+pub type Arcseconds = F64 where 0.1 <= it <= 99.0
+pub type Bearing = Int where 0 <= it < 360
+pub type Magnitudes = F64 where 1.0 <= it <= 16.0
 
 // `bearing` is the position angle, from north through east. It's `faintness` dimmer than the star.
 pub data Companion { separation: Arcseconds, bearing: Bearing, faintness: Magnitudes }

@@ -1,11 +1,82 @@
-// The star image, as it would be seen through the mask.
+// The star image, as it would be seen through the mask, with the companion to drag about on it.
+import ../rules/point { Point }
+import ../rules/setup { Setup }
+import ../rules/sky { resolution }
+import ../state/bench
 import ../state/results
+import ./commands { arrow }
 import ./photo { Photo }
+import ./words { arcsecond_mark }
+
+// The picture's radius, in the units of the marks that are drawn over it.
+const radius = 100.0
 
 pub view Eyepiece() {
   <div id="eyepiece">
     if results.latest is some(latest) {
       <Photo pixels={latest.studies[0].pixels} width={latest.order.width} label="The star image"/>
     }
+    <Marks/>
   </div>
+}
+
+view Marks() {
+  // The pointer that's holding the companion.
+  var owner: Int? = none
+
+  live setup = bench.setup
+
+  fn grab(event: PointerEvent) {
+    if event.button != 0 { return }
+    @owner = event.id
+    drop_at(event)
+  }
+
+  <svg
+    id="sky"
+    viewBox="{-radius} {-radius} {2.0 * radius} {2.0 * radius}"
+    role="application"
+    aria-label="The sky"
+    aria-description="The arrow keys move the companion in, out and round the star."
+    tabindex="0"
+    on.pointerdown={grab(event)}
+    on.pointermove={if @owner == event.id { drop_at(event) }}
+    on.pointerup={@owner = none}
+    on.pointercancel={@owner = none}
+    on.keydown={nudge(event)}
+  >
+    <path class="rule" d="M-80 -94V-80H-94"/>
+    <text x="-74.5" y="-90">"N"</text>
+    <text x="-92" y="-72">"E"</text>
+    <Ruler setup={@setup}/>
+    if @setup.distance() <= @setup.field.radius {
+      at = Point.polar(@setup.distance() * radius / @setup.field.radius, @setup.companion.bearing)
+      <circle class="companion" cx={at.x} cy={at.y} r={4.0 + 1.1 * radius / @setup.field.radius}/>
+    }
+  </svg>
+}
+
+// A bar that's a round number of arcseconds long.
+view Ruler(setup: Setup) {
+  per_arcsecond = radius / setup.field.radius / resolution(setup.diameter)
+  arcseconds =
+    [0.2, 0.5, 1.0, 2.0, 5.0, 10.0, 20.0].last_where(it => it * per_arcsecond <= 36.0) else 0.2
+
+  <path class="rule" id="ruler" d="M98 96h{(-arcseconds * per_arcsecond).to_fixed(1)}"/>
+  <text x="98" y="92" class="ruler">"{arcseconds}{arcsecond_mark}"</text>
+}
+
+fn drop_at(event: PointerEvent) {
+  offset = Point { x: event.x / event.width - 0.5, y: event.y / event.height - 0.5 }
+  distance = offset.length() * 2.0 * bench.setup.field.radius
+  bench.set_setup(bench.setup.with_companion_at(distance, offset.degrees()))
+}
+
+fn nudge(event: KeyEvent) {
+  (right, down) = arrow(event.key) else return
+  event.prevent_default()
+  setup = bench.setup.framed()
+  step = if event.shift { 10 } else { 1 }
+  distance = setup.distance() - F64(down * step) / 4.0
+  bench.set_setup(setup.with_companion_at(distance, setup.companion.bearing - right * step))
 }

@@ -1,0 +1,75 @@
+import test_tabs { BrowserTab, css, open_tab, wait }
+import ./helpers { enter, sky_color }
+
+with test_tabs
+
+fn position(tab: BrowserTab) -> (Text, Text) { (tab.value("Separation"), tab.value("Direction")) }
+
+test "the companion is dragged to a place, and stays where it's let go" {
+  tab = open_tab("/")
+  tab.point_at(css("#sky"), 0.0, -20.0)
+  tab.pointer_down()
+  tab.point_at(css("#sky"), -50.0, 0.0)
+  tab.pointer_up()
+  tab.point_at(css("#sky"), 30.0, 30.0)
+
+  // Half of the field is 12 λ/D, each of which is 0.567 arcseconds at 200 mm. East is to the left.
+  expect position(tab) == ("6.81", "90")
+  expect (tab.attribute(css(".companion"), "cx")?.to_float() else 0.0).is_near(-50.0, 0.1)
+}
+
+test "the arrow keys move the companion round the star and away from it" {
+  tab = open_tab("/")
+  tab.focus(css("#sky"))
+  for key in ["left", "shift+left", "up"] { tab.press(key) }
+
+  expect position(tab) == ("6.14", "71")
+}
+
+test "a typed companion shines in the picture where its ring is" {
+  tab = open_tab("/")
+  tab.click("No mask")
+  enter(tab, "Separation", "10.21")
+  enter(tab, "Direction", "200")
+  enter(tab, "Fainter by", "5")
+
+  // It's 18 λ/D out, of 24, and a hundredth of the peak is four fifths of the way to white.
+  expect sky_color(tab, 0.75, 200).r is 195..=204
+  expect sky_color(tab, 0.75, 20).r < 60
+}
+
+test "the field widens for a far companion, and the ruler follows" {
+  tab = open_tab("/")
+  expect tab.texts(css("text.ruler")) == ["2\u{2033}"]
+    and tab.attribute(css("#ruler"), "d") == "M98 96h-14.7"
+  enter(tab, "Separation", "20")
+  expect tab.attribute("Wide", "aria-pressed") == "true"
+  expect tab.texts(css("text.ruler")) == ["5\u{2033}"]
+    and tab.attribute(css("#ruler"), "d") == "M98 96h-20.0"
+}
+
+test "an entry that makes no sense is turned down, with the reason" {
+  tab = open_tab("/")
+  before = tab.attribute(css(".companion"), "cx")
+  (field, entry, was, reason) = each(
+    ("Telescope", "49", "200", "Enter a diameter from 50 to 600 mm."),
+    ("Separation", "0", "6", "Enter a separation from 0.1 to 99 arcseconds."),
+    ("Direction", "400", "60", "Enter a direction from 0 to 360 degrees."),
+    ("Fainter by", "-3", "10", "Enter from 1 to 16 magnitudes."),
+  )
+  enter(tab, field, entry)
+  expect tab.is_visible(reason)
+  expect tab.value(field) == was and tab.attribute(css(".companion"), "cx") == before
+}
+
+test "a longer exposure brings out faint light, and the legend grows to match" {
+  tab = open_tab("/")
+  tab.click("No mask")
+  tab.type("Exposure", "4")
+  wait(100ms)
+  expect tab.texts(css("#bench .legend li")) == ["10⁻⁴", "10⁻³", "10⁻²", "10⁻¹"]
+  expect sky_color(tab, 0.8, 0).r == 0
+  tab.type("Exposure", "8")
+  wait(100ms)
+  expect tab.count(css("#bench .legend li")) == 8 and sky_color(tab, 0.8, 0).r > 80
+}

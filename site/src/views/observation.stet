@@ -1,0 +1,132 @@
+// The fields that describe the observation, and the controls for how it's shown.
+import widgets/toasts
+import ../rules/brightness { from_share }
+import ../rules/picture { Field }
+import ../rules/scale { Depth, Scale, white_depth }
+import ../rules/setup { Setup }
+import ../rules/sky { Arcseconds, Companion, Diameter, Magnitudes }
+import ../state/bench
+import ./words { arcsecond_mark, power_of_ten }
+
+pub view FieldChoices() {
+  <div class="segmented" role="group" aria-label="Field of view">
+    for field in Field.all {
+      <button
+        class="small"
+        aria-pressed={bench.setup.field == field}
+        on.click={bench.set_setup(Setup { ..bench.setup, field })}
+      >
+        {field.label}
+      </button>
+    }
+  </div>
+}
+
+pub view Observation() {
+  live companion = bench.setup.companion
+
+  <div class="fields">
+    <NumberField
+      label="Separation"
+      unit={arcsecond_mark}
+      tip="How far the companion is from the star, in arcseconds"
+      number={@companion.separation}
+      on.enter={set_separation(value)}
+    />
+    <NumberField
+      label="Direction"
+      unit="°"
+      tip="The position angle, from north through east"
+      number={F64(@companion.bearing)}
+      on.enter={set_bearing(value)}
+    />
+    <NumberField
+      label="Fainter by"
+      unit="mag"
+      tip="Five magnitudes are 100 times fainter"
+      number={@companion.faintness}
+      on.enter={set_faintness(value)}
+    />
+    <NumberField
+      label="Telescope"
+      unit="mm"
+      tip="The diameter of the telescope's opening"
+      number={F64(bench.setup.diameter)}
+      on.enter={set_diameter(value)}
+    />
+  </div>
+}
+
+// If the handler turns an entry down, the field goes back to `number`.
+view NumberField(label: Str, unit: Str, tip: Str, number: F64, on.enter: F64) {
+  <label data-tip={tip}>
+    {label}
+    <span class="input">
+      <input aria-label={label} inputmode="decimal" value={number} on.change={on.enter(value)}/>
+      {unit}
+    </span>
+  </label>
+}
+
+fn set_separation(entry: F64) {
+  separation =
+    Arcseconds.of(entry) else return refuse("Enter a separation from 0.1 to 99 arcseconds.")
+  set_companion(Companion { ..bench.setup.companion, separation })
+}
+
+fn set_bearing(entry: F64) {
+  degrees =
+    entry.round().to_int(-360, 360) else return refuse("Enter a direction from 0 to 360 degrees.")
+  set_companion(Companion { ..bench.setup.companion, bearing: degrees.floor_mod(360) })
+}
+
+fn set_faintness(entry: F64) {
+  faintness = Magnitudes.of(entry) else return refuse("Enter from 1 to 16 magnitudes.")
+  set_companion(Companion { ..bench.setup.companion, faintness })
+}
+
+fn set_diameter(entry: F64) {
+  diameter = Diameter.of(entry.round().to_int() else 0)
+    else return refuse("Enter a diameter from 50 to 600 mm.")
+  bench.set_setup(Setup { ..bench.setup, diameter }.framed())
+}
+
+fn set_companion(companion: Companion) {
+  bench.set_setup(Setup { ..bench.setup, companion }.framed())
+}
+
+fn refuse(reason: Str) { toasts.show(reason, kind: :warning) }
+
+fn set_depth(depth: Depth) { bench.set_setup(Setup { ..bench.setup, depth }) }
+
+pub view Exposure() {
+  <label class="slider">
+    <span>"Exposure"</span>
+    <input
+      type="range"
+      aria-label="Exposure"
+      min="4"
+      max="8"
+      value={bench.setup.depth}
+      on.input={set_depth(value)}
+    />
+    <output>"to {power_of_ten(-bench.setup.depth)}"</output>
+  </label>
+}
+
+// The color of each factor of ten, taken from the same scale as the pictures.
+pub view Legend(depth: Depth) {
+  live scale = Scale(depth)
+
+  <figure class="legend">
+    <ol>
+      for decade in reverse white_depth..=depth {
+        light = from_share(10.0.powi(-decade))
+        (red, green, blue) =
+          (@scale.level(0, light), @scale.level(1, light), @scale.level(2, light))
+        <li style.border-color="rgb({red} {green} {blue})">{power_of_ten(-decade)}</li>
+      }
+    </ol>
+    <figcaption>"Brightness, as a share of the star's peak with no mask"</figcaption>
+  </figure>
+}
