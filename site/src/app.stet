@@ -3,6 +3,7 @@ import site
 import widgets/toasts
 import widgets/tooltips
 import ./state/bench
+import ./views/advice { Findings }
 import ./views/commands
 import ./views/eyepiece { Eyepiece }
 import ./views/observation { Exposure, FieldChoices, Legend, Observation }
@@ -55,6 +56,10 @@ view Page() {
           <Legend depth={bench.setup.depth}/>
           <Exposure/>
           <Observation/>
+        </section>
+        <section class="panel">
+          <header><h2>"Turn the mask"</h2></header>
+          <Findings/>
         </section>
       </div>
     </main>

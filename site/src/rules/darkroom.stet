@@ -4,7 +4,7 @@ import ./brightness { Brightness, from_share, to_share }
 import ./mask { Mask }
 import ./picture { Scene, Width, photograph }
 import ./scale { Scale }
-import ./search { Sweep }
+import ./search { Sweep, Verdict, verdict }
 import ./setup { Setup }
 import ./sky { Place, Rotation, core, glare, rotation_count }
 import ./star { StarImage }
@@ -73,3 +73,19 @@ fn study(mask: Mask, image: StarImage, order: Order, scale: Scale) -> Study {
     pixels: photograph(image, scene, scale),
   }
 }
+
+// How the companion fares at one rotation. `margin` is how many times brighter it is than its
+// glare.
+pub data Reading { glare: Brightness, margin: F64, verdict: Verdict }
+
+pub fn Study.reading(self, advice: Advice, rotation: Rotation) -> Reading {
+  there = advice.glares[rotation]
+  Reading {
+    glare: there,
+    margin: F64(@signal) / F64(max(there, 1)),
+    verdict: verdict(@signal, there, @light),
+  }
+}
+
+// Whether the worst rotation has less than half as much glare again as the best.
+pub fn Advice.is_flat(self) -> Bool { @glares.all(it => 2 * it <= 3 * @glares[@best]) }

@@ -80,8 +80,10 @@ pub view Painter() {
     on.pointercancel={if @owner == event.id { bench.cancel_stroke() }}
     on.pointerleave={@cursor = none}
   >
+    <Dial/>
     <g class="turned" transform="rotate({-bench.setup.rotation})">
       <Cells mask={bench.mask}/>
+      <path class="index" d="M0 -70.5l2.6 5h-5.2z"/>
       <Guides/>
       if @cursor is some(point) {
         tip = bench.pen.snap(point)
@@ -89,6 +91,22 @@ pub view Painter() {
       }
     </g>
   </svg>
+}
+
+// The card's arrow points to its rotation on this dial, which is counted from north through east.
+view Dial() {
+  for tick in 0..36 {
+    <line
+      class="tick"
+      y1="-69"
+      y2={if tick % 3 == 0 { -71.5 } else { -70.3 }}
+      transform="rotate({10 * tick})"
+    />
+  }
+  for quarter, name in ["N", "E", "S", "W"] key quarter {
+    at = Point.polar(75.0, 90 * quarter)
+    <text x={at.x} y={at.y}>{name}</text>
+  }
 }
 
 // The rim, and the lines about which strokes are repeated.

@@ -1,5 +1,7 @@
 // How the page words its figures.
+import ../rules/brightness { Brightness }
 import ../rules/mask { side }
+import ../rules/search { Verdict }
 
 pub const arcsecond_mark = "\u{2033}"
 
@@ -18,3 +20,45 @@ pub fn power_of_ten(exponent: Int) -> Text {
 }
 
 expect power_of_ten(-12) == "10⁻¹²" and power_of_ten(0) == "10⁰"
+
+// A share from 0 to 1. It's only shown as 0% or 100% if it's exactly that.
+pub fn percent(share: F64) -> Text {
+  if 1e-9 < share < 0.0005 { return "<0.1%" }
+  if 0.9995 <= share < 1.0 - 1e-9 { return ">99.9%" }
+  "{(100.0 * share).to_fixed(1)}%"
+}
+
+expect [0.0, 0.00002, 0.1864, 0.99998, 1.0].map(percent)
+  == ["0.0%", "<0.1%", "18.6%", ">99.9%", "100.0%"]
+
+// A factor. It's rounded down, so that it never seems to reach a limit that it falls short of.
+pub fn times(factor: F64) -> Text {
+  if factor < 0.01 { return "<0.01×" }
+  if factor >= 10.0 { return "{factor.to_int_clamped().with_commas()}×" }
+  places = if factor < 1.0 { 2 } else { 1 }
+  step = 10.0.powi(places)
+  "{((factor * step).floor() / step).to_fixed(places)}×"
+}
+
+expect [0.004, 0.999, 2.96, 3.0, 1234.9].map(times) == ["<0.01×", "0.99×", "2.9×", "3.0×", "1,234×"]
+
+// A brightness, as a share of the bare telescope's peak, to two figures.
+pub fn scientific(brightness: Brightness) -> Text {
+  if brightness == 0 { return "0" }
+  var tenths = F64(brightness) * 10.0, exponent = -12
+  while tenths.round() >= 100.0 {
+    tenths /= 10.0
+    exponent += 1
+  }
+
+  "{(tenths.round() / 10.0).to_fixed(1)}×{power_of_ten(exponent)}"
+}
+
+expect [3, 32_400_000, 99_600_000].map(it => scientific(it))
+  == ["3.0×10⁻¹²", "3.2×10⁻⁵", "1.0×10⁻⁴"]
+
+pub table tone(verdict: Verdict) -> Literal {
+  :visible  => "success"
+  :marginal => "warning"
+  else      => "danger"
+}

@@ -1,0 +1,134 @@
+import test_tabs { BrowserTab, css, open_tab, wait }
+import ./helpers { drag_on_opening, drawn_at, enter, sky_color }
+import ./rules/models { summed_glare }
+import ./rules/patterns { Pattern }
+
+with test_tabs
+
+// The page opens with a hexagon, and a companion that's 6 arcseconds out on a bearing of 60°.
+const distance = 6.0 / 0.56723
+
+fn open_page() -> BrowserTab {
+  tab = open_tab("/")
+  wait(100ms)
+  tab
+}
+
+fn verdict(tab: BrowserTab) -> Text { tab.texts(css(".verdict strong")).join("") }
+
+fn number(tab: BrowserTab, selector: Str, attribute: Str) -> F64 {
+  tab.attribute(css(selector), attribute)?.to_float() else panic("{selector} has no {attribute}")
+}
+
+// The hexagon's chart runs from a thousandth at the top down to a millionth.
+fn charted(y: F64) -> F64 { 10.0.pow(-3.0 - 3.0 * y / 230.0) }
+
+fn charted_glares(tab: BrowserTab) -> List<F64> {
+  points = tab.attribute(css(".curve"), "points") else ""
+  points.split(' ').list().map(point => charted(point.cut(',').1?.to_float() else 0.0))
+}
+
+test "the companion starts behind a spike, and the recommended turn brings it out" {
+  tab = open_page()
+  expect verdict(tab) == "Lost in the glare"
+  expect tab.texts(css(".recommendation b")) == ["The least glare is at 145°."]
+  tab.click("Turn to 145°")
+  wait(1s)
+  expect verdict(tab) == "Clear of the glare" and tab.is_disabled("At its best")
+  expect tab.value("Rotation") == "145"
+  expect tab.attribute(css("#opening .turned"), "transform") == "rotate(-145)"
+
+  // The spike that pointed north now points to 145°.
+  expect sky_color(tab, 0.7, 145).r > 70 and sky_color(tab, 0.7, 0).r < 20
+}
+
+test "the figures and the chart agree with the sum of the cells' waves" {
+  tab = open_page()
+  hexagon = Pattern.hexagon.mask()
+  signal = 0.0001 * summed_glare(hexagon, 0.0, 0)
+  expect tab.texts(css("#chart .power")) == ["10⁻⁶", "10⁻⁵", "10⁻⁴", "10⁻³"]
+  expect (charted(number(tab, ".signal", "y1")) / signal).is_near(1.0, 0.01)
+  expect (charted(number(tab, "#chart .clear", "y")) * 3.0 / signal).is_near(1.0, 0.01)
+
+  glares = charted_glares(tab)
+  expect glares.size == 180 and glares.min() == glares[145] and number(tab, ".best", "cx") == 290.0
+  for rotation in [0, 7, 100, 145] {
+    expect (glares[rotation] / summed_glare(hexagon, distance, 60 - rotation)).is_near(1.0, 0.01)
+  }
+
+  tab.type("Rotation", "145")
+  wait(100ms)
+  least = summed_glare(hexagon, distance, 60 - 145)
+  expect tab.texts(css(".verdict p")) == [
+    "At 145°, the companion is {(signal / least).floor()}× as bright as the glare on it. "
+      + "That glare is {(least * 1e6).to_fixed(1)}×10⁻⁶ of the unmasked star's peak.",
+  ]
+}
+
+test "a companion that only just outshines its glare is on the edge" {
+  tab = open_page()
+  tab.click("No mask")
+  wait(100ms)
+  expect verdict(tab) == "On the edge of being seen"
+  expect tab.has_text(css(".recommendation"), "Turning this mask makes little difference.")
+  tab.click("Hexagon")
+  wait(100ms)
+  expect not tab.has_text(css(".recommendation"), "little difference")
+}
+
+test "the light in the image is what's let through, and the rest is sacrificed" {
+  tab = open_page()
+  tab.click("No mask")
+  wait(100ms)
+  expect tab.texts(css(".budget dd")) == ["100.0%", "100.0%", "0.0%"]
+
+  // A disc of half the diameter covers a quarter of the opening, and this one stops three quarters.
+  for choice in ["Disc", "25% light"] { tab.click(choice) }
+
+  drag_on_opening(tab, (0.0, 0.0), (32.0, 0.0))
+  wait(100ms)
+  expect tab.texts(css(".budget dd")) == ["81.2%", "81.2%", "18.8%"]
+}
+
+test "a solid card and a far companion each get an explanation, and no advice" {
+  tab = open_page()
+  expect tab.count(css(".recommendation")) == 1
+  enter(tab, "Telescope", "600")
+  enter(tab, "Separation", "8")
+  expect verdict(tab) == "The companion is too far out" and tab.count(css(".recommendation")) == 0
+  expect tab.has_text(css(".verdict"), "as far as 7.56")
+  enter(tab, "Separation", "7.56")
+  expect tab.count(css(".recommendation")) == 1
+  tab.click("Solid card")
+  wait(100ms)
+  expect verdict(tab) == "No light gets through" and tab.count(css(".recommendation")) == 0
+  expect tab.texts(css(".budget dd")) == ["0.0%", "0.0%", "100.0%"]
+}
+
+test "turning by hand stops a glide, and a glide ends at the best for the latest mask" {
+  tab = open_page()
+  tab.click("Turn to 145°")
+  wait(200ms)
+  tab.type("Rotation", "10")
+  wait(1s)
+  expect tab.value("Rotation") == "10"
+  tab.click("Turn to 145°")
+  wait(200ms)
+  tab.click("Cat's eye")
+  wait(1s)
+  expect tab.is_disabled("At its best")
+}
+
+test "pressing the chart turns the mask, and paint then lands under the pointer" {
+  tab = open_page()
+  tab.click("No mask")
+  wait(100ms)
+  tab.point_at(css("#chart"), 180.0, 50.0)
+  tab.pointer_down()
+  tab.pointer_up()
+  expect tab.value("Rotation") == "90"
+
+  // A quarter turn counterclockwise has brought the mask's top to the left.
+  drag_on_opening(tab, (-40.0, 0.0), (-40.0, 0.0))
+  expect drawn_at(tab, 64, 24) == :blocked and drawn_at(tab, 24, 64) == :clear
+}
