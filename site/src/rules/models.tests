@@ -54,3 +54,15 @@ pub fn patchwork(first: Shade, rest: [Shade]) -> Mask {
   shades = [first] + rest
   Mask.drawn(cell => shades[(cell % 128 / 5 + cell / 128 * (cell % 128) / 90) % shades.size])
 }
+
+// Reads back the cells that a template's SVG file fills.
+pub fn cells_in_file(svg: Str) -> List<Shade> {
+  var cells = List.filled(128 * 128, Shade.blocked)
+  for shade in [Shade.dark, Shade.half, Shade.pale, Shade.clear] {
+    element = svg.cut_text("<path id=\"{shade.name}\"").1 else panic("no path is {shade.name}")
+    path = element.cut_text(" d=\"").1 else panic("the path is empty")
+    fill_cells(edit cells, path.cut('"').0, shade)
+  }
+
+  cells
+}

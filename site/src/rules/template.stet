@@ -1,0 +1,93 @@
+// The template to cut a mask from. It's drawn in millimeters, from the card's top left corner.
+import ./mask { Mask, Shade, side }
+import ./runs { fill_path, runs }
+import ./sheets { border, card_size }
+import ./sky { Diameter }
+
+// The inks differ in lightness as well as hue, so that they can be told apart in black and white.
+pub table ink(shade: Shade) -> Literal {
+  :blocked => "#919191"
+  :dark    => "#a5b1de"
+  :half    => "#bfe0b8"
+  :pale    => "#fbf2b8"
+  :clear   => "#ffffff"
+}
+
+// `fills` and `cuts` are paths in cells, and `placement` is the transform that sizes and centers
+// them. The card behind them stands for the blocked cells. `arrow` marks the mask's top.
+pub data Template {
+  size: Int,
+  placement: Text,
+  fills: List<(Shade, Text)>,
+  cuts: Text,
+  cut_width: F64,
+  arrow: Text,
+}
+
+pub fn Template.of(mask: Mask, diameter: Diameter) -> Template {
+  rectangles = runs(mask)
+  size = card_size(diameter)
+
+  // This is exact, since `side` is a power of two.
+  cell = F64(diameter) / F64(side)
+  Template {
+    size,
+    placement: "translate({border} {border}) scale({cell})",
+    fills: Shade.all
+      .filter(it => it != :blocked)
+      .map(shade => (shade, fill_path(rectangles, shade))),
+    cuts: cut_path(mask),
+    cut_width: (0.15 / cell).round_to(3),
+    arrow: "M{F64(size) / 2.0} 1l3.5 7h-7z",
+  }
+}
+
+// A line along every edge that has a different shade on each side.
+fn cut_path(mask: Mask) -> Text {
+  var path = ""
+  for line in 0..=side {
+    for (from, to) in stretches(at => shade_at(mask, at, line - 1) != shade_at(mask, at, line)) {
+      path.add("M{from} {line}H{to}")
+    }
+
+    for (from, to) in stretches(at => shade_at(mask, line - 1, at) != shade_at(mask, line, at)) {
+      path.add("M{line} {from}V{to}")
+    }
+  }
+
+  path
+}
+
+// The card goes on past the grid.
+fn shade_at(mask: Mask, column: Int, row: Int) -> Shade {
+  if 0 <= column < side and 0 <= row < side { mask.at(column, row) } else { :blocked }
+}
+
+// The start and end of each stretch of a grid line along which there's an edge.
+fn stretches(has_edge: fn(Int) -> Bool) -> List<(Int, Int)> {
+  var found = List<(Int, Int)>(), from = 0
+  for at in 0..=side {
+    if at < side and has_edge(at) { continue }
+    if from < at { found.push((from, at)) }
+    from = at + 1
+  }
+
+  found
+}
+
+// The whole template as one SVG file, for a large printer or a cutting machine.
+pub fn Template.svg(self) -> Text {
+  fills =
+    @fills.map(((shade, path)) => "<path id=\"{shade.name}\" fill=\"{ink(shade)}\" d=\"{path}\"/>")
+  """
+    <svg xmlns="http://www.w3.org/2000/svg" width="{@size}mm" height="{@size}mm" viewBox="0 0 {@size} {@size}">
+    <desc>A telescope mask. Cut out what's white. This side faces into the telescope.</desc>
+    <rect id="blocked" width="{@size}" height="{@size}" fill="{ink(:blocked)}"/>
+    <g transform="{@placement}" shape-rendering="crispEdges">
+    {fills.join("\n")}
+    <path id="cuts" fill="none" stroke="#000000" stroke-width="{@cut_width}" d="{@cuts}"/>
+    </g>
+    <path id="arrow" d="{@arrow}"/>
+    </svg>
+    """
+}
