@@ -32,8 +32,16 @@
   --border: var(--line);
 }
 
+@page { margin: 10mm }
+
+/* Nothing may show behind the template's sheets, or widen them and so make the browser shrink them. */
+@media print {
+  .app:has(dialog) > :is(header, main) { display: none }
+}
+
 @media screen {
   html, body { background: var(--night) }
+  .app { max-width: 96rem; margin-inline: auto; padding: 0.75rem 1.25rem 3rem; background: none }
 }
 
 .shade-blocked { fill: var(--blocked); background: var(--blocked) }
@@ -42,7 +50,6 @@
 .shade-pale { fill: var(--pale); background: var(--pale) }
 .shade-clear { fill: var(--clear); background: var(--clear) }
 
-.app { max-width: 96rem; margin-inline: auto; padding: 0.75rem 1.25rem 3rem; background: none }
 .app > main { display: grid; grid-template-columns: minmax(0, 1fr); gap: 0.75rem }
 
 .masthead { display: flex; flex-wrap: wrap; align-items: center; gap: 0.5rem; margin-bottom: 0.5rem }
@@ -79,7 +86,7 @@
   .bench > :last-child { grid-column: 1 / -1 }
 }
 
-@media (max-width: 720px) {
+@media screen and (max-width: 720px) {
   .app { padding-inline: 0.6rem }
   .bench { grid-template-columns: minmax(0, 1fr) }
 }

@@ -3,12 +3,14 @@ import site
 import widgets/toasts
 import widgets/tooltips
 import ./state/bench
+import ./state/dialogs
 import ./views/advice { Findings }
 import ./views/commands
 import ./views/eyepiece { Eyepiece }
 import ./views/observation { Exposure, FieldChoices, Legend, Observation }
 import ./views/painter { Painter }
 import ./views/patterns_bar { PatternsBar }
+import ./views/template_dialog { TemplateDialog }
 import ./views/toolbox { Toolbox }
 
 // The transform and the pictures run several times faster as Wasm.
@@ -21,6 +23,9 @@ view Page() {
         <h1><Icon name={icons.sparkle}/>"Telescope Star Spikes"</h1>
         <p>"Try a mask before you cut it."</p>
       </hgroup>
+      <button on.click={dialogs.open(:template)}>
+        <Icon name={icons.printer}/>"Print template"
+      </button>
     </header>
     <main>
       <PatternsBar/>
@@ -63,6 +68,7 @@ view Page() {
         </section>
       </div>
     </main>
+    if dialogs.shown == :template { <TemplateDialog on.close={dialogs.close()}/> }
     <toasts.ToastList/>
     <tooltips.Tooltips/>
   </div>

@@ -74,6 +74,11 @@ fn study(mask: Mask, image: StarImage, order: Order, scale: Scale) -> Study {
   }
 }
 
+// It's none if the companion is out of reach, or no light gets through.
+pub fn Study.recommended(self) -> Rotation? {
+  if @light > 0.0 { @advice?.best } else { none }
+}
+
 // How the companion fares at one rotation. `margin` is how many times brighter it is than its
 // glare.
 pub data Reading { glare: Brightness, margin: F64, verdict: Verdict }

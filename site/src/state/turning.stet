@@ -32,5 +32,5 @@ pub action turn_to_best() {
 
 fn fresh_best() -> Rotation? {
   await until results.is_current
-  results.latest?.studies[0].advice?.best
+  results.best
 }

@@ -3,13 +3,15 @@ import widgets/shortcuts { Command }
 import ../rules/mask { Shade }
 import ../rules/stroke { Pen, Tool }
 import ../state/bench
+import ../state/dialogs
 
-pub type Action = undo | redo | cancel | use_tool(Tool) | use_shade(Shade)
+pub type Action = undo | redo | cancel | print | use_tool(Tool) | use_shade(Shade)
 
 pub const commands: List<Command<Action>> = [
   Command { id: :undo, label: "Undo", keys: "mod+z" },
   Command { id: :redo, label: "Redo", keys: "mod+shift+z" },
   Command { id: :cancel, label: "Cancel a stroke", keys: "escape" },
+  Command { id: :print, label: "Print the template", keys: "mod+p" },
   Command { id: :use_tool(:brush), label: "Brush", keys: "b" },
   Command { id: :use_tool(:strut), label: "Strut", keys: "s" },
   Command { id: :use_tool(:disc), label: "Disc", keys: "d" },
@@ -26,6 +28,7 @@ pub fn press(event: KeyEvent) {
     :undo => bench.undo_step()
     :redo => bench.redo_step()
     :cancel => bench.cancel_stroke()
+    :print => dialogs.open(:template)
     :use_tool(tool) => bench.set_pen(Pen { ..bench.pen, tool })
     :use_shade(shade) => bench.set_pen(Pen { ..bench.pen, shade })
   }

@@ -1,0 +1,78 @@
+import test_tabs { BrowserTab, css, open_tab, wait }
+import ./helpers { drag_on_opening, drawn_cells, enter }
+import ./rules/models { cells_in_file }
+
+with test_tabs
+
+const pixels_per_millimeter = 96.0 / 25.4
+
+// A mask that has every shade and no symmetry, turned so that the template has to turn it back.
+fn open_painted() -> BrowserTab {
+  tab = open_tab("/")
+  tab.click("Soft edge")
+  tab.type("Rotation", "40")
+  tab.type("Width", "9")
+  drag_on_opening(tab, (-5.0, 12.0), (60.0, -31.0))
+  wait(100ms)
+  tab
+}
+
+test "the preview, each sheet and the download all have exactly the painted cells" {
+  tab = open_painted()
+  painted = drawn_cells(tab)
+  tab.click("Print template")
+  expect drawn_cells(tab, "#card .ink") == painted
+  tab.click("Download SVG")
+  [file] = tab.downloads() else panic("one file should be downloaded")
+  expect file.name == "mask-200mm.svg" and cells_in_file(file.text()) == painted
+
+  tab.set_printing(true)
+  expect drawn_cells(tab, ".sheet:first-of-type .ink") == painted
+  expect drawn_cells(tab, ".sheet:last-of-type .ink") == painted
+  expect tab.texts(css(".sheet:last-of-type .key li"))
+    == ["Card", "Film, 25% light", "Film, 50% light", "Film, 75% light", "Cut out"]
+}
+
+test "on paper the sheets are full size, fit Letter and A4, and are all that shows" {
+  tab = open_tab("/")
+  tab.click("No mask")
+  enter(tab, "Telescope", "360")
+  tab.click("Print template")
+  expect tab.has_text(css("dialog"), "Print 4 sheets")
+    and not tab.is_visible(css(".sheet:last-of-type"))
+  tab.set_printing(true)
+  expect not tab.is_visible("Download SVG") and not tab.is_visible(css("#eyepiece"))
+  expect tab.texts(css(".sheet header span")) == [
+    "Sheet 1 of 4: row 1, column 1",
+    "Sheet 2 of 4: row 1, column 2",
+    "Sheet 3 of 4: row 2, column 1",
+    "Sheet 4 of 4: row 2, column 2",
+  ]
+  expect tab.attribute(css(".sheet:nth-of-type(2) .tile"), "viewBox") == "190 0 190 190"
+
+  opening = tab.bounding_box(css(".sheet:first-of-type .ink-clear"))
+  expect (opening.width / pixels_per_millimeter).is_near(360.0, 0.05)
+  expect (opening.height / pixels_per_millimeter).is_near(360.0, 0.05)
+  for bar in tab.bounding_boxes(css(".measure")) {
+    expect (bar.width / pixels_per_millimeter).is_near(100.0, 0.05)
+  }
+}
+
+test "the tallest sheet, with the longest key, fits between Letter's margins" {
+  tab = open_painted()
+  tab.click("Print template")
+  tab.set_printing(true)
+  expect tab.bounding_box(css(".sheet:first-of-type")).height / pixels_per_millimeter < 259.0
+}
+
+test "the template names the recommended rotation, if there is one" {
+  tab = open_tab("/")
+  wait(100ms)
+  tab.press("ctrl+p")
+  expect tab.has_text(css("dialog ol"), "Point the arrow to 145° on the sky")
+  expect tab.has_text(css(".facts"), "each cell is 1.6 mm. The mask sacrifices 18.7% of the light.")
+  tab.click("Close")
+  enter(tab, "Separation", "50")
+  tab.click("Print template")
+  expect not tab.has_text(css("dialog ol"), "Point the arrow")
+}

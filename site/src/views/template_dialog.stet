@@ -1,0 +1,79 @@
+// A preview of the template, from which it's printed or downloaded.
+import browser
+import icons { Icon }
+import widgets/dialog
+import ../rules/sheets { sheets }
+import ../rules/template { Template }
+import ../state/bench
+import ../state/results
+import ./template_sheets { Card, InkKey, PrintedSheets }
+import ./words { arcsecond_mark, millimeters, percent }
+
+// How to mount the mask. It only names a rotation that was worked out for this mask and companion.
+fn mounting() -> Text {
+  facing = "The printed side faces into the telescope."
+  best = results.best else return facing
+  companion = bench.setup.companion
+  "{facing} Point the arrow to {best}° on the sky, from north through east, for the least glare on a companion that's {companion.separation}{arcsecond_mark} away toward {companion.bearing}°."
+}
+
+pub view TemplateDialog(on.close) {
+  live diameter = bench.setup.diameter
+  live template = Template.of(bench.mask, @diameter)
+  live sheet_count = sheets(@diameter).size
+
+  fn download() {
+    Files.download(File([@template.svg()], "mask-{@diameter}mm.svg", type: "image/svg+xml"))
+  }
+
+  <dialog.Dialog class="template" aria-label="Full-size template" on.close={on.close()}>
+    <div class="preview">
+      <Preview template={@template} diameter={@diameter}/>
+      <div class="stack">
+        <h2>"Full-size template"</h2>
+        <p class="facts">
+          "The opening is {@diameter} mm across, and each cell is {millimeters(1, @diameter)}. The mask sacrifices {percent(1.0 - bench.mask.light())} of the light."
+        </p>
+        <InkKey template={@template}/>
+        <ol>
+          <li>
+            "Print {@sheet_count.with_noun("sheet", "sheets")} of A4 or Letter at 100%, and measure the 100 mm bar."
+          </li>
+          if @sheet_count > 1 {
+            <li>"Trim the sheets at the dashed lines, and tape them edge to edge."</li>
+          }
+          <li>"Glue the template to card, and cut along the black lines."</li>
+          <li>{mounting()}</li>
+        </ol>
+        <div class="row">
+          <button class="primary" autofocus on.click={Window.print()}>
+            <Icon name={icons.printer}/>"Print"
+          </button>
+          <button on.click={download()}><Icon name={icons.download}/>"Download SVG"</button>
+          <button class="ghost" on.click={on.close()}>"Close"</button>
+        </div>
+      </div>
+    </div>
+    <PrintedSheets template={@template} diameter={@diameter} mounting={mounting()}/>
+  </dialog.Dialog>
+}
+
+view Preview(template: Template, diameter: Int) {
+  <svg
+    id="card"
+    viewBox="0 0 {template.size} {template.size}"
+    role="img"
+    aria-label="The template, and how it's divided among sheets"
+  >
+    <Card template={template}/>
+    for index, sheet in sheets(diameter) key index {
+      <rect
+        class="seam"
+        x={sheet.column.from}
+        y={sheet.row.from}
+        width={sheet.column.length()}
+        height={sheet.row.length()}
+      />
+    }
+  </svg>
+}
