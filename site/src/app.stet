@@ -7,6 +7,7 @@ import ./state/dialogs
 import ./views/advice { Findings }
 import ./views/commands
 import ./views/eyepiece { Eyepiece }
+import ./views/loose_warning { LooseWarning }
 import ./views/observation { Exposure, FieldChoices, Legend, Observation }
 import ./views/painter { Painter }
 import ./views/patterns_bar { PatternsBar }
@@ -54,6 +55,7 @@ view Page() {
           </header>
           <Painter/>
           <Toolbox/>
+          <LooseWarning/>
         </section>
         <section class="panel">
           <header><h2>"Place the companion"</h2><FieldChoices/></header>

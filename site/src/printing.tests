@@ -76,3 +76,16 @@ test "the template names the recommended rotation, if there is one" {
   tab.click("Print template")
   expect not tab.has_text(css("dialog ol"), "Point the arrow")
 }
+
+test "a piece that nothing holds is pointed out, until a strut joins it to the rim" {
+  tab = open_tab("/")
+  tab.click("Disc")
+  drag_on_opening(tab, (0.0, 0.0), (10.0, 0.0))
+  expect tab.texts(css(".loose")) == ["1 piece would fall out. Add a strut to the rim."]
+  tab.click("Print template")
+  expect tab.count(css("dialog .loose")) == 1
+  tab.click("Close")
+  tab.click("Strut")
+  drag_on_opening(tab, (0.0, 0.0), (0.0, -60.0))
+  expect tab.count(css(".loose")) == 0
+}

@@ -48,13 +48,13 @@ fn is_in_hexagon(point: Point, apothem: F64) -> Bool {
 }
 
 fn segments() -> Mask {
-  pitch = 25.0
+  pitch = 24.0
   centers = [0, 60, 120, 180, 240, 300].flat_map(degrees => [
     Point.polar(pitch, degrees),
     Point.polar(2.0 * pitch, degrees),
     Point.polar(3.0.sqrt() * pitch, degrees + 30),
   ])
-  cut_out(point => centers.any(center => is_in_hexagon(point.minus(center), pitch / 2.0 - 0.6)))
+  cut_out(point => centers.any(center => is_in_hexagon(point.minus(center), pitch / 2.0 - 0.8)))
 }
 
 table soft_step(radius: Int) -> Shade {

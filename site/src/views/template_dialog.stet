@@ -6,6 +6,7 @@ import ../rules/sheets { sheets }
 import ../rules/template { Template }
 import ../state/bench
 import ../state/results
+import ./loose_warning { LooseWarning }
 import ./template_sheets { Card, InkKey, PrintedSheets }
 import ./words { arcsecond_mark, millimeters, percent }
 
@@ -34,6 +35,7 @@ pub view TemplateDialog(on.close) {
         <p class="facts">
           "The opening is {@diameter} mm across, and each cell is {millimeters(1, @diameter)}. The mask sacrifices {percent(1.0 - bench.mask.light())} of the light."
         </p>
+        <LooseWarning/>
         <InkKey template={@template}/>
         <ol>
           <li>
