@@ -1,4 +1,5 @@
 // Everything about an observation but the mask.
+import json { Json }
 import ./picture { Field }
 import ./scale { Depth }
 import ./sky { Companion, Diameter, Place, Rotation, farthest, resolution }
@@ -10,6 +11,8 @@ pub data Setup {
   field: Field = :middle,
   depth: Depth = 6,
 }
+
+pub Setup is Json
 
 pub fn Setup.place(self) -> Place? { @companion.place(@diameter) }
 

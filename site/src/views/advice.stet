@@ -21,6 +21,8 @@ pub view Findings() {
     <LightBudget study={study}/>
   } else if results.has_failed {
     <Notice title="The star image couldn't be worked out">"Reload the page to try again."</Notice>
+  } else {
+    <Notice title="Gathering light…">"The star image is being worked out."</Notice>
   }
 }
 

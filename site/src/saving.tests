@@ -1,0 +1,47 @@
+import test_tabs { css, open_tab, wait }
+import ./helpers { drag_on_opening, drawn_at, drawn_cells, enter }
+import ./rules/patterns { Pattern }
+
+with test_tabs
+
+test "the mask and the observation outlast a reload" {
+  tab = open_tab("/")
+  drag_on_opening(tab, (0.0, 0.0), (50.0, 30.0))
+  enter(tab, "Telescope", "150")
+  enter(tab, "Separation", "7.25")
+  tab.type("Rotation", "33")
+  painted = drawn_cells(tab)
+  tab.reload()
+  expect drawn_cells(tab) == painted and painted != Pattern.hexagon.mask().cells
+  expect ["Telescope", "Separation", "Rotation"].map(it => tab.value(it)) == ["150", "7.25", "33"]
+}
+
+test "Undo can't erase what another tab has painted" {
+  first = open_tab("/")
+  first.click("No mask")
+  expect first.is_enabled("Undo")
+  second = open_tab("/")
+  second.click("Cat's eye")
+  wait(100ms)
+  expect drawn_cells(first) == Pattern.cats_eye.mask().cells and first.is_disabled("Undo")
+}
+
+test "damaged saves give way to the opening scene" {
+  tab = open_tab("/")
+  tab.store(:local, "mask", `"0123"`)
+  tab.store(:local, "setup", `{"diameter": 0, "rotation": 999}`)
+  tab.reload()
+  wait(100ms)
+  expect drawn_cells(tab) == Pattern.hexagon.mask().cells and tab.value("Telescope") == "200"
+  expect tab.is_visible("Lost in the glare")
+}
+
+test "painting still works when the browser can't save" {
+  tab = open_tab("/")
+  tab.set_storage_full(true)
+  drag_on_opening(tab, (0.0, 0.0), (30.0, 0.0))
+  drag_on_opening(tab, (0.0, 0.0), (0.0, 30.0))
+  tab.type("Rotation", "33")
+  expect drawn_at(tab, 80, 64) == :blocked and drawn_at(tab, 64, 80) == :blocked
+  expect tab.value("Rotation") == "33"
+}
