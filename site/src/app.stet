@@ -6,6 +6,7 @@ import ./state/bench
 import ./state/dialogs
 import ./views/advice { Findings }
 import ./views/commands
+import ./views/comparison { Comparison }
 import ./views/eyepiece { Eyepiece }
 import ./views/loose_warning { LooseWarning }
 import ./views/observation { Exposure, FieldChoices, Legend, Observation }
@@ -69,6 +70,7 @@ view Page() {
           <Findings/>
         </section>
       </div>
+      <Comparison/>
     </main>
     if dialogs.shown == :template { <TemplateDialog on.close={dialogs.close()}/> }
     <toasts.ToastList/>

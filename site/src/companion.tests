@@ -15,7 +15,7 @@ test "the companion is dragged to a place, and stays where it's let go" {
 
   // Half of the field is 12 λ/D, each of which is 0.567 arcseconds at 200 mm. East is to the left.
   expect position(tab) == ("6.81", "90")
-  expect (tab.attribute(css(".companion"), "cx")?.to_float() else 0.0).is_near(-50.0, 0.1)
+  expect (tab.attribute(css("#sky .companion"), "cx")?.to_float() else 0.0).is_near(-50.0, 0.1)
 }
 
 test "the arrow keys move the companion round the star and away from it" {
@@ -50,7 +50,7 @@ test "the field widens for a far companion, and the ruler follows" {
 
 test "an entry that makes no sense is turned down, with the reason" {
   tab = open_tab("/")
-  before = tab.attribute(css(".companion"), "cx")
+  before = tab.attribute(css("#sky .companion"), "cx")
   (field, entry, was, reason) = each(
     ("Telescope", "49", "200", "Enter a diameter from 50 to 600 mm."),
     ("Separation", "0", "6", "Enter a separation from 0.1 to 99 arcseconds."),
@@ -59,7 +59,7 @@ test "an entry that makes no sense is turned down, with the reason" {
   )
   enter(tab, field, entry)
   expect tab.is_visible(reason)
-  expect tab.value(field) == was and tab.attribute(css(".companion"), "cx") == before
+  expect tab.value(field) == was and tab.attribute(css("#sky .companion"), "cx") == before
 }
 
 test "a longer exposure brings out faint light, and the legend grows to match" {

@@ -3,4 +3,5 @@
 text { fill: var(--muted-foreground); font-size: 6px; text-anchor: middle }
 text.ruler { text-anchor: end }
 .rule { fill: none; stroke: var(--muted-foreground); stroke-width: 0.6 }
-.companion { fill: transparent; stroke: var(--amber); stroke-width: 0.7; cursor: grab }
+.companion { fill: transparent; stroke: var(--amber); stroke-width: 0.7 }
+#sky .companion { cursor: grab }

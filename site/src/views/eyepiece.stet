@@ -49,11 +49,17 @@ view Marks() {
     <text x="-74.5" y="-90">"N"</text>
     <text x="-92" y="-72">"E"</text>
     <Ruler setup={@setup}/>
-    if @setup.distance() <= @setup.field.radius {
-      at = Point.polar(@setup.distance() * radius / @setup.field.radius, @setup.companion.bearing)
-      <circle class="companion" cx={at.x} cy={at.y} r={4.0 + 1.1 * radius / @setup.field.radius}/>
-    }
+    <CompanionRing setup={@setup}/>
   </svg>
+}
+
+pub view CompanionRing(setup: Setup) {
+  per_unit = radius / setup.field.radius
+  at = Point.polar(setup.distance() * per_unit, setup.companion.bearing)
+
+  if setup.distance() <= setup.field.radius {
+    <circle class="companion" cx={at.x} cy={at.y} r={4.0 + 1.1 * per_unit}/>
+  }
 }
 
 // A bar that's a round number of arcseconds long.

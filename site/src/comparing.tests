@@ -1,0 +1,89 @@
+import test_tabs { BrowserTab, css, open_tab, wait }
+import ./helpers { drag_on_opening, drawn_cells, enter, sky_color }
+import ./rules/patterns { Pattern }
+
+with test_tabs
+
+fn keep(tab: BrowserTab, pattern: Str) {
+  tab.click(pattern)
+  tab.click("Keep")
+  wait(100ms)
+}
+
+fn red_in_entry(tab: BrowserTab, number: Int, share: F64, degrees: Int) -> Int {
+  sky_color(tab, share, degrees, picture: ".entry:nth-of-type({number}) canvas").r
+}
+
+test "each entry has its own figures, at its own best rotation" {
+  tab = open_tab("/")
+  keep(tab, "Hexagon")
+  tab.click("Solid card")
+  wait(100ms)
+  expect tab.texts(css(".entry strong"))
+    == ["On the edge of being seen", "Clear of the glare", "No light gets through"]
+  expect tab.texts(css(".entry:nth-of-type(2) dd")) == ["145°", "2.8×10⁻⁶", "15×", "18.7%"]
+  expect tab.texts(css(".entry:nth-of-type(3) dd")) == ["100.0%"]
+  expect red_in_entry(tab, 2, 0.7, 145) > 70 and red_in_entry(tab, 2, 0.7, 0) < 20
+
+  // The kept mask follows the companion.
+  enter(tab, "Direction", "70")
+  expect tab.texts(css(".entry:nth-of-type(2) dd")) == ["155°", "2.8×10⁻⁶", "15×", "18.7%"]
+}
+
+test "a filter's picture is dimmer than the bare one by just its loss, at every exposure" {
+  tab = open_tab("/")
+  for choice in ["No mask", "Disc", "25% light"] { tab.click(choice) }
+
+  drag_on_opening(tab, (0.0, 0.0), (70.0, 0.0))
+  tab.click("Keep")
+
+  // A quarter of the light is 0.602 of a factor of ten, out of five and then of seven.
+  for (exposure, levels) in [("6", 30.7), ("8", 21.9)] {
+    tab.type("Exposure", exposure)
+    wait(100ms)
+    dimmed = red_in_entry(tab, 2, 0.25, 200)
+    expect F64(red_in_entry(tab, 1, 0.25, 200) - dimmed).is_near(levels, 1.5)
+    expect (sky_color(tab, 0.25, 200).r - dimmed).abs() <= 3
+  }
+}
+
+test "a kept mask can be renamed and edited, and outlasts a reload" {
+  tab = open_tab("/")
+  keep(tab, "Cat's eye")
+  expect not tab.is_visible("Keep")
+  drag_on_opening(tab, (0.0, 0.0), (30.0, 0.0))
+  tab.click("Keep")
+  enter(tab, "Name of Mask 1", " For Sirius ")
+  enter(tab, "Name of Cat's eye", "  ")
+  tab.reload()
+  expect tab.value("Name of For Sirius") == "For Sirius"
+  tab.click("Edit Cat's eye")
+  expect drawn_cells(tab) == Pattern.cats_eye.mask().cells
+}
+
+test "a removed mask can be put back in its place, but never twice" {
+  tab = open_tab("/")
+  keep(tab, "Hexagon")
+  keep(tab, "Segments")
+  tab.click("Remove Hexagon")
+  expect tab.count(css(".entry input")) == 1
+  tab.click("Put back")
+  expect tab.value(css(".entry:nth-of-type(2) input")) == "Hexagon"
+
+  tab.click("Remove Segments")
+  tab.click("Keep")
+  tab.click("Put back")
+  expect tab.count(css(".entry input")) == 2
+}
+
+test "two tabs keep masks on one shelf, which says when it's full" {
+  set_time_limit(120s)
+  tabs = [open_tab("/"), open_tab("/")]
+  for at, pattern in Pattern.all[1..] { keep(tabs[at % 2], pattern.label) }
+
+  tabs[0].click("Clear")
+  drag_on_opening(tabs[0], (0.0, 0.0), (30.0, 0.0))
+  tabs[0].click("Keep")
+  expect tabs[0].is_visible("Up to 8 masks can be kept. Remove one first.")
+  expect tabs.map(tab => tab.count(css(".entry input"))) == [8, 8]
+}
