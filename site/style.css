@@ -12,7 +12,7 @@
   --teal: #6fe0cf;
 
   /* The opening and the star image shrink on a short screen, to keep their controls in sight. */
-  --round-width: max(20rem, 100dvh - 28rem);
+  --round-width: max(25rem, 100dvh - 28rem);
 
   /* The mask's shades run from cardboard to open sky. */
   --blocked: #4b3a2a;
@@ -50,6 +50,8 @@
 .shade-pale { fill: var(--pale); background: var(--pale) }
 .shade-clear { fill: var(--clear); background: var(--clear) }
 
+.hint { margin: 0; font-size: 0.9rem }
+.caveat { margin: 0; text-align: center }
 .app > main { display: grid; grid-template-columns: minmax(0, 1fr); gap: 0.75rem }
 
 .masthead { display: flex; flex-wrap: wrap; align-items: center; gap: 0.5rem; margin-bottom: 0.5rem }
@@ -61,6 +63,7 @@
 .bench { display: grid; grid-template-columns: repeat(3, minmax(0, 1fr)); gap: 0.75rem; counter-reset: step }
 
 .panel {
+  position: relative;
   display: flex;
   flex-direction: column;
   gap: 0.75rem;
@@ -88,5 +91,7 @@
 
 @media screen and (max-width: 720px) {
   .app { padding-inline: 0.6rem }
+  .masthead > button { flex: 1 }
+  .panel { padding-inline: 0.7rem }
   .bench { grid-template-columns: minmax(0, 1fr) }
 }

@@ -7,7 +7,8 @@ import ./state/dialogs
 import ./views/advice { Findings }
 import ./views/commands
 import ./views/comparison { Comparison }
-import ./views/eyepiece { Eyepiece }
+import ./views/eyepiece { Eyepiece, Peek }
+import ./views/help { HelpDialog }
 import ./views/loose_warning { LooseWarning }
 import ./views/observation { Exposure, FieldChoices, Legend, Observation }
 import ./views/painter { Painter }
@@ -20,60 +21,87 @@ const config = site.Config { base: "./", wasm: ["site/src/rules/darkroom"] }
 
 view Page() {
   <div class="app dark" on.keydown={commands.press(event)}>
-    <header class="masthead">
-      <hgroup>
-        <h1><Icon name={icons.sparkle}/>"Telescope Star Spikes"</h1>
-        <p>"Try a mask before you cut it."</p>
-      </hgroup>
-      <button on.click={dialogs.open(:template)}>
-        <Icon name={icons.printer}/>"Print template"
-      </button>
-    </header>
+    <Masthead/>
     <main>
       <PatternsBar/>
       <div id="bench" class="bench">
-        <section class="panel">
-          <header>
-            <h2>"Paint the opening"</h2>
-            <button
-              class="ghost icon"
-              aria-label="Undo"
-              data-tip="Undo"
-              disabled={not bench.can_undo}
-              on.click={bench.undo_step()}
-            >
-              <Icon name={icons.undo_2}/>
-            </button>
-            <button
-              class="ghost icon"
-              aria-label="Redo"
-              data-tip="Redo"
-              disabled={not bench.can_redo}
-              on.click={bench.redo_step()}
-            >
-              <Icon name={icons.redo_2}/>
-            </button>
-          </header>
-          <Painter/>
-          <Toolbox/>
-          <LooseWarning/>
-        </section>
-        <section class="panel">
-          <header><h2>"Place the companion"</h2><FieldChoices/></header>
-          <Eyepiece/>
-          <Legend depth={bench.setup.depth}/>
-          <Exposure/>
-          <Observation/>
-        </section>
-        <section class="panel">
-          <header><h2>"Turn the mask"</h2></header>
-          <Findings/>
-        </section>
+        <PaintPanel/>
+        <CompanionPanel/>
+        <TurnPanel/>
       </div>
       <Comparison/>
+      <p class="muted caveat">
+        "These figures are for perfect optics and still air. Everything that's painted turns together, struts included."
+      </p>
     </main>
     if dialogs.shown == :template { <TemplateDialog on.close={dialogs.close()}/> }
+    if dialogs.shown == :help { <HelpDialog on.close={dialogs.close()}/> }
     <toasts.ToastList/>
     <tooltips.Tooltips/>
   </div>
+}
+
+view Masthead() {
+  <header class="masthead">
+    <hgroup>
+      <h1><Icon name={icons.sparkle}/>"Telescope Star Spikes"</h1>
+      <p>"Try a cardboard mask before you cut it, and bring a faint companion out of the glare."</p>
+    </hgroup>
+    <button class="ghost" on.click={dialogs.open(:help)}>
+      <Icon name={icons.info}/>"How it works"
+    </button>
+    <button on.click={dialogs.open(:template)}>
+      <Icon name={icons.printer}/>"Print template"
+    </button>
+  </header>
+}
+
+view PaintPanel() {
+  <section class="panel">
+    <header>
+      <h2>"Paint the opening"</h2>
+      <button
+        class="ghost icon"
+        aria-label="Undo"
+        data-tip="Undo"
+        disabled={not bench.can_undo}
+        on.click={bench.undo_step()}
+      >
+        <Icon name={icons.undo_2}/>
+      </button>
+      <button
+        class="ghost icon"
+        aria-label="Redo"
+        data-tip="Redo"
+        disabled={not bench.can_redo}
+        on.click={bench.redo_step()}
+      >
+        <Icon name={icons.redo_2}/>
+      </button>
+    </header>
+    <Painter/>
+    <Peek/>
+    <Toolbox/>
+    <p class="muted hint">{bench.pen.tool.hint}</p>
+    <LooseWarning/>
+  </section>
+}
+
+view CompanionPanel() {
+  <section class="panel">
+    <header><h2>"Place the companion"</h2><FieldChoices/></header>
+    <Eyepiece/>
+    <Legend depth={bench.setup.depth}/>
+    <Exposure/>
+    <Observation/>
+    <p class="muted hint">"The ring marks the companion. Drag it anywhere in the image."</p>
+  </section>
+}
+
+view TurnPanel() {
+  <section class="panel">
+    <header><h2>"Turn the mask"</h2></header>
+    <Findings/>
+    <Peek/>
+  </section>
 }

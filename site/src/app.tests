@@ -22,3 +22,29 @@ test "the star's center is white through the bare telescope, and black through a
   wait(1s)
   expect sky_color(tab, 0.0, 0).g == 0
 }
+
+test "help opens by its button or its key, and Escape closes it" {
+  tab = open_tab("/")
+  tab.click("How it works")
+  expect tab.is_visible("What's left out")
+  tab.press("escape")
+  expect not tab.is_visible("What's left out")
+  tab.press("?")
+  expect tab.is_visible("What's left out")
+}
+
+test "the page fits a phone, and shows the star beside the mask there" {
+  tab = open_tab("/")
+  tab.click("Keep")
+  wait(100ms)
+  expect not tab.is_visible(css(".panel:first-child .peek"))
+  tab.resize(360, 740)
+  expect not tab.overflows_horizontally(css("html"))
+  expect tab.is_visible(css(".panel:first-child .peek"))
+}
+
+test "random clicking and typing never breaks the page" {
+  set_time_limit(120s)
+  tab = open_tab("/")
+  tab.run_random_steps(60)
+}

@@ -16,3 +16,9 @@ dl > :last-child { text-align: end }
 dt { font-size: 0.85rem; font-weight: normal }
 dd { margin: 0; font-size: 1.35rem; font-variant-numeric: tabular-nums }
 .sacrificed { color: var(--amber) }
+
+/* This leaves room for the small star image. */
+@media (max-width: 720px) {
+  .verdict { min-height: 7rem; padding-inline-end: 5rem }
+  .verdict strong { font-size: 1.4rem }
+}

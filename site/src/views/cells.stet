@@ -15,7 +15,7 @@ pub view Cells(mask: Mask) {
 }
 
 pub view Thumbnail(mask: Mask, rotation: Int = 0) {
-  <svg class="thumbnail" viewBox="-68 -68 136 136" aria-hidden="true">
-    <g transform="rotate({-rotation})"><Cells mask={mask}/></g>
+  <svg class="thumbnail" viewBox="-68 -68 136 136" aria-hidden="true" style.rotate="{-rotation}deg">
+    <Cells mask={mask}/>
   </svg>
 }

@@ -5,7 +5,7 @@ import ../rules/stroke { Pen, Tool }
 import ../state/bench
 import ../state/dialogs
 
-pub type Action = undo | redo | cancel | print | use_tool(Tool) | use_shade(Shade)
+pub type Action = undo | redo | cancel | print | help | use_tool(Tool) | use_shade(Shade)
 
 pub const commands: List<Command<Action>> = [
   Command { id: :undo, label: "Undo", keys: "mod+z" },
@@ -18,6 +18,7 @@ pub const commands: List<Command<Action>> = [
   Command { id: :use_tool(:ring), label: "Ring", keys: "r" },
   Command { id: :use_shade(:blocked), label: "Paint blocked", keys: "x" },
   Command { id: :use_shade(:clear), label: "Paint clear", keys: "c" },
+  Command { id: :help, label: "Show this help", keys: "?" },
 ]
 
 var listener = shortcuts.Listener()
@@ -29,6 +30,7 @@ pub fn press(event: KeyEvent) {
     :redo => bench.redo_step()
     :cancel => bench.cancel_stroke()
     :print => dialogs.open(:template)
+    :help => dialogs.open(:help)
     :use_tool(tool) => bench.set_pen(Pen { ..bench.pen, tool })
     :use_shade(shade) => bench.set_pen(Pen { ..bench.pen, shade })
   }

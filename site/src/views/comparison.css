@@ -10,7 +10,7 @@ li { margin: 0; padding: 0.5rem 0.75rem 0.75rem; border: 1px solid var(--line); 
 h3, input { flex: 1; min-width: 0; margin: 0; font-size: 1rem; font-weight: 600 }
 input { margin-inline-start: -0.4rem; padding-inline: 0.4rem }
 input:not(:hover, :focus) { border-color: transparent; background: none; box-shadow: none }
-.hint { display: grid; place-content: center; padding: 2rem; border-style: dashed; color: var(--muted-foreground); text-align: center }
+.vacancy { display: grid; place-content: center; padding: 2rem; border-style: dashed; color: var(--muted-foreground); text-align: center }
 
 .portrait { position: relative; aspect-ratio: 1 }
 .marks { position: absolute; inset: 0; width: 100%; height: 100% }
@@ -19,3 +19,10 @@ input:not(:hover, :focus) { border-color: transparent; background: none; box-sha
 dl { display: grid; grid-template-columns: 1fr auto; gap: 0.1rem 0.5rem; margin: 0 }
 dt { margin: 0; color: var(--muted-foreground); font-weight: normal }
 dd { margin: 0; text-align: end; font-variant-numeric: tabular-nums }
+
+@media (max-width: 560px) {
+  ul { grid-template-columns: repeat(2, minmax(0, 1fr)); gap: 0.4rem }
+  li { padding-inline: 0.5rem }
+  dl { display: block }
+  dd { margin-bottom: 0.25rem; text-align: start }
+}

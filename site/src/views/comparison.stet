@@ -34,7 +34,7 @@ pub view Comparison() {
         </Entry>
       }
       if shelf.kept.is_empty() {
-        <li class="hint">"Keep a mask, and it stays here while you paint the next."</li>
+        <li class="vacancy">"Keep a mask, and it stays here while you paint the next."</li>
       }
     </ul>
   </section>

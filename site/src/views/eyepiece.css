@@ -5,3 +5,9 @@ text.ruler { text-anchor: end }
 .rule { fill: none; stroke: var(--muted-foreground); stroke-width: 0.6 }
 .companion { fill: transparent; stroke: var(--amber); stroke-width: 0.7 }
 #sky .companion { cursor: grab }
+
+.peek { display: none; position: absolute; top: 3.25rem; right: 0.5rem; width: 4.75rem; pointer-events: none }
+
+@media (max-width: 720px) {
+  .peek { display: block }
+}

@@ -86,3 +86,12 @@ fn nudge(event: KeyEvent) {
   distance = setup.distance() - F64(down * step) / 4.0
   bench.set_setup(setup.with_companion_at(distance, setup.companion.bearing - right * step))
 }
+
+// A small copy of the star image, for a phone, where the large one is out of sight.
+pub view Peek() {
+  if results.latest is some(latest) {
+    <div class="peek" aria-hidden="true">
+      <Photo pixels={latest.studies[0].pixels} width={latest.order.width} label=""/>
+    </div>
+  }
+}

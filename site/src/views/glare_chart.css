@@ -1,5 +1,5 @@
 figure { margin: 0 }
-svg { display: block; width: 100%; max-width: 36rem; margin-inline: auto; cursor: ew-resize; touch-action: pan-y; user-select: none }
+svg { display: block; width: 100%; max-width: 30rem; margin-inline: auto; cursor: ew-resize; touch-action: pan-y; user-select: none }
 text { fill: var(--muted-foreground); font-size: 11px; text-anchor: middle }
 text.power { text-anchor: end }
 .grid { stroke: var(--line) }

@@ -14,7 +14,6 @@ pub view Toolbox() {
       for tool in Tool.all {
         <button
           aria-pressed={@pen.tool == tool}
-          data-tip={tool.hint}
           on.click={bench.set_pen(Pen { ..@pen, tool })}
         >
           <ToolIcon tool={tool}/>

@@ -1,0 +1,40 @@
+import widgets/dialog
+import widgets/shortcuts
+import ./commands { commands }
+
+pub view HelpDialog(on.close) {
+  <dialog.Dialog class="help" aria-label="How it works" on.close={on.close()}>
+    <h2 tabindex="-1" autofocus>"How it works"</h2>
+    <p>
+      "Starlight bends at every edge of a telescope's opening. A round edge makes rings, and a straight one makes a spike at right angles to itself. A mask can't get rid of that light, but it can sweep it away from a faint companion."
+    </p>
+    <h3>"What's worked out"</h3>
+    <ul>
+      <li>
+        "The opening is 128 cells across. Its Fourier transform gives the star's image, in seven colors from 460 to 640 nm."
+      </li>
+      <li>
+        "Glare is the star's light on a spot as wide as the companion's own image. A companion that's 3× as bright as that counts as clear, and one that's fainter than it as lost."
+      </li>
+      <li>"Every whole degree from 0 to 179 is tried. Another half turn gives the same image."</li>
+      <li>
+        "The mask is drawn as you'd see it from inside the telescope, with north up and east to the left."
+      </li>
+    </ul>
+    <h3>"What's left out"</h3>
+    <ul>
+      <li>
+        "The optics are perfect and the air is still. A real night adds glare, so use the figures to compare masks."
+      </li>
+      <li>
+        "Everything that you paint turns together. If you paint your telescope's own struts, turn its tube along with the mask."
+      </li>
+    </ul>
+    <h3>"Keys"</h3>
+    <p>
+      "The arrows move the pen on the opening, and the companion on the sky. Shift makes them faster. Space begins and ends a stroke."
+    </p>
+    <shortcuts.Sheet commands={commands}/>
+    <button on.click={on.close()}>"Close"</button>
+  </dialog.Dialog>
+}
