@@ -2,6 +2,8 @@ import ./brightness { to_share }
 import ./mask { Mask }
 import ./models { summed_glare }
 import ./painting { Shape, painted }
+import ./patterns { Pattern }
+import ./search { Sweep }
 
 // One strut, off center, and a shaded patch. No mirror or turn leaves this mask the same.
 fn lopsided() -> Mask {
@@ -37,5 +39,17 @@ test "the farthest place can be measured in every direction" {
   image = StarImage.of(lopsided())
   for bearing in 0..360 {
     expect glare(image, Place { distance: farthest, bearing }, 0) > 0
+  }
+}
+
+test "glare is as close in the dark wedges that a good mask leaves" {
+  set_time_limit(120s)
+  mask = Pattern.all[each(0..8)].mask()
+  image = StarImage.of(mask)
+  for distance in [1.3, 4.0, 10.6, 23.0, 39.0] {
+    place = Place { distance, bearing: 60 }
+    best = Sweep.of(image, place).best
+    measured = to_share(glare(image, place, best))
+    expect (measured / summed_glare(mask, distance, 60 - best)).is_near(1.0, 0.01)
   }
 }
