@@ -89,3 +89,21 @@ test "a piece that nothing holds is pointed out, until a strut joins it to the r
   drag_on_opening(tab, (0.0, 0.0), (0.0, -60.0))
   expect tab.count(css(".loose")) == 0
 }
+
+test "a template that's opened at once never names the last mask's rotation" {
+  tab = open_tab("/")
+  wait(100ms)
+  tab.click("Cat's eye")
+  tab.click("Print template")
+  expect not tab.has_text(css("dialog ol"), "145°")
+  wait(100ms)
+  expect tab.has_text(css("dialog ol"), "Point the arrow to 148°")
+}
+
+test "the template keeps its advice while the mask is gliding" {
+  tab = open_tab("/")
+  wait(100ms)
+  tab.click("Turn to 145°")
+  tab.click("Print template")
+  always(() => tab.has_text(css("dialog ol"), "Point the arrow to 145°"), () => wait(100ms))
+}
