@@ -54,13 +54,39 @@
 .caveat { margin: 0; text-align: center }
 .app > main { display: grid; grid-template-columns: minmax(0, 1fr); gap: 0.75rem }
 
-.masthead { display: flex; flex-wrap: wrap; align-items: center; gap: 0.5rem; margin-bottom: 0.5rem }
-.masthead hgroup { display: flex; flex-wrap: wrap; align-items: baseline; gap: 0 1rem; margin-inline-end: auto }
+.masthead {
+  display: flex;
+  flex-wrap: wrap;
+  align-items: center;
+  gap: 0.5rem;
+  margin-bottom: 0.5rem;
+}
+
+.masthead hgroup {
+  display: flex;
+  flex-wrap: wrap;
+  align-items: baseline;
+  gap: 0 1rem;
+  margin-inline-end: auto;
+}
+
 .masthead h1 { font: 500 1.6rem/1.3 Georgia, "Times New Roman", serif }
-.masthead h1 svg { display: inline; margin-inline-end: 0.5rem; color: var(--amber); fill: currentColor }
+
+.masthead h1 svg {
+  display: inline;
+  margin-inline-end: 0.5rem;
+  color: var(--amber);
+  fill: currentColor;
+}
+
 .masthead p { margin: 0 }
 
-.bench { display: grid; grid-template-columns: repeat(3, minmax(0, 1fr)); gap: 0.75rem; counter-reset: step }
+.bench {
+  display: grid;
+  grid-template-columns: repeat(3, minmax(0, 1fr));
+  gap: 0.75rem;
+  counter-reset: step;
+}
 
 .panel {
   position: relative;
@@ -73,12 +99,33 @@
   background: var(--panel);
 }
 
-.panel > header { display: flex; flex-wrap: wrap; align-items: center; gap: 0.25rem; min-height: 2rem }
+.panel > header {
+  display: flex;
+  flex-wrap: wrap;
+  align-items: center;
+  gap: 0.25rem;
+  min-height: 2rem;
+}
+
 .panel h2 { margin: 0 auto 0 0; font-size: 1.05rem }
-.bench h2::before { counter-increment: step; content: counter(step); margin-inline-end: 0.6rem; color: var(--amber) }
+
+.bench h2::before {
+  counter-increment: step;
+  content: counter(step);
+  margin-inline-end: 0.6rem;
+  color: var(--amber);
+}
 
 /* A slider between its name and its value. */
-.slider { display: grid; grid-template-columns: 4.5rem minmax(0, 1fr) 4.25rem; align-items: center; gap: 0.5rem; margin: 0; font-weight: normal }
+.slider {
+  display: grid;
+  grid-template-columns: 4.5rem minmax(0, 1fr) 4.25rem;
+  align-items: center;
+  gap: 0.5rem;
+  margin: 0;
+  font-weight: normal;
+}
+
 .slider > * { grid-column: auto }
 .slider > span { color: var(--muted-foreground) }
 .slider input { width: 100% }

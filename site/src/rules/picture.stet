@@ -107,6 +107,7 @@ pub proof fn pictures_share_a_scale(a: Shot, b: Shot, channel: Channel, scale: S
       or first[4 * a.pixel + channel] <= second[4 * b.pixel + channel]
   }
 
+  // Both pictures get their levels from the one scale, which only rises.
   prove every less: Brightness {
     every more: Brightness {
       less > more or scale.level(channel, less) <= scale.level(channel, more)

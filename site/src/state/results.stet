@@ -13,7 +13,9 @@ pub live is_current = @work.is_current
 
 // The recommended rotation, unless it's out of date or there's nothing to recommend. Turning the
 // mask doesn't put it out of date.
-pub live best: Rotation? = if @latest is some(latest) and latest.order.masks == [bench.digits] and latest.order.setup.place() == bench.setup.place() {
+pub live best: Rotation? = if @latest is some(latest)
+    and latest.order.masks == [bench.digits]
+    and latest.order.setup.place() == bench.setup.place() {
   latest.studies[0].recommended()
 } else {
   none

@@ -1,5 +1,15 @@
 figure { margin: 0 }
-svg { display: block; width: 100%; max-width: 30rem; margin-inline: auto; cursor: ew-resize; touch-action: pan-y; user-select: none }
+
+svg {
+  display: block;
+  width: 100%;
+  max-width: 30rem;
+  margin-inline: auto;
+  cursor: ew-resize;
+  touch-action: pan-y;
+  user-select: none;
+}
+
 text { fill: var(--muted-foreground); font-size: 11px; text-anchor: middle }
 text.power { text-anchor: end }
 .grid { stroke: var(--line) }
@@ -9,8 +19,24 @@ text.power { text-anchor: end }
 .best { fill: none; stroke: var(--teal); stroke-width: 1.8 }
 .now { fill: var(--amber); stroke: var(--amber) }
 
-figcaption { display: flex; flex-wrap: wrap; justify-content: center; gap: 0 1rem; margin: 0.25rem 0 0; color: var(--muted-foreground); font-size: 0.8rem }
-figcaption span::before { content: ""; display: inline-block; width: 1.1rem; margin-inline-end: 0.35rem; vertical-align: middle }
+figcaption {
+  display: flex;
+  flex-wrap: wrap;
+  justify-content: center;
+  gap: 0 1rem;
+  margin: 0.25rem 0 0;
+  color: var(--muted-foreground);
+  font-size: 0.8rem;
+}
+
+figcaption span::before {
+  content: "";
+  display: inline-block;
+  width: 1.1rem;
+  margin-inline-end: 0.35rem;
+  vertical-align: middle;
+}
+
 .key-glare::before { border-top: 2px solid var(--pale) }
 .key-signal::before { border-top: 2px dashed var(--teal) }
 .key-clear::before { height: 0.7rem; background: var(--teal); opacity: 0.25 }

@@ -1,5 +1,13 @@
 .fields { display: grid; grid-template-columns: repeat(4, minmax(0, 1fr)); gap: 0.4rem }
-.fields label { gap: 0.2rem; margin: 0; color: var(--muted-foreground); font-weight: normal; white-space: nowrap }
+
+.fields label {
+  gap: 0.2rem;
+  margin: 0;
+  color: var(--muted-foreground);
+  font-weight: normal;
+  white-space: nowrap;
+}
+
 .fields .input { min-width: 0; gap: 0.2rem; padding-inline: 0.5rem }
 .fields input { width: 100%; min-width: 0; padding-inline: 0; color: var(--foreground) }
 .input:has(:invalid) { border-color: var(--destructive) }

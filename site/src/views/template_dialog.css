@@ -1,6 +1,12 @@
 @media screen {
   .template { width: min(56rem, 100vw - 1.5rem); max-width: none }
-  .preview { display: grid; grid-template-columns: repeat(auto-fit, minmax(min(20rem, 100%), 1fr)); align-items: center; gap: 1.5rem }
+
+  .preview {
+    display: grid;
+    grid-template-columns: repeat(auto-fit, minmax(min(20rem, 100%), 1fr));
+    align-items: center;
+    gap: 1.5rem;
+  }
 }
 
 @media print {

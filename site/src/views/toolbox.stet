@@ -12,10 +12,7 @@ pub view Toolbox() {
   <div class="toolbox">
     <div class="segmented" role="group" aria-label="Tool">
       for tool in Tool.all {
-        <button
-          aria-pressed={@pen.tool == tool}
-          on.click={bench.set_pen(Pen { ..@pen, tool })}
-        >
+        <button aria-pressed={@pen.tool == tool} on.click={bench.set_pen(Pen { ..@pen, tool })}>
           <ToolIcon tool={tool}/>
           {tool.label}
         </button>
