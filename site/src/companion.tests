@@ -1,5 +1,5 @@
 import test_tabs { BrowserTab, css, open_tab, wait }
-import ./helpers { enter, sky_color }
+import ./helpers { enter, has_style, sky_color }
 
 with test_tabs
 
@@ -68,6 +68,10 @@ test "a longer exposure brings out faint light, and the legend grows to match" {
   tab.type("Exposure", "4")
   wait(100ms)
   expect tab.texts(css("#bench .legend li")) == ["10⁻⁴", "10⁻³", "10⁻²", "10⁻¹"]
+  for (position, color) in [(1, "rgb(0, 0, 0)"), (2, "rgb(85, "), (4, "rgb(255, 255, 255)")] {
+    expect has_style(tab, "#bench .legend li:nth-of-type({position})", color)
+  }
+
   expect sky_color(tab, 0.8, 0).r == 0
   tab.type("Exposure", "8")
   wait(100ms)

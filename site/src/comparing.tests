@@ -1,5 +1,5 @@
 import test_tabs { BrowserTab, css, open_tab, wait }
-import ./helpers { drag_on_opening, drawn_cells, enter, sky_color }
+import ./helpers { drag_on_opening, drawn_cells, enter, has_style, sky_color }
 import ./rules/patterns { Pattern }
 
 with test_tabs
@@ -24,6 +24,8 @@ test "each entry has its own figures, at its own best rotation" {
   expect tab.texts(css(".entry:nth-of-type(2) dd")) == ["145°", "2.8×10⁻⁶", "15×", "18.7%"]
   expect tab.texts(css(".entry:nth-of-type(3) dd")) == ["100.0%"]
   expect red_in_entry(tab, 2, 0.7, 145) > 70 and red_in_entry(tab, 2, 0.7, 0) < 20
+
+  expect has_style(tab, ".entry:nth-of-type(2) .thumbnail", "-145deg")
 
   // The kept mask follows the companion.
   enter(tab, "Direction", "70")

@@ -50,3 +50,7 @@ pub fn enter(tab: BrowserTab, field: Str, text: Str) {
   tab.press("enter")
   wait(100ms)
 }
+
+pub fn has_style(tab: BrowserTab, selector: Str, part: Str) -> Bool {
+  (tab.attribute(css(selector), "style") else "").contains(part)
+}

@@ -1,6 +1,7 @@
 import test_tabs { BrowserTab, css, open_tab, wait }
 import ./helpers { drag_on_opening, drawn_cells, enter }
 import ./rules/models { cells_in_file }
+import ./rules/mask { Shade }
 
 with test_tabs
 
@@ -106,4 +107,23 @@ test "the template keeps its advice while the mask is gliding" {
   tab.click("Turn to 145°")
   tab.click("Print template")
   always(() => tab.has_text(css("dialog ol"), "Point the arrow to 145°"), () => wait(100ms))
+}
+
+test "a sheet has the file's cut lines and inks, which match its key, and the mounting advice" {
+  tab = open_painted()
+  tab.click("Print template")
+  tab.click("Download SVG")
+  file = tab.downloads()[0].text()
+  advice = tab.texts(css("dialog ol li:last-of-type"))
+  tab.set_printing(true)
+  sheet = ".sheet:last-of-type"
+  expect tab.texts(css("{sheet} p")) == advice
+
+  cuts = tab.attribute(css("{sheet} .cuts"), "d") else ""
+  expect cuts.size > 1000 and file.contains("d=\"{cuts}\"")
+  for shade in [Shade.dark, Shade.half, Shade.pale, Shade.clear] {
+    fill = tab.attribute(css("{sheet} .ink-{shade.name}"), "fill") else ""
+    expect file.contains("id=\"{shade.name}\" fill=\"{fill}\"")
+    expect tab.attribute(css("{sheet} .key li:nth-of-type({Int(shade) + 1}) rect"), "fill") == fill
+  }
 }

@@ -1,5 +1,5 @@
 import test_tabs { BrowserTab, css, open_tab, wait }
-import ./helpers { drag_on_opening, drawn_at, enter, sky_color }
+import ./helpers { drag_on_opening, drawn_at, enter, has_style, sky_color }
 import ./rules/models { summed_glare }
 import ./rules/patterns { Pattern }
 
@@ -32,8 +32,11 @@ test "the companion starts behind a spike, and the recommended turn brings it ou
   tab = open_page()
   expect verdict(tab) == "Lost in the glare"
   expect tab.texts(css(".recommendation b")) == ["The least glare is at 145°."]
+  expect tab.has_text(css(".recommendation"), "The companion would be 15× the glare.")
+  expect number(tab, "circle.now", "cx") == 0.0
   tab.click("Turn to 145°")
   wait(1s)
+  expect number(tab, "circle.now", "cx") == 290.0
   expect verdict(tab) == "Clear of the glare" and tab.is_disabled("At its best")
   expect tab.value("Rotation") == "145"
   expect tab.attribute(css("#opening .turned"), "transform") == "rotate(-145)"
@@ -88,6 +91,7 @@ test "the light in the image is what's let through, and the rest is sacrificed" 
   drag_on_opening(tab, (0.0, 0.0), (32.0, 0.0))
   wait(100ms)
   expect tab.texts(css(".budget dd")) == ["81.2%", "81.2%", "18.8%"]
+  expect has_style(tab, ".meter div", "width: 81.2")
 }
 
 test "a solid card and a far companion each get an explanation, and no advice" {
