@@ -5,7 +5,7 @@ import ../rules/template { Template, ink }
 
 // The whole card, in millimeters.
 pub view Card(template: Template) {
-  <rect width={template.size} height={template.size} fill={ink(:blocked)}/>
+  <rect class="card-stock" width={template.size} height={template.size} fill={ink(:blocked)}/>
   <g class="cells" transform={template.placement} shape-rendering="crispEdges">
     for (shade, path) in template.fills key shade {
       <path class="ink-{shade.name}" fill={ink(shade)} d={path}/>
@@ -18,7 +18,7 @@ pub view Card(template: Template) {
       d={template.cuts}
     />
   </g>
-  <path fill="black" d={template.arrow}/>
+  <path class="arrow" fill="black" d={template.arrow}/>
 }
 
 pub view InkKey(template: Template) {
