@@ -13,34 +13,97 @@ pub fn card_size(diameter: Diameter) -> Int { diameter + 2 * border }
 // The part of the card that one row or column of sheets shows. `number` counts from 1.
 pub data Span { number: Int, from: Int, to: Int }
 
-pub fn Span.length(self) -> Int { @to - @from }
+pub fn Span.length(self) -> Int {
+  claim result == @to - @from
+
+  @to - @from
+}
 
 spec fn Span.has(self, at: Int) -> Bool { @from <= at < @to }
 
 spec fn Span.is_apart(self, other: Span) -> Bool { @to <= other.from or other.to <= @from }
 
+spec fn Span.is_within(self, size: Int) -> Bool { 0 <= @from < @to <= size }
+
+// Someone who lays spans out by their numbers finds that they join up.
+spec fn Span.is_numbered_with(self, other: Span) -> Bool {
+  (@number == other.number) == (self == other)
+    and (@number + 1 == other.number) == (@to == other.from)
+    and (@number == 1) == (@from == 0)
+}
+
 pub data Sheet { row: Span, column: Span }
 
+spec fn Sheet.is_apart(self, other: Sheet) -> Bool {
+  @row.is_apart(other.row) or @column.is_apart(other.column)
+}
+
 pub fn sheets(diameter: Diameter) -> List<Sheet> {
-  // Every square millimeter of the card is printed, and different sheets don't overlap.
+  // Every square millimeter of the card is printed, and none is printed twice.
   claim every y in 0..diameter + 20 {
     every x in 0..diameter + 20 {
       any sheet in result { sheet.column.has(x) and sheet.row.has(y) }
     }
   }
 
-  claim every a in result {
-    every b in result {
-      a == b or a.row.is_apart(b.row) or a.column.is_apart(b.column)
-    }
+  claim every later in 0..result.size {
+    every earlier in 0..later { result[earlier].is_apart(result[later]) }
+  }
+
+  // No sheet is empty, or runs past the card.
+  claim every sheet in result {
+    sheet.row.is_within(diameter + 20) and sheet.column.is_within(diameter + 20)
   }
 
   // No sheet is so large that a printer would have to shrink it.
-  claim every sheet in result { sheet.column.length() <= 190 and sheet.row.length() <= 220 }
+  claim every sheet in result {
+    sheet.column.to - sheet.column.from <= 190 and sheet.row.to - sheet.row.from <= 220
+  }
+
+  // A sheet's row and column say where to tape it.
+  claim every a in result {
+    every b in result {
+      a.row.is_numbered_with(b.row) and a.column.is_numbered_with(b.column)
+    }
+  }
 
   rows = divide(card_size(diameter), max_height)
   columns = divide(card_size(diameter), max_width)
-  rows.flat_map(row => columns.map(column => Sheet { row, column }))
+  grid(rows, columns)
+}
+
+spec fn are_apart(spans: [Span]) -> Bool {
+  every later in 0..spans.size {
+    every earlier in 0..later { spans[earlier].is_apart(spans[later]) }
+  }
+}
+
+// A sheet for each row and column, row by row.
+fn grid(rows: [Span], columns: [Span]) -> List<Sheet> {
+  proved require are_apart(rows) and are_apart(columns)
+  claim every row in rows {
+    every column in columns { result.has(Sheet { row, column }) }
+  }
+
+  claim every sheet in result { rows.has(sheet.row) and columns.has(sheet.column) }
+  claim every later in 0..result.size {
+    every earlier in 0..later { result[earlier].is_apart(result[later]) }
+  }
+
+  var found = List<Sheet>()
+  for down, row in rows {
+    invariant every sheet in found { rows[..down].has(sheet.row) }
+
+    for across, column in columns {
+      invariant every sheet in found {
+        rows[..down].has(sheet.row) or (sheet.row == row and columns[..across].has(sheet.column))
+      }
+
+      found.push(Sheet { row, column })
+    }
+  }
+
+  found
 }
 
 // Cuts a length into as few parts as will fit in `most`, and makes them about equal.
@@ -50,16 +113,26 @@ fn divide(size: Int, most: Int) -> List<Span> {
     any span in result { span.has(at) }
   }
 
+  claim are_apart(result)
+  claim every span in result { span.is_within(size) and span.to - span.from <= most }
   claim every a in result {
-    every b in result { a == b or a.is_apart(b) }
+    every b in result { a.is_numbered_with(b) }
   }
-
-  claim every span in result { span.length() <= most }
 
   share = size.ceil_div(size.ceil_div(most))
   var spans = List<Span>(), from = 0
   while from < size {
-    invariant every span in spans { span.to <= from }
+    invariant (from == 0) == spans.is_empty()
+    invariant every span in spans {
+      span.is_within(from)
+        and 1 <= span.number <= spans.size
+        and (span.number == spans.size) == (span.to == from)
+    }
+
+    invariant every a in spans {
+      every b in spans { a.is_numbered_with(b) }
+    }
+
     invariant every at in 0..from {
       any span in spans { span.has(at) }
     }
@@ -76,3 +149,10 @@ expect [50, 170, 171, 200, 201, 600].map(diameter => sheets(diameter).size) == [
 
 expect divide(221, 190)
   == [Span { number: 1, from: 0, to: 111 }, Span { number: 2, from: 111, to: 221 }]
+
+test "no card takes more sheets than it has to" {
+  for diameter in 50..=600 {
+    size = diameter + 20
+    expect sheets(diameter).size == size.ceil_div(190) * size.ceil_div(220)
+  }
+}
