@@ -14,7 +14,16 @@ import ./star { StarImage }
 pub data Order { masks: List<Text>, setup: Setup, width: Width, turns_to_best: Bool }
 
 // A Sweep's findings.
-pub data Advice { glares: List<Brightness>, best: Rotation }
+pub data Advice { glares: List<Brightness>, best: Rotation } where glares.size == rotation_count
+
+// Every rotation is measured. None has less glare than the best, and a tie goes to the least turn.
+spec fn Advice.is_sound(self, image: StarImage, place: Place) -> Bool {
+  every rotation: Rotation {
+    @glares[rotation] == glare(image, place, rotation)
+      and @glares[@best] <= @glares[rotation]
+      and (@glares[@best] < @glares[rotation] or @best <= rotation)
+  }
+}
 
 pub data Study {
   // These are shares of the bare telescope's light: through the opening, and summed in the image.
@@ -28,12 +37,68 @@ pub data Study {
   pixels: List<u8>,
 }
 
+// All that a study says is about this mask and this order.
+spec fn Study.is_of(self, mask: Mask, image: StarImage, order: Order) -> Bool {
+  @has_light_of(mask, image, order.setup)
+    and @has_advice_for(image, order.setup)
+    and @is_turned_for(order)
+    and @has_picture_of(image, order)
+}
+
+spec fn Study.has_light_of(self, mask: Mask, image: StarImage, setup: Setup) -> Bool {
+  identical(@light, mask.light())
+    and identical(@image_light, image.total_light())
+    and @signal == from_share(setup.companion.contrast() * to_share(core(image)))
+}
+
+// There's advice whenever the companion is in reach.
+spec fn Study.has_advice_for(self, image: StarImage, setup: Setup) -> Bool {
+  place = setup.place() else return @advice is none
+  @advice is some(advice) and advice.is_sound(image, place)
+}
+
+spec fn Study.is_turned_for(self, order: Order) -> Bool {
+  if not order.turns_to_best { return @rotation == order.setup.rotation }
+  if @advice is some(advice) { @rotation == advice.best } else { @rotation == 0 }
+}
+
+// The picture is at the study's rotation, on a scale that nothing but the exposure sets. So
+// `pictures_share_a_scale` holds of any two studies with one exposure, even from different orders.
+spec fn Study.has_picture_of(self, image: StarImage, order: Order) -> Bool {
+  scene = Scene {
+    rotation: @rotation,
+    place: order.setup.place(),
+    contrast: order.setup.companion.contrast(),
+    field: order.setup.field,
+    width: order.width,
+  }
+
+  @pixels == photograph(image, scene, Scale(order.setup.depth))
+}
+
 // The transform is the slow step, so the last order's images are kept for the next.
 pub unique type Darkroom { images: Map<Text, StarImage> = Map() }
+  // A kept image is the one that its mask would form afresh.
+  claim every digits, image in @images { identical(image_of(digits), some(image)) }
+
+fn image_of(digits: Str) -> StarImage? { StarImage.of(try Mask.from_digits(digits)) }
 
 export fn Darkroom.new() -> Darkroom { Darkroom {} }
 
 export fn Darkroom.develop(edit self, order: Order) -> List<Study> {
+  // Each mask has its own study, in the order's order, whatever was developed before.
+  claim result.size == order.masks.size
+  claim every at, digits in order.masks {
+    Mask.from_digits(digits) is some(mask)
+      and image_of(digits) is some(image)
+      and result[at].is_of(mask, image, order)
+  }
+
+  // No picture is shown whose light is off by more than a part in a billion.
+  claim every found in result {
+    (found.image_light - found.light).abs() <= 1e-9 * found.light
+  }
+
   @images.retain((digits, _) => order.masks.has(digits))
 
   // One scale serves every picture in the order.
@@ -50,15 +115,16 @@ export fn Darkroom.develop(edit self, order: Order) -> List<Study> {
 }
 
 fn advise(image: StarImage, place: Place) -> Advice {
-  claim result.glares.size == rotation_count
-  claim every rotation: Rotation { result.glares[rotation] == glare(image, place, rotation) }
-  claim every rotation: Rotation { result.glares[result.best] <= result.glares[rotation] }
+  claim result.is_sound(image, place)
 
   sweep = Sweep.of(image, place)
   Advice { glares: sweep.glares, best: sweep.best }
 }
 
 fn study(mask: Mask, image: StarImage, order: Order, scale: Scale) -> Study {
+  proved require identical(scale, Scale(order.setup.depth))
+  claim result.is_of(mask, image, order)
+
   setup = order.setup
   contrast = setup.companion.contrast()
   advice = setup.place().map(place => advise(image, place))
@@ -76,6 +142,9 @@ fn study(mask: Mask, image: StarImage, order: Order, scale: Scale) -> Study {
 
 // It's none if the companion is out of reach, or no light gets through.
 pub fn Study.recommended(self) -> Rotation? {
+  claim (result is not none) == (@light > 0.0 and @advice is not none)
+  claim if result is some(best) { @advice is some(advice) and best == advice.best }
+
   if @light > 0.0 { @advice?.best } else { none }
 }
 
@@ -84,6 +153,9 @@ pub fn Study.recommended(self) -> Rotation? {
 pub data Reading { glare: Brightness, margin: F64, verdict: Verdict }
 
 pub fn Study.reading(self, advice: Advice, rotation: Rotation) -> Reading {
+  claim result.glare == advice.glares[rotation]
+  claim result.verdict == verdict(@signal, result.glare, @light)
+
   there = advice.glares[rotation]
   Reading {
     glare: there,

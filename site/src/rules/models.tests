@@ -1,6 +1,7 @@
 // Slow, plain models for the tests, which share no arithmetic with the code that they check.
 import math { tau }
 import ./mask { Mask, Shade }
+import ./sky { Companion }
 
 // Adds up the wave from every cell, at `right` and `down` λ/D from the star.
 pub fn summed_brightness(mask: Mask, right: F64, down: F64) -> F64 {
@@ -28,6 +29,31 @@ pub fn summed_glare(mask: Mask, distance: F64, degrees: Int) -> F64 {
     for nanometers in 460..=640 by 30 {
       scale = 550.0 / F64(nanometers)
       total += summed_brightness(mask, -east * scale, -north * scale) * scale * scale
+    }
+  }
+
+  total / 49.0
+}
+
+// The same glare, worked out as it would be at the telescope. Each cell is carried round until the
+// card's top points to `arrow` on the sky, and the companion stays where it is. Lengths are real.
+pub fn glare_at_telescope(mask: Mask, diameter: Int, arrow: Int, companion: Companion) -> F64 {
+  (top, bearing) = (F64(arrow).to_radians(), F64(companion.bearing).to_radians())
+  (cell_meters, separation) = (F64(diameter) / 128_000.0, companion.separation / 206_264.8)
+  var total = 0.0
+  for index in 0..7 {
+    step = if index == 6 { 0.0 } else { 0.5 * 550e-9 / (128.0 * cell_meters) }
+    toward = bearing + F64(index) * tau / 6.0
+    east = separation * bearing.sin() + step * toward.sin()
+    north = separation * bearing.cos() + step * toward.cos()
+
+    // The card's right is a quarter turn short of its top, since east is to the left.
+    per_cell_up = cell_meters * (east * top.sin() + north * top.cos())
+    per_cell_right = cell_meters * (north * top.sin() - east * top.cos())
+    for nanometers in 460..=640 by 30 {
+      waves = 128.0 / (F64(nanometers) * 1e-9)
+      spread = (550.0 / F64(nanometers)).powi(2)
+      total += summed_brightness(mask, per_cell_right * waves, -per_cell_up * waves) * spread
     }
   }
 
