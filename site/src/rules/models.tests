@@ -75,6 +75,46 @@ pub fn fill_cells(edit cells: List<Shade>, path: Str, shade: Shade) {
   }
 }
 
+// The middle of a cell's side, in half cells right of and below the grid's top left.
+pub type Edge = (Int, Int)
+
+// Every side of a cell that has another shade beyond it. There's card all round the grid.
+pub fn edges_of(cells: [Shade]) -> List<Edge> {
+  var found = Set<Edge>()
+  for cell, shade in cells {
+    for (right, down) in [(-1, 0), (1, 0), (0, -1), (0, 1)] {
+      (column, row) = (cell % 128 + right, cell / 128 + down)
+      beyond = if column is 0..=127 and row is 0..=127 {
+        cells[row * 128 + column]
+      } else {
+        :blocked
+      }
+
+      if beyond != shade { found.add((2 * column + 1 - right, 2 * row + 1 - down)) }
+    }
+  }
+
+  found.keys()
+}
+
+// Reads back the sides that a path of `M3 7H9` and `M3 7V9` lines goes along.
+pub fn edges_in_path(path: Str) -> List<Edge> {
+  var found = List<Edge>()
+  for line in path.split('M') {
+    if line.is_empty() { continue }
+    words = line.replace("H", " ").replace("V", " ")
+    [x, y, end] =
+      words.split(' ').list().filter_map(it => it.to_int()) else panic("{line} isn't a line")
+    if line.has('H') {
+      for column in x..end { found.push((2 * column + 1, 2 * y)) }
+    } else {
+      for row in y..end { found.push((2 * x, 2 * row + 1)) }
+    }
+  }
+
+  found
+}
+
 // Repeats some shades over the aperture, in a pattern that has no symmetry.
 pub fn patchwork(first: Shade, rest: [Shade]) -> Mask {
   shades = [first] + rest

@@ -1,4 +1,5 @@
 // The template to cut a mask from. It's drawn in millimeters, from the card's top left corner.
+import ./cuts { cut_path }
 import ./mask { Mask, Shade, side }
 import ./runs { fill_path, runs }
 import ./sheets { border, card_size }
@@ -40,39 +41,6 @@ pub fn Template.of(mask: Mask, diameter: Diameter) -> Template {
     cut_width: (0.15 / cell).round_to(3),
     arrow: "M{F64(size) / 2.0} 1l3.5 7h-7z",
   }
-}
-
-// A line along every edge that has a different shade on each side.
-fn cut_path(mask: Mask) -> Text {
-  var path = ""
-  for line in 0..=side {
-    for (from, to) in stretches(at => shade_at(mask, at, line - 1) != shade_at(mask, at, line)) {
-      path.add("M{from} {line}H{to}")
-    }
-
-    for (from, to) in stretches(at => shade_at(mask, line - 1, at) != shade_at(mask, line, at)) {
-      path.add("M{line} {from}V{to}")
-    }
-  }
-
-  path
-}
-
-// The card goes on past the grid.
-fn shade_at(mask: Mask, column: Int, row: Int) -> Shade {
-  if 0 <= column < side and 0 <= row < side { mask.at(column, row) } else { :blocked }
-}
-
-// The start and end of each stretch of a grid line along which there's an edge.
-fn stretches(has_edge: fn(Int) -> Bool) -> List<(Int, Int)> {
-  var found = List<(Int, Int)>(), from = 0
-  for at in 0..=side {
-    if at < side and has_edge(at) { continue }
-    if from < at { found.push((from, at)) }
-    from = at + 1
-  }
-
-  found
 }
 
 // The whole template as one SVG file, for a large printer or a cutting machine.
