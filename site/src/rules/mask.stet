@@ -19,6 +19,12 @@ pub type Line = Int where 0 <= it < side
 
 // Whether a cell's center is inside the telescope's rim. This counts in half cells, to stay exact.
 pub fn is_in_aperture(cell: Cell) -> Bool {
+  // A cell that's wholly inside the rim counts, and one that's wholly outside doesn't.
+  spec near_x = max(cell % side - 64, 63 - cell % side)
+  spec near_y = max(cell / side - 64, 63 - cell / side)
+  claim if result { near_x * near_x + near_y * near_y < 64 * 64 }
+  claim result or (near_x + 1) * (near_x + 1) + (near_y + 1) * (near_y + 1) > 64 * 64
+
   across = 2 * (cell % side) + 1 - side
   down = 2 * (cell / side) + 1 - side
   across * across + down * down <= side * side
@@ -54,6 +60,9 @@ pub fn Mask.light(self) -> F64 {
 
 // A digit for each cell, which is how a mask is saved.
 pub fn Mask.digits(self) -> Text {
+  claim result.size == cell_count
+  claim every cell in 0..cell_count { result[cell] == '0' + @cells[cell].quarters }
+
   var digits = ""
   for shade in @cells { digits.add("{shade.quarters}") }
 
@@ -61,6 +70,21 @@ pub fn Mask.digits(self) -> Text {
 }
 
 pub fn Mask.from_digits(digits: Str) -> Mask? {
+  claim (result is not none)
+    == (digits.size == cell_count and every digit in digits.bytes { '0' <= digit <= '4' })
+  claim if result is some(mask) {
+    every cell in 0..cell_count {
+      not is_in_aperture(cell) or '0' + mask.cells[cell].quarters == digits[cell]
+    }
+  }
+
   if digits.size != cell_count or not digits.bytes.all(digit => digit is '0'..='4') { return none }
   Mask.drawn(cell => Shade.all[digits[cell] - '0'])
+}
+
+// The mask that's saved, or sent to be studied, is the one that was painted.
+pub proof fn reads_back(mask: Mask) {
+  claim if mask.digits() returns digits and Mask.from_digits(digits) returns found {
+    found == some(mask)
+  }
 }

@@ -15,7 +15,7 @@ pub fn runs(mask: Mask) -> List<Run> {
   }
 
   claim every run in result {
-    every column in run.from..run.to { mask.at(column, run.row) == run.shade }
+    every column in run.from..run.to { mask.cells[run.row * side + column] == run.shade }
   }
 
   var found = List<Run>()
@@ -30,7 +30,7 @@ fn runs_in_row(mask: Mask, row: Line) -> List<Run> {
   }
 
   claim every run in result {
-    every column in run.from..run.to { mask.at(column, run.row) == run.shade }
+    every column in run.from..run.to { mask.cells[run.row * side + column] == run.shade }
   }
 
   var found = List<Run>(), from = 0
@@ -45,8 +45,13 @@ fn runs_in_row(mask: Mask, row: Line) -> List<Run> {
   found
 }
 
+// Along the top, down one cell, back along the bottom, and up.
+spec fn Run.outline(self) -> [u8] { "M{@from} {@row}H{@to}v1H{@from}z".bytes }
+
 // An SVG path that fills the cells of one shade. A cell is one unit, from the grid's top left.
 pub fn fill_path(all: [Run], shade: Shade) -> Text {
+  claim result == all.flat_map(run => if run.shade == shade { run.outline() } else { [] })
+
   var path = ""
   for run in all {
     if run.shade == shade { path.add("M{run.from} {run.row}H{run.to}v1H{run.from}z") }

@@ -26,6 +26,12 @@ pub data Template {
 }
 
 pub fn Template.of(mask: Mask, diameter: Diameter) -> Template {
+  claim result.size == diameter + 20 and result.cuts == cut_path(mask)
+
+  // Each shade that lets light through is filled with its own cells, and no other shade is filled.
+  claim result.fills.map(it => it.0) == [Shade.dark, Shade.half, Shade.pale, Shade.clear]
+  claim every (shade, path) in result.fills { path == fill_path(runs(mask), shade) }
+
   rectangles = runs(mask)
   size = card_size(diameter)
 
