@@ -32,7 +32,8 @@
   --border: var(--line);
 }
 
-@page { margin: 10mm }
+/* Nothing is printed in a margin, so the sides leave room for a sheet's dashed lines. */
+@page { margin: 10mm 9mm }
 
 /* Nothing may show behind the template's sheets, or widen them and so make the browser shrink them. */
 @media print {

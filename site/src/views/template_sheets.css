@@ -6,7 +6,7 @@
   .sheet { display: none }
 }
 
-.sheet { width: 190mm; margin: 0; color: black; font: 9pt/1.3 sans-serif; break-inside: avoid }
+.sheet { width: 190mm; margin: 0 1mm; color: black; font: 9pt/1.3 sans-serif; break-inside: avoid }
 .sheet + .sheet { break-before: page }
 .sheet header { display: flex; justify-content: space-between }
 .sheet p { margin: 1mm 0 2mm }
