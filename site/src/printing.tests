@@ -101,6 +101,20 @@ test "a template that's opened at once never names the last mask's rotation" {
   expect tab.has_text(css("dialog ol"), "Point the arrow to 148°")
 }
 
+test "a template that's opened at once never names the last companion's rotation" {
+  tab = open_tab("/")
+  wait(100ms)
+  tab.type("Direction", "70")
+  tab.press("enter")
+  tab.click("Print template")
+  expect not tab.has_text(css("dialog ol"), "145°")
+  wait(100ms)
+  expect tab.texts(css("dialog ol li:last-of-type")) == [
+    "The printed side faces into the telescope. Point the arrow to 155° on the sky, from north "
+      + "through east, for the least glare on a companion that's 6\u{2033} away toward 70°.",
+  ]
+}
+
 test "the template keeps its advice while the mask is gliding" {
   tab = open_tab("/")
   wait(100ms)
@@ -121,6 +135,10 @@ test "a sheet has the file's cut lines and inks, which match its key, and the mo
 
   cuts = tab.attribute(css("{sheet} .cuts"), "d") else ""
   expect cuts.size > 1000 and file.contains("d=\"{cuts}\"")
+
+  // The line is 0.15 mm wide, and a cell is 1.5625 mm.
+  expect tab.attribute(css("{sheet} .cuts"), "stroke-width") == "0.096"
+  expect file.contains(`stroke-width="0.096"`)
   for shade in [Shade.dark, Shade.half, Shade.pale, Shade.clear] {
     fill = tab.attribute(css("{sheet} .ink-{shade.name}"), "fill") else ""
     expect file.contains("id=\"{shade.name}\" fill=\"{fill}\"")

@@ -136,3 +136,45 @@ test "pressing the chart turns the mask, and paint then lands under the pointer"
   drag_on_opening(tab, (-40.0, 0.0), (-40.0, 0.0))
   expect drawn_at(tab, 64, 24) == :blocked and drawn_at(tab, 24, 64) == :clear
 }
+
+test "only the least glare counts as the best, and every tested rotation can be chosen" {
+  tab = open_page()
+  for (rotation, is_best) in [("144", false), ("145", true), ("146", false), ("179", false)] {
+    tab.type("Rotation", rotation)
+    wait(100ms)
+    expect tab.value("Rotation") == rotation and tab.has_text(css(".verdict p"), "At {rotation}°,")
+    expect tab.texts(css(".recommendation button"))
+      == [if is_best { "At its best" } else { "Turn to 145°" }]
+  }
+}
+
+// Where the middle of something is on the opening, in cells right of and below the opening's own.
+fn on_opening(tab: BrowserTab, target: Str) -> (F64, F64) {
+  (box, opening) = (tab.bounding_box(target), tab.bounding_box(css("#opening")))
+  per_cell = opening.width / 156.0
+  (
+    (box.x + box.width / 2.0 - opening.x) / per_cell - 78.0,
+    (box.y + box.height / 2.0 - opening.y) / per_cell - 78.0,
+  )
+}
+
+fn is_at(found: (F64, F64), right: F64, down: F64) -> Bool {
+  found.0.is_near(right, 0.5) and found.1.is_near(down, 0.5)
+}
+
+test "a turned mask is drawn where it's painted, and its arrow points to its rotation on the dial" {
+  tab = open_page()
+  for (name, right, down) in [
+    ("N", 0.0, -75.0), ("E", -75.0, 0.0), ("S", 0.0, 75.0), ("W", 75.0, 0.0),
+  ] {
+    expect is_at(on_opening(tab, css("#opening text", text: name)), right, down)
+  }
+
+  expect is_at(on_opening(tab, css("#opening .index")), 0.0, -68.0)
+  tab.type("Rotation", "90")
+  expect is_at(on_opening(tab, css("#opening .index")), -68.0, 0.0)
+
+  tab.click("50% light")
+  drag_on_opening(tab, (20.0, -35.0), (20.0, -35.0))
+  expect is_at(on_opening(tab, css("#opening .shade-half")), 20.0, -35.0)
+}
