@@ -89,3 +89,36 @@ test "two tabs keep masks on one shelf, which says when it's full" {
   expect tabs[0].is_visible("Up to 8 masks can be kept. Remove one first.")
   expect tabs.map(tab => tab.count(css(".entry input"))) == [8, 8]
 }
+
+test "the comparison agrees with the bench after the telescope, field and exposure change" {
+  set_time_limit(120s)
+  tab = open_tab("/")
+  keep(tab, "Cat's eye")
+  keep(tab, "Four struts")
+  enter(tab, "Telescope", "120")
+  tab.click("Close")
+  tab.type("Exposure", "7")
+  wait(100ms)
+  legend = tab.texts(css("#comparison .legend li"))
+  expect legend == ["10⁻⁷", "10⁻⁶", "10⁻⁵", "10⁻⁴", "10⁻³", "10⁻²", "10⁻¹"]
+
+  for (number, name) in [(2, "Cat's eye"), (3, "Four struts")] {
+    entry = ".entry:nth-of-type({number})"
+    [best, glare, margin, lost] = tab.texts(css("{entry} dd")) else panic("there are four figures")
+    tab.click("Edit {name}")
+    tab.type("Rotation", best.replace("°", ""))
+    wait(100ms)
+    expect tab.is_disabled("At its best") and tab.texts(css(".sacrificed")) == [lost]
+    expect tab.texts(css(".verdict p")) == [
+      "At {best}, the companion is {margin} as bright as the glare on it. "
+        + "That glare is {glare} of the unmasked star's peak.",
+    ]
+
+    // The two pictures come from different workers, and the smaller has pixels twice as wide.
+    for degrees in 0..360 by 45 {
+      large = sky_color(tab, 0.55, degrees)
+      small = sky_color(tab, 0.55, degrees, picture: "{entry} canvas")
+      expect [large.r - small.r, large.g - small.g, large.b - small.b].all(it => it.abs() <= 6)
+    }
+  }
+}
