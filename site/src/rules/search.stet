@@ -49,6 +49,10 @@ pub fn verdict(signal: Brightness, glare_there: Brightness, light: F64) -> Verdi
   claim (result == :visible)
     == (light > 0.0 and signal > 0 and signal >= clear_margin * glare_there)
 
+  // Nor is anyone told to give up on a companion that outshines its glare.
+  claim (result == :lost) == (light > 0.0 and (signal == 0 or signal < glare_there))
+  claim (result == :no_light) == not (light > 0.0)
+
   if not (light > 0.0) { return :no_light }
   if signal <= 0 or signal < glare_there { return :lost }
   if signal < clear_margin * glare_there { :marginal } else { :visible }
