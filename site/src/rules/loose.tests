@@ -1,3 +1,5 @@
+import random
+import ./mask { Shade }
 import ./patterns { Pattern }
 
 fn with_card_at(cells: [Int]) -> Mask {
@@ -18,4 +20,52 @@ test "cells hold each other by their sides, and not by their corners" {
 test "a cell on the grid's edge is held by the card beyond it" {
   expect loose_pieces(with_card_at([64, 64 * 128, 64 * 128 + 127, 127 * 128 + 64])) == 0
   expect loose_pieces(with_card_at([128 + 64])) == 1
+}
+
+test "film falls out as card does" {
+  shade = each(Shade.dark, Shade.half, Shade.pale)
+  expect loose_pieces(Mask.drawn(cell => if cell == 8000 { shade } else { :clear })) == 1
+}
+
+// Gives each cell its own number, and card beyond the grid -1. Neighbors then take the lowest
+// number among them until nothing changes, which leaves one number for each piece.
+fn count_by_spreading(mask: Mask) -> Int {
+  var numbers = List.filled_by(128 * 128, cell => cell), is_settled = false
+  while not is_settled {
+    is_settled = true
+    for cell, shade in mask.cells {
+      if shade == :clear { continue }
+      for (right, down) in [(-1, 0), (1, 0), (0, -1), (0, 1)] {
+        (column, row) = (cell % 128 + right, cell / 128 + down)
+        is_on_grid = column is 0..=127 and row is 0..=127
+        if is_on_grid and mask.cells[row * 128 + column] == :clear { continue }
+        number = if is_on_grid { numbers[row * 128 + column] } else { -1 }
+        if number < numbers[cell] {
+          numbers[cell] = number
+          is_settled = false
+        }
+      }
+    }
+  }
+
+  List
+    .filled_by(128 * 128, cell => cell)
+    .count(it => mask.cells[it] != :clear and numbers[it] == it)
+}
+
+type Percent = Int where 0 <= it <= 100
+
+test "scattered card and film have as many loose pieces as a slow count finds" (
+  seed: u16,
+  percent_open: Percent,
+) {
+  var rng = random.new(seed)
+  shades = List.filled_by(128 * 128, _ => if rng.below(100) < percent_open {
+    Shade.clear
+  } else {
+    Shade.all[rng.below(4)]
+  })
+
+  mask = Mask.drawn(cell => shades[cell])
+  expect loose_pieces(mask) == count_by_spreading(mask)
 }

@@ -1,3 +1,5 @@
+import math { tau }
+
 type Coordinate = Int where -140 <= it <= 140
 type Thickness = Int where 1 <= it <= 30
 
@@ -59,4 +61,32 @@ test "four or eight folds are unchanged by a quarter turn" (
   symmetry = Symmetry { folds: if is_eight { 8 } else { 4 }, is_mirrored }
   mask = painted(Mask.filled(:clear), bar.shape(), :blocked, symmetry)
   expect mask == Mask.drawn(cell => mask.at(side - 1 - cell / side, cell % side))
+}
+
+type Distance = Int where 0 <= it <= 70
+type Degrees = Int where 0 <= it < 360
+
+test "every symmetry spaces a disc's copies evenly round the middle" (
+  distance: Distance,
+  degrees: Degrees,
+  is_mirrored: Bool,
+) {
+  (radius, angle) = (6.3, F64(degrees).to_radians())
+  disc = Shape.disc(Point { x: angle.cos(), y: angle.sin() }.times(F64(distance)), radius)
+  for folds in fold_choices {
+    centers = List.filled_by(folds, fold => {
+      toward = angle + tau * F64(fold) / F64(folds)
+      (F64(distance) * toward.cos(), F64(distance) * toward.sin())
+    })
+
+    mask = painted(Mask.filled(:blocked), disc, :clear, Symmetry { folds, is_mirrored })
+    for cell, shade in mask.cells {
+      (x, y) = (F64(cell % 128) - 63.5, F64(cell / 128) - 63.5)
+      is_hit = centers.any(
+        ((right, down)) => (x - right).hypot(y - down) <= radius
+          or (is_mirrored and (x + right).hypot(y - down) <= radius)
+      )
+      expect (shade == :clear) == (is_hit and x.hypot(y) <= 64.0)
+    }
+  }
 }
