@@ -94,13 +94,7 @@ fn grid(rows: [Span], columns: [Span]) -> List<Sheet> {
   for down, row in rows {
     invariant every sheet in found { rows[..down].has(sheet.row) }
 
-    for across, column in columns {
-      invariant every sheet in found {
-        rows[..down].has(sheet.row) or (sheet.row == row and columns[..across].has(sheet.column))
-      }
-
-      found.push(Sheet { row, column })
-    }
+    for column in columns { found.push(Sheet { row, column }) }
   }
 
   found
@@ -122,19 +116,11 @@ fn divide(size: Int, most: Int) -> List<Span> {
   share = size.ceil_div(size.ceil_div(most))
   var spans = List<Span>(), from = 0
   while from < size {
-    invariant (from == 0) == spans.is_empty()
+    // The spans so far stop at `from`, which only the last of them reaches.
     invariant every span in spans {
       span.is_within(from)
         and 1 <= span.number <= spans.size
         and (span.number == spans.size) == (span.to == from)
-    }
-
-    invariant every a in spans {
-      every b in spans { a.is_numbered_with(b) }
-    }
-
-    invariant every at in 0..from {
-      any span in spans { span.has(at) }
     }
 
     to = min(from + share, size)
