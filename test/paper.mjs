@@ -47,6 +47,7 @@ function isOutlineOf(line, fill) {
 function checkCard(marks, inks, diameter, part) {
   const size = diameter + 20;
   const card = marks.find((it) => it.color === inks[0]);
+  assert(card, "nothing is drawn in the card's ink");
   const [left, top, right, bottom] = card.boxes[0];
   assertNear([right - left, bottom - top], [size, size], 0.05, "the card's size");
 
