@@ -13,39 +13,63 @@ opening forms round a star, and whether a faint companion could be seen among th
 It has no server, and saves your masks in the browser. It's written in Stet, whose pages are
 experimental, and it has only been tried in Chromium.
 
-    stet run --watch    # serves it at http://127.0.0.1:8080, with Node 22.15 or later
-    stet test           # runs the tests, many of which need Chromium
-    stet prove          # proves the claims
-    stet release        # writes the site to site/dist
+    stet run --watch      # serves it at http://127.0.0.1:8080, with Node 22.15 or later
+    stet test             # runs the tests, many of which need Chromium
+    stet test --scripts   # also prints the built site to PDF, and checks the pages
+    stet prove            # proves the claims
+    stet release          # writes the site to site/dist
 
 ## The rules, and how they're checked
 
+The proofs reach as far as the figures, pixels and paths that `rules/` hands to the page, for calls
+that return. What the page then draws is only tested, by reading it back.
+
+It's proved that a mask that's saved or sent to be studied reads back cell for cell, and that each
+mask gets its own figures and picture, even when its star image is reused from earlier work. While a
+change is being worked out, the panels go on showing the last answer. That the template never names
+a rotation for an earlier mask or companion is only tested.
+
 **The image's total light matches what the opening lets through.** This is checked on every call:
-an image whose sum is off by more than a part in a billion is never shown. That the transform passes
-this check, and is right, is only tested, against a sum of every cell's wave and against Airy's
-rings. The total is that of the whole transform, of which a picture shows the middle.
+an image whose sum is off by more than a part in a billion is never shown. It's proved that no
+picture gets past that check, and that the figures given with it are the two that were compared.
+That the transform passes the check, that it's right, and that both sums are, is only tested,
+against a sum of every cell's wave and against Airy's rings. The total is that of the whole
+transform, of which a picture shows the middle.
 
-**Compared masks share one brightness scale.** It's proved that in any two pictures made with the
-same scale, the pixel with more red, green or blue light is never drawn darker in that color. A
-scale is made from the exposure alone. That the page gives every picture the same one is only
-tested, by reading pixels back.
+**Compared masks share one brightness scale.** It's proved that a picture's scale depends on the
+exposure alone, and that in any two pictures with the same exposure, the pixel with more red, green
+or blue light is never drawn darker in that color. A pixel's light, and which level it earns, are
+only tested. So is that the page gives the comparison, its legend and the large picture the same
+exposure.
 
-**The recommended rotation has the least glare of those tested.** It's proved that every whole
-degree from 0 to 179 is measured, that none measures less than the recommended one, and that a tie
-goes to the smallest turn. The measurement is only tested: in the cases tried, it's within 1% of a
-slow sum of waves.
+**The recommended rotation has the least glare of those tested.** It's proved that there's advice
+for every companion that's in reach, that every whole degree from 0 to 179 is measured, that none
+measures less than the recommended one, and that a tie goes to the smallest turn. It's also proved
+that a mask that's asked for at its best is pictured at that rotation, and that none is recommended
+when no light gets through. The measurement, and turning arcseconds into a place in the image, are
+only tested: in the cases tried, glare is within 1% of a slow sum of waves through the turned card.
 
-**The template reproduces the painted cells exactly.** It's proved that its rectangles cover every
-cell, each only in the cell's own shade. It's also proved that the sheets cover the whole card
-without overlapping, and that none shows more than 190 by 220 mm of it. Writing the rectangles as
-SVG, the cut lines and the printed size are only tested, by reading them back from the page and the
-file. A printer can still shrink a page, so each sheet has a 100 mm bar to measure.
+**The template reproduces the painted cells exactly.** It's proved that:
 
-It's also proved that no cell outside the telescope's rim is ever open, and that a companion is
-never called clear or on the edge if its measured light is zero, or is less than its glare.
+- Its rectangles cover every cell, each only in the cell's own shade, and each shade's path lists
+  just that shade's rectangles.
+- There's a cut wherever two shades meet, and nowhere else.
+- The sheets cover the whole card and no part of it twice. None is empty, runs past the card, or
+  shows more than 190 by 220 mm of it.
+- Sheets join up when they're laid out by their row and column numbers.
 
-Everything else is only tested, including the painting tools and their symmetry, loose pieces,
-saving, and all that the page draws.
+The rest is only tested: writing the cuts and the file as SVG, the inks, the arrow, the size, and
+where it all lands on paper. For that, test/paper.mjs prints the built site to PDF on A4 and Letter,
+for four telescopes, and reads back every cell and cut, the arrow and the trim lines. It reads the
+downloaded file in the same way. Chromium rounds a sheet's edges to a quarter of a millimeter, and
+a printer can still shrink a page, so each sheet has a 100 mm bar to measure.
+
+It's also proved that no cell that's wholly outside the telescope's rim is ever open. And where
+light gets through, a companion is called lost just when its measured light is zero or less than its
+glare, and otherwise clear just when it's at least three times its glare.
+
+Everything else is only tested, including the painting tools and their symmetry, loose pieces and
+saving in the browser.
 
 ## What the model takes for granted
 
@@ -66,7 +90,8 @@ saving, and all that the page draws.
 
 In site/src, `rules/` has the optics, the painting and the template as plain functions, with their
 claims. `state/` has what the page remembers, and runs `rules/darkroom` as Wasm in workers. `views/`
-draws it. The page tests are beside app.stet.
+draws it. The page tests are beside app.stet. The script in test/ runs on Node, and starts Chromium
+itself, without its sandbox if it's run as root.
 
 It uses Stet's look, icons, dialog, toasts, tooltips, shortcuts and extra/undo. Two parts that might
 have fitted were left:
