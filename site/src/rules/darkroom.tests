@@ -67,3 +67,13 @@ test "nothing is recommended for a solid card, or for a companion that's out of 
   far = Setup { companion: Companion { separation: 22.7, bearing: 0, faintness: 5.0 } }
   expect study_of(Pattern.hexagon.mask(), far).recommended() is none
 }
+
+// The gaps between the mirrors throw a short spectrum across the companion at 137°.
+test "a far companion that has a grating's spectrum on it isn't called clear" {
+  companion = Companion { separation: 20.4, bearing: 60, faintness: 15.0 }
+  found = study_of(Pattern.segments.mask(), Setup { companion })
+  advice = found.advice else panic("the companion is in reach")
+  expect found.reading(advice, 137).verdict == :marginal
+  expect to_share(advice.glares[137]).is_near(1.93e-7, 0.02e-7)
+  expect 3 * advice.glares[advice.best] < 2 * advice.glares[137]
+}
