@@ -3,21 +3,50 @@ import math { tau }
 import ./mask { Mask, Shade }
 import ./sky { Companion }
 
-// Adds up the wave from every cell, at `right` and `down` λ/D from the star.
+// Adds up the wave from every cell, at `right` and `down` λ/D from the star. A cell's phase is its
+// column's plus its row's, so each row is added up and then delayed.
 pub fn summed_brightness(mask: Mask, right: F64, down: F64) -> F64 {
+  (columns, rows) = (waves_along(right), waves_along(down))
   var re = 0.0, im = 0.0
-  for cell, shade in mask.cells {
-    amplitude = (F64(shade.quarters) * 0.25).sqrt()
-    phase = tau * (F64(cell % 128) * right + F64(cell / 128) * down) / 128.0
-    re += amplitude * phase.cos()
-    im += amplitude * phase.sin()
+  for row, (row_cos, row_sin) in rows {
+    var row_re = 0.0, row_im = 0.0
+    for column, (cos, sin) in columns {
+      amplitude = amplitudes[mask.cells[row * 128 + column].quarters]
+      row_re += amplitude * cos
+      row_im += amplitude * sin
+    }
+
+    re += row_re * row_cos - row_im * row_sin
+    im += row_re * row_sin + row_im * row_cos
   }
 
   (re * re + im * im) / (12_892.0 * 12_892.0)
 }
 
+const amplitudes = [0.0, 0.25, 0.5, 0.75, 1.0].map(light => light.sqrt())
+
+fn waves_along(angle: F64) -> List<(F64, F64)> {
+  List.filled_by(128, cell => {
+    phase = tau * F64(cell) * angle / 128.0
+    (phase.cos(), phase.sin())
+  })
+}
+
+// The mean of `light_at` over the whole spectrum from 445 to 655 nm, by Simpson's rule. A bluer
+// image is smaller, and so brighter.
+fn in_white_light(light_at: fn(F64) -> F64) -> F64 {
+  var total = 0.0
+  for step in 0..=84 {
+    nanometers = 445.0 + 2.5 * F64(step)
+    weight = if step is 0 | 84 { 1.0 } else if step % 2 == 1 { 4.0 } else { 2.0 }
+    total += weight * light_at(nanometers) * (550.0 / nanometers).powi(2)
+  }
+
+  total / (3.0 * 84.0)
+}
+
 // The glare `distance` λ/D from the star, toward a position angle that's counted from the mask's
-// top. It's the mean over seven colors, at that place and at six more that are half a λ/D from it.
+// top. It's the mean in white light, at that place and at six more that are half a λ/D from it.
 pub fn summed_glare(mask: Mask, distance: F64, degrees: Int) -> F64 {
   angle = F64(degrees).to_radians()
   var total = 0.0
@@ -26,13 +55,13 @@ pub fn summed_glare(mask: Mask, distance: F64, degrees: Int) -> F64 {
     toward = angle + F64(index) * tau / 6.0
     east = distance * angle.sin() + step * toward.sin()
     north = distance * angle.cos() + step * toward.cos()
-    for nanometers in 460..=640 by 30 {
-      scale = 550.0 / F64(nanometers)
-      total += summed_brightness(mask, -east * scale, -north * scale) * scale * scale
-    }
+    total += in_white_light(nanometers => {
+      scale = 550.0 / nanometers
+      summed_brightness(mask, -east * scale, -north * scale)
+    })
   }
 
-  total / 49.0
+  total / 7.0
 }
 
 // The same glare, worked out as it would be at the telescope. Each cell is carried round until the
@@ -50,14 +79,13 @@ pub fn glare_at_telescope(mask: Mask, diameter: Int, arrow: Int, companion: Comp
     // The card's right is a quarter turn short of its top, since east is to the left.
     per_cell_up = cell_meters * (east * top.sin() + north * top.cos())
     per_cell_right = cell_meters * (north * top.sin() - east * top.cos())
-    for nanometers in 460..=640 by 30 {
-      waves = 128.0 / (F64(nanometers) * 1e-9)
-      spread = (550.0 / F64(nanometers)).powi(2)
-      total += summed_brightness(mask, per_cell_right * waves, -per_cell_up * waves) * spread
-    }
+    total += in_white_light(nanometers => {
+      waves = 128.0 / (nanometers * 1e-9)
+      summed_brightness(mask, per_cell_right * waves, -per_cell_up * waves)
+    })
   }
 
-  total / 49.0
+  total / 7.0
 }
 
 // Reads back the cells that a path of `M3 7H9v1H3z` rectangles fills, and gives them a shade.
