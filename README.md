@@ -79,8 +79,9 @@ saving in the browser.
   holds when the tube is turned along with the mask.
 - The opening is 128 cells across, and "no mask" is the circle that those cells make. A shaded cell
   dims light without bending it, as a good filter does.
-- White light is seven colors from 460 to 640 nm. Glare is their mean over a spot one λ/D wide. A
-  companion is clear at three times its glare, and lost below one.
+- White light is an even mix from 445 to 655 nm. Glare is its mean, a nanometer at a time, over a
+  spot one λ/D wide. A companion is clear at three times its glare, and lost below one. The pictures
+  use only seven colors, so far out they show beads where the sky has a smooth streak.
 - The transform takes each cell as a point, which overstates glare far from the star. So the
   companion can be at most 40 λ/D out, where that's by about 40%.
 - North is up and east is left, and the mask is seen from inside the telescope. A half turn gives

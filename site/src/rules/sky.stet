@@ -3,7 +3,8 @@ import ./brightness { Brightness, from_share }
 import ./point { Point, Turn }
 import ./star { StarImage }
 
-// White light is an equal mix of these colors. On the sky, λ/D means that of green.
+// White light is an even mix from 445 to 655 nm, and a picture has one of these colors for each
+// 30 nm of it. On the sky, λ/D means that of green.
 pub table Color | nanometers: F64 {
   violet        | 460.0
   blue          | 490.0
@@ -58,19 +59,21 @@ pub data Place { distance: Distance, bearing: Bearing }
 // single point might fall in a dark line that's too thin to see anything in.
 const spot = [Point {}] + List.filled_by(6, corner => Point.polar(0.5, 60 * corner))
 
-// The star's light at a place, averaged over the spot and the colors, with the mask turned.
+// The `shrink` of each nanometer of white light. Far out, a picture's few colors have dark gaps
+// between them, which a search would take for places with no glare.
+const spectrum = List.filled_by(210, band => Color.green.nanometers / (445.5 + F64(band)))
+
+// The star's light at a place, averaged over the spot and the spectrum, with the mask turned.
 pub fn glare(image: StarImage, place: Place, rotation: Rotation) -> Brightness {
   // Turning the mask one way is the same as turning the sky the other.
   turn = Turn.by(place.bearing - rotation)
   var total = 0.0
   for point in spot {
     offset = point.plus(Point { y: -place.distance }).turned(turn)
-    for color in Color.all {
-      total += image.at(offset.times(color.shrink())) * color.gain()
-    }
+    for shrink in spectrum { total += image.at(offset.times(shrink)) * shrink * shrink }
   }
 
-  from_share(total / F64(spot.size * Color.all.size))
+  from_share(total / F64(spot.size * spectrum.size))
 }
 
 // The star's light at its own center, measured as glare is.

@@ -11,7 +11,7 @@ pub view HelpDialog(on.close) {
     <h3>"What's worked out"</h3>
     <ul>
       <li>
-        "The opening is 128 cells across. Its Fourier transform gives the star's image, in seven colors from 460 to 640 nm."
+        "The opening is 128 cells across. Its Fourier transform gives the star's image, in white light from 445 to 655 nm."
       </li>
       <li>
         "Glare is the star's light on a spot as wide as the companion's own image. A companion that's 3× as bright as that counts as clear, and one that's fainter than it as lost."
