@@ -1,5 +1,6 @@
 import test_tabs { BrowserTab, css, open_tab, wait }
 import ./helpers { drag_on_opening, drawn_at, enter, has_style, sky_color }
+import ./rules/mask { Mask }
 import ./rules/models { summed_glare }
 import ./rules/patterns { Pattern }
 
@@ -92,6 +93,15 @@ test "the light in the image is what's let through, and the rest is sacrificed" 
   wait(100ms)
   expect tab.texts(css(".budget dd")) == ["81.2%", "81.2%", "18.8%"]
   expect has_style(tab, ".meter div", "width: 81.2")
+}
+
+test "the light figures agree when the light is halfway between two tenths of a percent" {
+  // Stopping three quarters of the light on a quarter of the opening leaves just 81.25%.
+  mask = Mask.drawn(cell => if cell % 128 < 64 and cell / 128 < 64 { :dark } else { :clear })
+  tab = open_page()
+  tab.store(:local, "mask", "\"{mask.digits()}\"")
+  wait(100ms)
+  expect tab.texts(css(".budget dd")) == ["81.2%", "81.2%", "18.8%"]
 }
 
 test "a solid card and a far companion each get an explanation, and no advice" {
