@@ -1,6 +1,6 @@
 // How the page words its figures.
 import ../rules/brightness { Brightness }
-import ../rules/mask { side }
+import ../rules/mask { open_area, side }
 import ../rules/search { Verdict }
 
 pub const arcsecond_mark = "\u{2033}"
@@ -30,6 +30,23 @@ pub fn percent(share: F64) -> Text {
 
 expect [0.0, 0.00002, 0.1864, 0.99998, 1.0].map(percent)
   == ["0.0%", "<0.1%", "18.6%", ">99.9%", "100.0%"]
+
+test "for any mask, the image's light reads as what's let through, and the rest as sacrificed" {
+  for quarters in 0..=4 * open_area {
+    light = F64(quarters) / F64(4 * open_area)
+    shown = percent(light)
+
+    // This is as far off as the image's sum is allowed to be.
+    expect [light - 1e-9 * light, light + 1e-9 * light].map(percent) == [shown, shown]
+    rest = match shown {
+      "<0.1%" => ">99.9%"
+      ">99.9%" => "<0.1%"
+      else => "{(100.0 - (shown.cut('%').0.to_float() else 0.0)).to_fixed(1)}%"
+    }
+
+    expect percent(1.0 - light) == rest
+  }
+}
 
 // A factor. It's rounded down, so that it never seems to reach a limit that it falls short of.
 pub fn times(factor: F64) -> Text {
