@@ -23,9 +23,13 @@ expect power_of_ten(-12) == "10⁻¹²" and power_of_ten(0) == "10⁰"
 
 // A share from 0 to 1. It's only shown as 0% or 100% if it's exactly that.
 pub fn percent(share: F64) -> Text {
-  if 1e-9 < share < 0.0005 { return "<0.1%" }
-  if 0.9995 <= share < 1.0 - 1e-9 { return ">99.9%" }
-  "{(100.0 * share).to_fixed(1)}%"
+  // Without this rounding, the transform's last digits would decide a tie.
+  tenths = (1000.0 * share).round_to(4)
+  if 0.0 < tenths <= 0.5 { return "<0.1%" }
+  if 999.5 <= tenths < 1000.0 { return ">99.9%" }
+
+  // A tie goes to the even tenth, so that a share and the rest add up to 100%.
+  "{(tenths.round_half_even() / 10.0).to_fixed(1)}%"
 }
 
 expect [0.0, 0.00002, 0.1864, 0.99998, 1.0].map(percent)
