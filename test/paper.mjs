@@ -73,6 +73,7 @@ function checkCard(marks, inks, diameter, part) {
   const frame = String(card.clip);
   const cuts = marks.find((it) => !it.isFill && String(it.clip) === frame);
   assert.equal(cuts?.color, black, "the cuts should be drawn in black");
+  assertNear([cuts.lineWidth], [0.15], 0.005, "the cuts' width");
   const later = marks.slice(marks.indexOf(cuts)).filter((it) => String(it.clip) === frame);
   assert(later.every((it) => it.color === black), "no ink should cover the cuts");
   const inCells = (it, side) => ((it - (side % 2 === 0 ? left : top) - 10) * 128) / diameter;

@@ -10,11 +10,19 @@ export function readPages(pdf, zoom = 1) {
     const head = new RegExp(`\\n${number} 0 obj\\n[^]*?/Length (\\d+)>> stream\\n`).exec(text);
     const start = head.index + head[0].length;
     const content = inflateSync(pdf.subarray(start, start + Number(head[1]))).toString("latin1");
-    return readMarks(content.replace(/BT\n[^]*?\nET/g, ""), Number(width), Number(height), zoom);
+    const drawing = content.replace(/BT\n[^]*?\nET/g, "");
+    return readMarks(drawing, Number(width), Number(height), zoom, text);
   });
 }
 
-function readMarks(content, width, height, zoom) {
+// What a name such as /G3 sets. Chromium names each of these for the number of its object.
+function readPen(text, name) {
+  const [object] = new RegExp(`\\n${name.slice(2)} 0 obj\\n<<[^>]*>>`).exec(text);
+  const number = (key) => Number(new RegExp(`/${key} ([\\d.]+)`).exec(object)?.[1]);
+  return { opacity: number("ca"), lineWidth: number("LW") };
+}
+
+function readMarks(content, width, height, zoom, text) {
   const unit = 25.4 / 72 / zoom;
   const marks = [], outer = [];
   const paper = [0, 0, width * unit, height * unit];
@@ -29,13 +37,15 @@ function readMarks(content, width, height, zoom) {
     else if (operator === "Q") state = outer.pop();
     else if (operator === "cm") state.matrix = combined(state.matrix, [a, b, c, d, e, f]);
     else if (operator === "rg") state.color = words.slice(-4, -1).join(" ");
+    else if (operator === "gs") state.pen = readPen(text, words.at(-2));
     else if (operator === "m") shapes.push([at(a, b)]);
     else if (operator === "l") shapes.at(-1).push(at(a, b));
     else if (operator === "re") shapes.push(corners(a, b, c, d).map((it) => at(...it)));
     else if (operator === "n") state.clip = overlap(state.clip, boxOf(shapes.splice(0).flat()));
     else if (["f", "f*", "S"].includes(operator)) {
-      const { color, clip } = state;
-      marks.push({ isFill: operator !== "S", color, clip, shapes, boxes: shapes.map(boxOf) });
+      const { color, clip, pen, matrix } = state;
+      const ink = { color, opacity: pen.opacity, lineWidth: pen.lineWidth * Math.abs(matrix[0]) };
+      marks.push({ isFill: operator !== "S", ...ink, clip, shapes, boxes: shapes.map(boxOf) });
       shapes = [];
     }
   }
