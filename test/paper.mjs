@@ -43,8 +43,17 @@ function isOutlineOf(line, fill) {
   return line?.isFill === false && String(line.boxes) === String(fill.boxes);
 }
 
+// A printer would draw a mark that's thin or see-through too faintly to work from.
+function checkStrength(marks) {
+  for (const { isFill, opacity, lineWidth } of marks) {
+    assert.equal(opacity, 1, "every mark should be solid");
+    assert(isFill || lineWidth >= 0.1, `a line is only ${lineWidth} mm wide`);
+  }
+}
+
 // Checks that a page shows just `part` of the card at full size, and returns the card's mark.
 function checkCard(marks, inks, diameter, part) {
+  checkStrength(marks);
   const size = diameter + 20;
   const card = marks.find((it) => it.color === inks[0]);
   assert(card, "nothing is drawn in the card's ink");
