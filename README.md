@@ -60,9 +60,10 @@ only tested: in the cases tried, glare is within 1% of a slow sum of waves throu
 
 The rest is only tested: writing the cuts and the file as SVG, the inks, the arrow, the size, and
 where it all lands on paper. For that, test/paper.mjs prints the built site to PDF on A4 and Letter,
-for four telescopes, and reads back every cell and cut, the arrow and the trim lines. It reads the
-downloaded file in the same way. Chromium rounds a sheet's edges to a quarter of a millimeter, and
-a printer can still shrink a page, so each sheet has a 100 mm bar to measure.
+for four telescopes, and reads back every cell and cut, the arrow, the trim lines and how strongly
+they're inked. It reads the downloaded file in the same way. Chromium rounds a sheet's edges to a
+quarter of a millimeter, and a printer can still shrink a page, so each sheet has a 100 mm bar to
+measure.
 
 It's also proved that no cell that's wholly outside the telescope's rim is ever open. And where
 light gets through, a companion is called lost just when its measured light is zero or less than its

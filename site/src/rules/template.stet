@@ -49,7 +49,8 @@ pub fn Template.of(mask: Mask, diameter: Diameter) -> Template {
   }
 }
 
-// The whole template as one SVG file, for a large printer or a cutting machine.
+// The whole template as one SVG file, for a large printer or a cutting machine. Only the fills have
+// crisp edges, which would have Chromium print the cuts as faint hairlines.
 pub fn Template.svg(self) -> Text {
   fills =
     @fills.map(((shade, path)) => "<path id=\"{shade.name}\" fill=\"{ink(shade)}\" d=\"{path}\"/>")
@@ -57,8 +58,10 @@ pub fn Template.svg(self) -> Text {
     <svg xmlns="http://www.w3.org/2000/svg" width="{@size}mm" height="{@size}mm" viewBox="0 0 {@size} {@size}">
     <desc>A telescope mask. Cut out what's white. This side faces into the telescope.</desc>
     <rect id="blocked" width="{@size}" height="{@size}" fill="{ink(:blocked)}"/>
-    <g transform="{@placement}" shape-rendering="crispEdges">
+    <g transform="{@placement}">
+    <g shape-rendering="crispEdges">
     {fills.join("\n")}
+    </g>
     <path id="cuts" fill="none" stroke="#000000" stroke-width="{@cut_width}" d="{@cuts}"/>
     </g>
     <path id="arrow" d="{@arrow}"/>

@@ -3,12 +3,13 @@ import ../rules/mask { Shade }
 import ../rules/sheets { Sheet, sheets }
 import ../rules/template { Template, ink }
 
-// The whole card, in millimeters.
+// The whole card, in millimeters. Crisp edges leave no seams between a fill's rows, but would have
+// Chromium print the cuts as faint hairlines.
 pub view Card(template: Template) {
   <rect class="card-stock" width={template.size} height={template.size} fill={ink(:blocked)}/>
-  <g class="cells" transform={template.placement} shape-rendering="crispEdges">
+  <g class="cells" transform={template.placement}>
     for (shade, path) in template.fills key shade {
-      <path class="ink-{shade.name}" fill={ink(shade)} d={path}/>
+      <path class="ink-{shade.name}" fill={ink(shade)} d={path} shape-rendering="crispEdges"/>
     }
     <path
       class="cuts"
