@@ -1,5 +1,6 @@
-import test_tabs { BrowserTab, css, open_tab, wait }
+import test_tabs { BrowserTab, css, open_blank_tab, open_tab, wait }
 import ./helpers { drag_on_opening, drawn_cells, enter, has_style, sky_color }
+import ./rules/mask { Mask }
 import ./rules/patterns { Pattern }
 
 with test_tabs
@@ -76,6 +77,32 @@ test "a removed mask can be put back in its place, but never twice" {
   tab.click("Keep")
   tab.click("Put back")
   expect tab.count(css(".entry input")) == 2
+}
+
+// A tab whose shelf has `count` masks, from "Kept 0" on, and whose bench has another.
+fn open_shelf(count: Int) -> BrowserTab {
+  entries = List.filled_by(count, number => {
+    mask = Mask.drawn(cell => if cell == 8000 + number { :blocked } else { :clear })
+    "\{\"digits\": \"{mask.digits()}\", \"name\": \"Kept {number}\"}"
+  })
+
+  tab = open_blank_tab()
+  tab.store(:local, "shelf", "[{entries.join(",")}]")
+  tab.visit("/")
+  tab
+}
+
+test "a removed mask isn't lost if the shelf has filled up by the time it's put back" {
+  set_time_limit(120s)
+  tab = open_shelf(8)
+  for step in ["Remove Kept 3", "Keep", "Put back"] { tab.click(step) }
+
+  expect tab.is_visible("Put back") and tab.count(css(".entry input")) == 8
+  expect tab.is_visible("Up to 8 masks can be kept. Remove one to put back Kept 3.")
+  tab.click("Remove Hexagon")
+  wait(1m)
+  tab.click("Put back")
+  expect tab.value(css(".entry:nth-of-type(5) input")) == "Kept 3"
 }
 
 test "two tabs keep masks on one shelf, which says when it's full" {
