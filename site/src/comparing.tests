@@ -1,3 +1,4 @@
+import random
 import test_tabs { BrowserTab, css, open_blank_tab, open_tab, wait }
 import ./helpers { drag_on_opening, drawn_cells, enter, has_style, sky_color }
 import ./rules/mask { Mask }
@@ -103,6 +104,46 @@ test "a removed mask isn't lost if the shelf has filled up by the time it's put 
   wait(1m)
   tab.click("Put back")
   expect tab.value(css(".entry:nth-of-type(5) input")) == "Kept 3"
+}
+
+fn kept_names(tab: BrowserTab) -> List<Text> {
+  List.filled_by(
+    tab.count(css(".entry input")),
+    at => tab.value(css(".entry:nth-of-type({at + 2}) input")),
+  )
+}
+
+// Removes a mask, takes up an offer to put one back, or keeps a pattern.
+fn take_step(tab: BrowserTab, edit rng: random.Rng) {
+  (names, offers) = (kept_names(tab), tab.count(css(".toast button", text: "Put back")))
+  match rng.below(3) {
+    0 if not names.is_empty() => tab.click("Remove {names[rng.below(names.size)]}")
+    1 if offers > 0 => {
+      offer = ".toast:nth-child({1 + rng.below(offers)} of :has(button + button))"
+      tab.click(css("{offer} button", text: "Put back"))
+    }
+    else => {
+      tab.click(Pattern.all[1 + rng.below(8)].label)
+      if tab.is_visible("Keep") { tab.click("Keep") }
+    }
+  }
+}
+
+// No time passes here, so no offer runs out.
+test "a mask that was ever kept is on the shelf, or can still be put back" {
+  set_time_limit(120s)
+  var rng = random.new(each(1, 2, 3, 4, 5))
+  tab = open_shelf(8)
+  var ever_kept = Set.of(kept_names(tab))
+  for _ in 0..25 {
+    take_step(tab, edit rng)
+    (names, notices) = (kept_names(tab), tab.texts(css(".toast")))
+    expect names.size <= 8 and Set.of(names).size == names.size
+    for name in names { ever_kept.add(name) }
+    for name in ever_kept {
+      expect names.has(name) or notices.any(it => it.contains(name) and it.contains("Put back"))
+    }
+  }
 }
 
 test "two tabs keep masks on one shelf, which says when it's full" {
