@@ -35,18 +35,19 @@ pub live latest: Developed? = @work.latest
 pub live holds_bench = @bench_digits == @bare_digits or @kept.any(it => it.digits == @bench_digits)
 
 pub fn keep_bench() {
-  if not @holds_bench {
-    add(Kept { digits: @bench_digits, name: name_for(bench.finished) }, @kept.size)
+  if @holds_bench { return }
+  if not add(Kept { digits: @bench_digits, name: name_for(bench.finished) }, @kept.size) {
+    toasts.show("Up to {capacity} masks can be kept. Remove one first.", kind: :warning)
   }
 }
 
-fn add(entry: Kept, at: Int) {
-  if @kept.size >= capacity {
-    return toasts.show("Up to {capacity} masks can be kept. Remove one first.", kind: :warning)
-  }
-
+// Returns whether the mask is now on the shelf.
+fn add(entry: Kept, at: Int) -> Bool {
   @saved.change(all => {
-    if not all.any(it => it.digits == entry.digits) { all.insert(min(at, all.size), entry) }
+    if all.any(it => it.digits == entry.digits) { return true }
+    if all.size >= capacity { return false }
+    all.insert(min(at, all.size), entry)
+    true
   })
 }
 
@@ -73,5 +74,14 @@ pub action remove(entry: Kept) {
 
   at = @kept.find(entry) else return
   @saved.change(all => all.retain(it => it.digits != entry.digits))
-  if await toasts.show_with_button("Removed {entry.name}", "Put back") { add(entry, at) }
+  if not await toasts.show_with_button("Removed {entry.name}", "Put back") { return }
+
+  // This may be the only copy of the mask, so the offer stands until there's room or it's
+  // dismissed.
+  while not add(entry, at) {
+    reason = "Up to {capacity} masks can be kept. Remove one to put back {entry.name}."
+    if not await toasts.show_with_button(reason, "Put back", kind: :warning, duration: 0s) {
+      return
+    }
+  }
 }
