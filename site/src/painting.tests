@@ -99,3 +99,16 @@ test "a keyboard stroke ends when the focus leaves" {
   tab.click("Undo")
   expect drawn_at(tab, 70, 64) == :blocked and drawn_at(tab, 64, 2) == :clear
 }
+
+test "the arrows reach the cells on both sides of the middle" {
+  tab = open_bare()
+  tab.click("Brush")
+  tab.type("Width", "1")
+  tab.focus(css("#opening"))
+  for key in ["left", "left", "up", "up"] { tab.press(key) }
+  for _ in 0..5 {
+    for key in ["space", "space", "right", "down"] { tab.press(key) }
+  }
+
+  expect [63, 64].map(line => drawn_at(tab, line, line)) == [:blocked, :blocked]
+}
