@@ -30,7 +30,12 @@ pub fn Pen.snap(self, point: Point) -> Point {
 
   near = if is_pulled { Point {} } else { point }
   shift = F64(@width % 2) / 2.0
-  Point { x: (near.x - shift).round() + shift, y: (near.y - shift).round() + shift }
+
+  // The arrow keys land on ties. Rounding those away from the middle would skip a row and a column.
+  Point {
+    x: (near.x - shift).round_half_ceiling() + shift,
+    y: (near.y - shift).round_half_ceiling() + shift,
+  }
 }
 
 // A stroke keeps the pen that it began with. `mask` is how things stand if it ends now.
