@@ -112,3 +112,15 @@ test "the arrows reach the cells on both sides of the middle" {
 
   expect [63, 64].map(line => drawn_at(tab, line, line)) == [:blocked, :blocked]
 }
+
+test "a keyboard stroke goes on from where it was when the mouse leaves the opening" {
+  tab = open_bare()
+  point_at_opening(tab, 0.0, -40.0)
+  tab.focus(css("#opening"))
+  for key in ["b", "space", "right"] { tab.press(key) }
+
+  tab.hover("Brush")
+  for key in ["right", "space"] { tab.press(key) }
+
+  expect drawn_at(tab, 64, 44) == :clear and drawn_at(tab, 66, 24) == :blocked
+}
