@@ -1,6 +1,6 @@
 import test_tabs { BrowserTab, css, open_tab }
 import ./helpers { drag_on_opening, drawn_at, drawn_cells, point_at_opening }
-import ./rules/mask { Mask }
+import ./rules/mask { Mask, Shade }
 
 with test_tabs
 
@@ -123,4 +123,34 @@ test "a keyboard stroke goes on from where it was when the mouse leaves the open
   for key in ["right", "space"] { tab.press(key) }
 
   expect drawn_at(tab, 64, 44) == :clear and drawn_at(tab, 66, 24) == :blocked
+}
+
+// Paints with the keyboard, away from the middle, and calls `meanwhile` before each move.
+fn keyboard_stroke(tab: BrowserTab, meanwhile: fn()) -> List<Shade> {
+  tab.click("No mask")
+  tab.focus(css("#opening"))
+  for key in ["shift+up", "shift+up", "space"] { tab.press(key) }
+  for key in ["shift+right", "up", "shift+right"] {
+    meanwhile()
+    tab.press(key)
+  }
+
+  tab.press("space")
+  drawn_cells(tab)
+}
+
+test "wherever the mouse wanders, a keyboard stroke paints the same cells" {
+  tab = open_tab("/")
+  tab.click(each("Brush", "Strut", "Disc", "Ring"))
+  undisturbed = keyboard_stroke(tab, () => {})
+  expect undisturbed != bare
+  (on, off) = (css("#opening"), css("#sky"))
+  routes: List<List<Text>> = [[on], [on, off], [off, on]]
+  for places in routes {
+    disturbed = keyboard_stroke(tab, () => {
+      for place in places { tab.hover(place) }
+    })
+
+    expect disturbed == undisturbed
+  }
 }
