@@ -78,7 +78,7 @@ pub view Painter() {
     on.pointermove={move(event)}
     on.pointerup={if @owner == event.id { bench.end_stroke() }}
     on.pointercancel={if @owner == event.id { bench.cancel_stroke() }}
-    on.pointerleave={@cursor = none}
+    on.pointerleave={if not bench.is_painting { @cursor = none }}
   >
     <Dial/>
     <g class="turned" transform="rotate({-bench.setup.rotation})">
