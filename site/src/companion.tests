@@ -26,6 +26,19 @@ test "the arrow keys move the companion round the star and away from it" {
   expect position(tab) == ("6.14", "71")
 }
 
+test "a typed separation isn't changed by going round the star, or shortened by going outward" {
+  tab = open_tab("/")
+  (separation, key, direction) = each(
+    ("13.4", "left", "61"),
+    ("6.125", "right", "59"),
+    ("50", "left", "61"),
+    ("13.4", "up", "60"),
+  )
+  enter(tab, "Separation", separation)
+  tab.press_in(css("#sky"), key)
+  expect position(tab) == (separation, direction)
+}
+
 test "a typed companion shines in the picture where its ring is" {
   tab = open_tab("/")
   tab.click("No mask")
