@@ -38,6 +38,18 @@ pub fn Setup.with_companion_at(self, distance: F64, bearing: Int) -> Setup {
   }
 }
 
+// Moves the companion round the star by `degrees`, and outward by `quarters` of a λ/D.
+pub fn Setup.nudged(self, degrees: Int, quarters: Int) -> Setup {
+  spec before = @companion.separation
+  spec after = result.companion.separation
+  claim result.companion.bearing == (@companion.bearing + degrees).floor_mod(360)
+
+  // It never goes in unless it's asked to, or out unless it's asked to.
+  claim (quarters < 0 or after >= before) and (quarters > 0 or after <= before)
+
+  @framed().with_companion_at(@distance() + F64(quarters) / 4.0, @companion.bearing + degrees)
+}
+
 test "wherever the companion is dropped, it can be seen and worked out" (
   setup: Setup,
   tenths: u16,

@@ -81,10 +81,8 @@ fn drop_at(event: PointerEvent) {
 fn nudge(event: KeyEvent) {
   (right, down) = arrow(event.key) else return
   event.prevent_default()
-  setup = bench.setup.framed()
   step = if event.shift { 10 } else { 1 }
-  distance = setup.distance() - F64(down * step) / 4.0
-  bench.set_setup(setup.with_companion_at(distance, setup.companion.bearing - right * step))
+  bench.set_setup(bench.setup.nudged(-right * step, -down * step))
 }
 
 // A small copy of the star image, for a phone, where the large one is out of sight.
