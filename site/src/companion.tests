@@ -24,6 +24,8 @@ test "the arrow keys move the companion round the star and away from it" {
   for key in ["left", "shift+left", "up"] { tab.press(key) }
 
   expect position(tab) == ("6.14", "71")
+  tab.press("shift+down")
+  expect position(tab) == ("4.72", "71")
 }
 
 test "a typed separation isn't changed by going round the star, or shortened by going outward" {

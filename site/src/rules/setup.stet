@@ -47,7 +47,15 @@ pub fn Setup.nudged(self, degrees: Int, quarters: Int) -> Setup {
   // It never goes in unless it's asked to, or out unless it's asked to.
   claim (quarters < 0 or after >= before) and (quarters > 0 or after <= before)
 
-  @framed().with_companion_at(@distance() + F64(quarters) / 4.0, @companion.bearing + degrees)
+  var moved =
+    @framed().with_companion_at(@distance() + F64(quarters) / 4.0, @companion.bearing + degrees)
+
+  // A typed separation may be finer or farther than any that the companion can be dropped at.
+  (from, to) = (@companion.separation, moved.companion.separation)
+  is_as_asked = (quarters > 0 and to > from) or (quarters < 0 and to < from)
+  if not is_as_asked { moved.companion.separation = from }
+
+  moved
 }
 
 test "wherever the companion is dropped, it can be seen and worked out" (
