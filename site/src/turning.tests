@@ -147,6 +147,16 @@ test "pressing the chart turns the mask, and paint then lands under the pointer"
   expect drawn_at(tab, 64, 24) == :blocked and drawn_at(tab, 24, 64) == :clear
 }
 
+test "scrolling a phone by swiping over the chart leaves the mask as it was turned" {
+  tab = open_page()
+  tab.resize(390, 700)
+  tab.type("Rotation", "145")
+  tab.finger_down(css("#chart"), 200.0, 200.0)
+  tab.finger_move(css("#chart"), 200.0, 20.0)
+  tab.finger_up()
+  expect tab.value("Rotation") == "145"
+}
+
 test "only the least glare counts as the best, and every tested rotation can be chosen" {
   tab = open_page()
   for (rotation, is_best) in [("144", false), ("145", true), ("146", false), ("179", false)] {
