@@ -1,4 +1,4 @@
-import test_tabs { css, open_tab, wait }
+import test_tabs { BrowserTab, css, open_tab, wait }
 import ./helpers { drag_on_opening, drawn_at, drawn_cells, enter }
 import ./rules/patterns { Pattern }
 
@@ -44,4 +44,23 @@ test "painting still works when the browser can't save" {
   tab.type("Rotation", "33")
   expect drawn_at(tab, 80, 64) == :blocked and drawn_at(tab, 64, 80) == :blocked
   expect tab.value("Rotation") == "33"
+}
+
+fn all_saved(tab: BrowserTab) -> List<Text?> {
+  ["mask", "setup"].map(key => tab.stored(:local, key))
+}
+
+test "a drag on any drawing is saved if it's finished, and leaves no trace if it's interrupted" {
+  tab = open_tab("/")
+  tab.click("No mask")
+  tab.type("Rotation", "145")
+  wait(100ms)
+  drawing = css(each("#opening", "#chart", "#sky"))
+  before = all_saved(tab)
+  for is_finished in [false, true] {
+    tab.finger_down(drawing, 10.0, 20.0)
+    tab.finger_move(drawing, 50.0, 20.0)
+    if is_finished { tab.finger_up() } else { tab.cancel_touch() }
+    expect (all_saved(tab) != before) == is_finished
+  }
 }
