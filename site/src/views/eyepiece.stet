@@ -1,7 +1,7 @@
 // The star image, as it would be seen through the mask, with the companion to drag about on it.
 import ../rules/point { Point }
 import ../rules/setup { Setup }
-import ../rules/sky { resolution }
+import ../rules/sky { Companion, resolution }
 import ../state/bench
 import ../state/results
 import ./commands { arrow }
@@ -20,16 +20,22 @@ pub view Eyepiece() {
   </div>
 }
 
+// The pointer that's holding the companion, and the companion as it was before the drag.
+data Hold { pointer: Int, before: Companion }
+
 view Marks() {
-  // The pointer that's holding the companion.
-  var owner: Int? = none
+  var hold: Hold? = none
 
   live setup = bench.setup
 
   fn grab(event: PointerEvent) {
     if event.button != 0 { return }
-    @owner = event.id
+    @hold = Hold { pointer: event.id, before: @hold?.before else @setup.companion }
     drop_at(event)
+  }
+
+  fn cancel() {
+    if @hold.take() is some(held) { bench.set_setup(Setup { ..@setup, companion: held.before }) }
   }
 
   <svg
@@ -40,9 +46,9 @@ view Marks() {
     aria-description="The arrow keys move the companion in, out and round the star."
     tabindex="0"
     on.pointerdown={grab(event)}
-    on.pointermove={if @owner == event.id { drop_at(event) }}
-    on.pointerup={@owner = none}
-    on.pointercancel={@owner = none}
+    on.pointermove={if @hold?.pointer == event.id { drop_at(event) }}
+    on.pointerup={@hold = none}
+    on.pointercancel={cancel()}
     on.keydown={nudge(event)}
   >
     <path class="rule" d="M-80 -94V-80H-94"/>

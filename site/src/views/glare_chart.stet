@@ -2,7 +2,7 @@
 import ../rules/brightness { to_share }
 import ../rules/darkroom { Advice }
 import ../rules/search { clear_margin }
-import ../rules/sky { rotation_count }
+import ../rules/sky { Rotation, rotation_count }
 import ../state/bench
 import ../state/turning
 import ./words { power_of_ten }
@@ -37,7 +37,8 @@ fn turn_by_pointer(event: PointerEvent) {
 }
 
 pub view GlareChart(advice: Advice, signal: Int) {
-  var is_held = false
+  // While the chart is held, this is the rotation that it found.
+  var held_from: Rotation? = none
 
   live axis = Axis.holding(advice.glares.map(it => Int(it)) + [signal, signal / clear_margin])
   live heights = advice.glares.map(glare => @axis.y(exponent(glare)))
@@ -45,19 +46,27 @@ pub view GlareChart(advice: Advice, signal: Int) {
   live clear_y = @axis.y(exponent(signal / clear_margin))
   live signal_y = @axis.y(exponent(signal))
 
+  fn grab(event: PointerEvent) {
+    if event.button != 0 { return }
+    @held_from = @held_from else bench.setup.rotation
+    turn_by_pointer(event)
+  }
+
+  // The browser takes a touch over when it turns out to be a scroll.
+  fn cancel() {
+    if @held_from.take() is some(rotation) { turning.turn_to(rotation) }
+  }
+
   <figure>
     <svg
       id="chart"
       viewBox="{-left_margin} -10 {whole_width} {plot_height + 30.0}"
       role="img"
       aria-label="The glare at each rotation, which is least at {advice.best} degrees"
-      on.pointerdown={
-        @is_held = event.button == 0
-        if @is_held { turn_by_pointer(event) }
-      }
-      on.pointermove={if @is_held { turn_by_pointer(event) }}
-      on.pointerup={@is_held = false}
-      on.pointercancel={@is_held = false}
+      on.pointerdown={grab(event)}
+      on.pointermove={if @held_from is not none { turn_by_pointer(event) }}
+      on.pointerup={@held_from = none}
+      on.pointercancel={cancel()}
     >
       <rect class="clear" y={@clear_y} width={plot_width} height={plot_height - @clear_y}/>
       <Grid axis={@axis}/>
