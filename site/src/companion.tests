@@ -1,4 +1,4 @@
-import test_tabs { BrowserTab, css, open_tab, wait }
+import test_tabs { BrowserTab, css, open_tab, role, wait }
 import ./helpers { enter, has_style, sky_color }
 
 with test_tabs
@@ -61,6 +61,13 @@ test "the field widens for a far companion, and the ruler follows" {
   expect tab.attribute("Wide", "aria-pressed") == "true"
   expect tab.texts(css("text.ruler")) == ["5\u{2033}"]
     and tab.attribute(css("#ruler"), "d") == "M98 96h-20.0"
+}
+
+test "a field's tip shows when it's reached by the keyboard" {
+  tab = open_tab("/")
+  tab.press_in("Separation", "tab")
+  wait(1s)
+  expect tab.texts(role(:tooltip)) == ["The position angle, from north through east"]
 }
 
 test "an entry that makes no sense is turned down, with the reason" {
