@@ -43,6 +43,17 @@ test "the page fits a phone, and shows the star beside the mask there" {
   expect tab.is_visible(css(".panel:first-child .peek"))
 }
 
+test "every tip on the page is on something that the keyboard can reach" {
+  tab = open_tab("/")
+  tab.click("Keep")
+  wait(100ms)
+  expect tab.count(css("[data-tip]")) > 20
+
+  // A label may repeat its field's tip, for the pointer.
+  expect tab.texts(css("[data-tip]:not(button, input, [tabindex='0'], label:has([data-tip]))"))
+    == []
+}
+
 test "random clicking and typing never breaks the page" {
   set_time_limit(120s)
   tab = open_tab("/")
