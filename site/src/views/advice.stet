@@ -93,7 +93,10 @@ view LightBudget(study: Study) {
     <div class="meter" aria-hidden="true"><div style.width="{100.0 * study.light}%"></div></div>
     <dl>
       <div><dt>"Light let through"</dt><dd>{percent(study.light)}</dd></div>
-      <div data-tip="The sum of the whole transform, including what's outside this view">
+      <div
+        tabindex="0"
+        data-tip="The sum of the whole transform, including what's outside this view"
+      >
         <dt>"Light in the image"</dt>
         <dd>{percent(study.image_light)}</dd>
       </div>

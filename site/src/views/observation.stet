@@ -62,7 +62,13 @@ view NumberField(label: Str, unit: Str, tip: Str, number: F64, on.enter: F64) {
   <label data-tip={tip}>
     {label}
     <span class="input">
-      <input aria-label={label} inputmode="decimal" value={number} on.change={on.enter(value)}/>
+      <input
+        aria-label={label}
+        data-tip={tip}
+        inputmode="decimal"
+        value={number}
+        on.change={on.enter(value)}
+      />
       {unit}
     </span>
   </label>
