@@ -78,6 +78,9 @@ pub fn photograph(image: StarImage, scene: Scene, scale: Scale) -> List<u8> {
     }
   }
 
+  // Nothing shows through a picture to dim it.
+  claim every pixel in 0..scene.width * scene.width { result[4 * pixel + 3] == 255 }
+
   camera = Camera(scene)
   var bytes = List<u8>()
   for pixel in 0..scene.width * scene.width {

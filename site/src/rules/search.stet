@@ -46,8 +46,7 @@ pub const clear_margin = 3
 pub fn verdict(signal: Brightness, glare_there: Brightness, light: F64) -> Verdict {
   // Nobody is told that they'll see a companion that's dark, or that the glare outshines.
   claim if result is :visible | :marginal { light > 0.0 and signal > 0 and signal >= glare_there }
-  claim (result == :visible)
-    == (light > 0.0 and signal > 0 and signal >= clear_margin * glare_there)
+  claim (result == :visible) == (light > 0.0 and signal > 0 and signal >= 3 * glare_there)
 
   // Nor is anyone told to give up on a companion that outshines its glare.
   claim (result == :lost) == (light > 0.0 and (signal == 0 or signal < glare_there))
