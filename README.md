@@ -19,6 +19,29 @@ experimental, and it has only been tried in Chromium.
     stet prove            # proves the claims
     stet release          # writes the site to site/dist
 
+## Open questions
+
+The spec doesn't settle these, so the page does as each says until its owner decides.
+
+1. **Should the telescope's own struts stay put while the mask turns?** Everything that's painted
+   turns together, and is printed together. For a hexagon over four struts, with the companion on a
+   strut's spike, the page promises 4.4 times the glare, and turning only the card gives 0.2. The
+   page says to turn the tube too, but the printed sheets don't. The alternative is a second, fixed
+   layer to paint on.
+2. **Should a cell count as a square, and the rim as a true circle?** The transform takes each cell
+   as a point, which overstates a cut edge's glare by up to 45% at 40 λ/D. That errs toward "lost",
+   and in the patterns it costs the recommended rotation at most 5% more glare. The rim is a
+   staircase, so "No mask" has a best rotation, which from 24 λ/D out has up to 21% less glare than
+   a round telescope. Squares alone would make that 36%, so the two should change together.
+3. **Should more of her work be protected?** A mask that isn't kept is replaced by a pattern without
+   asking, and only Undo brings it back. Undo is forgotten on a reload, or when another tab paints.
+   A reload also drops a name or a stroke that isn't finished, and a browser that's killed can lose
+   its last minute of saves. The alternative is to save the history, and to move the saves to
+   Stet's `:unsent` area, which earlier builds don't read.
+4. **Should the panels show that they're catching up?** They go on showing the last answer, for
+   about a tenth of a second on a desktop, or a quarter for a full comparison. Meanwhile the large
+   picture's legend and ruler are already the new ones. Dimming them would flicker during a drag.
+
 ## The rules, and how they're checked
 
 The proofs reach as far as the figures, pixels and paths that `rules/` hands to the page, for calls
@@ -46,8 +69,9 @@ exposure.
 for every companion that's in reach, that every whole degree from 0 to 179 is measured, that none
 measures less than the recommended one, and that a tie goes to the smallest turn. It's also proved
 that a mask that's asked for at its best is pictured at that rotation, and that none is recommended
-when no light gets through. The measurement, and turning arcseconds into a place in the image, are
-only tested: in the cases tried, glare is within 1% of a slow sum of waves through the turned card.
+when no light gets through. The measurement, and turning arcseconds into a place that's in reach,
+are only tested: in the cases tried, glare is within 1% of a slow sum of waves through the turned
+card, over the whole spectrum.
 
 **The template reproduces the painted cells exactly.** It's proved that:
 
@@ -67,10 +91,18 @@ measure.
 
 It's also proved that no cell that's wholly outside the telescope's rim is ever open. And where
 light gets through, a companion is called lost just when its measured light is zero or less than its
-glare, and otherwise clear just when it's at least three times its glare.
+glare, and otherwise clear just when it's at least three times its glare. The step that an arrow
+key takes never moves the companion in or out unless it's asked to.
 
 Everything else is only tested, including the painting tools and their symmetry, loose pieces and
 saving in the browser.
+
+## Other rules
+
+- A removed mask can be put back for ten seconds. If the shelf has filled up by then, the offer
+  stays until it's taken or dismissed.
+- A drag that the browser interrupts, as when a finger scrolls past the chart, changes nothing.
+- A share of the light is shown to a tenth of a percent, and a tie goes to the even tenth.
 
 ## What the model takes for granted
 
@@ -84,7 +116,7 @@ saving in the browser.
   spot one λ/D wide. A companion is clear at three times its glare, and lost below one. The pictures
   use only seven colors, so far out they show beads where the sky has a smooth streak.
 - The transform takes each cell as a point, which overstates glare far from the star. So the
-  companion can be at most 40 λ/D out, where that's by about 40%.
+  companion can be at most 40 λ/D out.
 - North is up and east is left, and the mask is seen from inside the telescope. A half turn gives
   the same star image, so rotations stop at 179°.
 
