@@ -19,38 +19,14 @@ experimental, and it has only been tried in Chromium.
     stet prove            # proves the claims
     stet release          # writes the site to site/dist
 
-## Open questions
-
-The spec doesn't settle these, so the page does as each says until its owner decides.
-
-1. **Should the telescope's own struts stay put while the mask turns?** Everything that's painted
-   turns together, and is printed together. For a hexagon over four struts, with the companion on a
-   strut's spike, the page promises 4.4 times the glare, and turning only the card gives 0.2. The
-   page says to turn the tube too, but the printed sheets don't. The alternative is a second, fixed
-   layer to paint on.
-2. **Should a cell count as a square, and the rim as a true circle?** The transform takes each cell
-   as a point, which overstates a cut edge's glare by up to 45% at 40 λ/D. That errs toward "lost",
-   and in the patterns it costs the recommended rotation at most 5% more glare. The rim is a
-   staircase, so "No mask" has a best rotation, which from 24 λ/D out has up to 21% less glare than
-   a round telescope. Squares alone would make that 36%, so the two should change together.
-3. **Should more of her work be protected?** A mask that isn't kept is replaced by a pattern without
-   asking, and only Undo brings it back. Undo is forgotten on a reload, or when another tab paints.
-   A reload also drops a name or a stroke that isn't finished, and a browser that's killed can lose
-   its last minute of saves. The alternative is to save the history, and to move the saves to
-   Stet's `:unsent` area, which earlier builds don't read.
-4. **Should the panels show that they're catching up?** They go on showing the last answer, for
-   about a tenth of a second on a desktop, or a quarter for a full comparison. Meanwhile the large
-   picture's legend and ruler are already the new ones. Dimming them would flicker during a drag.
-
 ## The rules, and how they're checked
 
 The proofs reach as far as the figures, pixels and paths that `rules/` hands to the page, for calls
 that return. What the page then draws is only tested, by reading it back.
 
 It's proved that a mask that's saved or sent to be studied reads back cell for cell, and that each
-mask gets its own figures and picture, even when its star image is reused from earlier work. While a
-change is being worked out, the panels go on showing the last answer. That the template never names
-a rotation for an earlier mask or companion is only tested.
+mask gets its own figures and picture, even when its star image is reused from earlier work. That
+the template never names a rotation for an earlier mask or companion is only tested.
 
 **The image's total light matches what the opening lets through.** This is checked on every call:
 an image whose sum is off by more than a part in a billion is never shown. It's proved that no
@@ -99,6 +75,12 @@ saving in the browser.
 
 ## Other rules
 
+- A mask that isn't kept is replaced by a pattern without asking, and Undo brings it back. A reload
+  drops a name or a stroke that isn't finished, and a browser that's killed can lose its last minute
+  of saves.
+- While a change is being worked out, the panels go on showing the last answer, with no sign that
+  they're catching up. That lasts about a tenth of a second on a desktop, or a quarter for a full
+  comparison. Meanwhile the large picture's legend and ruler are already the new ones.
 - A removed mask can be put back for ten seconds. If the shelf has filled up by then, the offer
   stays until it's taken or dismissed.
 - A drag that the browser interrupts, as when a finger scrolls past the chart, changes nothing.
@@ -108,15 +90,19 @@ saving in the browser.
 
 - The optics are perfect and the air is still, so the figures are a best case. Use them to compare
   masks.
-- **Everything that's painted turns together.** If you paint the telescope's own struts, the advice
-  holds when the tube is turned along with the mask.
-- The opening is 128 cells across, and "no mask" is the circle that those cells make. A shaded cell
-  dims light without bending it, as a good filter does.
+- **Everything that's painted turns together,** and is printed together. So a rotation holds if the
+  telescope has no struts, or if they're painted on the mask and the tube turns with it. For a
+  hexagon over four struts, with the companion on a strut's spike, the page promises 4.4 times the
+  glare, and turning only the card gives 0.2.
+- The opening is 128 cells across, and its rim is the staircase that those cells make. So "No mask"
+  has a best rotation, which from 24 λ/D out has up to 21% less glare than a round telescope.
+- A shaded cell dims light without bending it, as a good filter does.
 - White light is an even mix from 445 to 655 nm. Glare is its mean, a nanometer at a time, over a
   spot one λ/D wide. A companion is clear at three times its glare, and lost below one. The pictures
   use only seven colors, so far out they show beads where the sky has a smooth streak.
-- The transform takes each cell as a point, which overstates glare far from the star. So the
-  companion can be at most 40 λ/D out.
+- The transform takes each cell as a point, which overstates a cut edge's glare far from the star,
+  by up to 45% at 40 λ/D. So the companion can be no farther out than that. The error is toward
+  "lost", and in the patterns it costs the recommended rotation at most 5% more glare.
 - North is up and east is left, and the mask is seen from inside the telescope. A half turn gives
   the same star image, so rotations stop at 179°.
 
