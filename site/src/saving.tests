@@ -16,16 +16,6 @@ test "the mask and the observation outlast a reload" {
   expect ["Telescope", "Separation", "Rotation"].map(it => tab.value(it)) == ["150", "7.25", "33"]
 }
 
-test "Undo can't erase what another tab has painted" {
-  first = open_tab("/")
-  first.click("No mask")
-  expect first.is_enabled("Undo")
-  second = open_tab("/")
-  second.click("Cat's eye")
-  wait(100ms)
-  expect drawn_cells(first) == Pattern.cats_eye.mask().cells and first.is_disabled("Undo")
-}
-
 test "damaged saves give way to the opening scene" {
   tab = open_tab("/")
   tab.store(:local, "mask", `"0123"`)

@@ -1,6 +1,6 @@
 // Undo and Redo, through reloads and between tabs.
 import random
-import test_tabs { BrowserTab, open_tab, wait }
+import test_tabs { BrowserTab, css, open_blank_tab, open_tab, wait }
 import ./helpers { drag_on_opening, drawn_cells }
 import ./rules/mask { Shade }
 import ./rules/patterns { Pattern }
@@ -27,6 +27,121 @@ test "a painted mask that a pattern replaced is brought back by Undo after a rel
   tab.click("Redo")
   tab.click("Redo")
   expect drawn_cells(tab) == Pattern.cats_eye.mask().cells and tab.is_disabled("Redo")
+}
+
+// Paints a different dot each time, and returns the mask as it was before them and after each.
+fn paint_dots(tab: BrowserTab, count: Int) -> List<List<Shade>> {
+  var masks: List<List<Shade>> = [drawn_cells(tab)]
+  for dot in 0..count {
+    at = (F64(dot % 15 * 4 - 30), F64(dot / 15 * 4 + 10))
+    drag_on_opening(tab, at, at)
+    masks.push(drawn_cells(tab))
+    expect masks[dot + 1] != masks[dot]
+  }
+
+  masks
+}
+
+test "twenty steps outlast a reload, and so does a new stroke's end to Redo" {
+  set_time_limit(120s)
+  tab = open_tab("/")
+  masks = paint_dots(tab, 25)
+  tab.reload()
+  for stroke in reverse 5..=24 {
+    tab.click("Undo")
+    expect drawn_cells(tab) == masks[stroke]
+  }
+
+  paint_strut(tab)
+  tab.reload()
+  expect tab.is_disabled("Redo")
+  tab.click("Undo")
+  expect drawn_cells(tab) == masks[5]
+}
+
+test "Undo and Redo take the latest change, whichever tab made it" {
+  (first, second) = (open_tab("/"), open_tab("/"))
+  paint_strut(first)
+  painted = drawn_cells(first)
+  second.click("Solid card")
+  first.click("Undo")
+  wait(10ms)
+  expect drawn_cells(first) == painted and drawn_cells(second) == painted
+  second.click("Redo")
+  wait(10ms)
+  expect [first, second].all(tab => drawn_cells(tab) == Pattern.solid.mask().cells)
+}
+
+test "when two tabs paint at once, the stroke that ends first is the one step" {
+  (first, second) = (open_tab("/"), open_tab("/"))
+  first.focus(css("#opening"))
+  for key in ["space", "shift+up"] { first.press(key) }
+
+  paint_strut(second)
+  painted = drawn_cells(second)
+  wait(10ms)
+  first.press("ctrl+p")
+  first.press("escape")
+  expect drawn_cells(first) == painted
+  first.click("Undo")
+  expect drawn_cells(first) == hexagon and first.is_disabled("Undo")
+}
+
+test "a tab that slept through another's changes never jumps over them" {
+  other = open_tab("/", browser: "elsewhere")
+  tab = open_tab("/")
+  for it in [tab, other] { it.click("No mask") }
+  for label in ["Segments", "Bahtinov"] { other.click(label) }
+  for key in other.stored_keys(:local) {
+    tab.store(:local, key, other.stored(:local, key), is_heard: false)
+  }
+
+  (steps, wanted) = each(
+    (["Undo"].list(), Pattern.segments),
+    (["Solid card", "Undo"].list(), Pattern.bahtinov),
+    (["How it works", "Close", "Undo"].list(), Pattern.segments),
+  )
+  for step in steps { tab.click(step) }
+
+  expect drawn_cells(tab) == wanted.mask().cells
+}
+
+test "Undo can't erase what a tab of an earlier build has painted" {
+  tab = open_tab("/")
+  tab.click("No mask")
+  expect tab.is_enabled("Undo")
+  tab.store(:local, "mask", "\"{Pattern.cats_eye.mask().digits()}\"")
+  wait(100ms)
+  for _ in 0..2 {
+    expect drawn_cells(tab) == Pattern.cats_eye.mask().cells and tab.is_disabled("Undo")
+    tab.reload()
+  }
+}
+
+test "an earlier build's saves open as they were, with no history or a damaged one" {
+  tab = open_blank_tab()
+  tab.store(:local, "mask", "\"{Pattern.soft_edge.mask().digits()}\"")
+  tab.store(
+    :local,
+    "setup",
+    `{"diameter":150,"companion":{"separation":6,"bearing":60,"faintness":10},"rotation":0,"field":"middle","depth":6}`,
+  )
+  tab.store(
+    :local,
+    "shelf",
+    "[\{\"digits\":\"{Pattern.bahtinov.mask().digits()}\",\"name\":\"Bahtinov\"}]",
+  )
+  tab.store(:local, "history", each(none, "", "nonsense", `1 {"masks":[],"at":7}`))
+  tab.visit("/")
+  expect drawn_cells(tab) == Pattern.soft_edge.mask().cells and tab.value("Telescope") == "150"
+  expect tab.is_disabled("Undo") and tab.is_disabled("Redo")
+
+  tab.click("Edit Bahtinov")
+  expect drawn_cells(tab) == Pattern.bahtinov.mask().cells
+  tab.reload()
+  tab.click("Undo")
+  expect drawn_cells(tab) == Pattern.soft_edge.mask().cells
+  expect tab.stored_keys(:local) == ["history", "mask", "setup", "shelf"]
 }
 
 // What she expects of Undo and Redo, which has nothing to do with tabs or reloads.

@@ -74,6 +74,17 @@ pub fn History.redo(edit self) -> Bool {
   true
 }
 
+// The history to go on with, now that `mask` is on the bench and another tab may have saved one.
+pub fn History.caught_up(self, mask: Packed, saved: History?) -> History {
+  // Going on from any other mask would jump over the change that made this one.
+  claim result.mask() == mask
+  claim if saved is some(theirs) and theirs.mask() == mask { result == theirs }
+  claim result == self or result == saved or not (result.can_undo() or result.can_redo())
+
+  if saved is some(theirs) and theirs.mask() == mask { return theirs }
+  if @mask() == mask { self } else { History(mask) }
+}
+
 // The checksum catches damage that would still read as masks, though not the ones that she painted.
 pub fn History.text(self) -> Text {
   body = json.encode(self)

@@ -1,17 +1,19 @@
-// What's on the bench: the mask that's being designed, its history, and the observation. The mask
-// and the observation are saved in the browser, and are the same in every tab.
+// What's on the bench: the mask that's being designed, its history, and the observation. All three
+// are saved in the browser, and are the same in every tab.
 import storage
-import extra/undo
+import ../rules/history { History }
 import ../rules/mask { Mask }
+import ../rules/packed { pack, unpack }
 import ../rules/patterns { Pattern }
 import ../rules/point { Point }
 import ../rules/setup { Setup }
 import ../rules/stroke { Pen, Stroke }
+import ./saved_history
 
-live saved_digits = storage.slot<Text>("mask", "", on.outside_change: forget_history())
+live saved_digits = storage.slot<Text>("mask", "", on.outside_change: follow_other_tab())
 live saved_setup = storage.slot("setup", Setup {})
+live other_tabs = storage.watch(saved_history.key, on.outside_change: catch_up())
 
-var history = undo.History<Text>.new(max_steps: 100)
 var stroke: Stroke? = none
 
 pub var pen = Pen {}
@@ -21,6 +23,8 @@ pub live setup: Setup = @saved_setup.value
 // The mask as it was when the last stroke ended, and as it is with any stroke that's under way.
 pub live finished: Mask = Mask.from_digits(@saved_digits.value) else Pattern.hexagon.mask()
 pub live mask: Mask = @stroke?.mask else @finished
+
+var history = History(pack(@finished)).caught_up(pack(@finished), saved_history.load())
 
 pub live digits = @mask.digits()
 pub live is_painting = @stroke is not none
@@ -34,9 +38,10 @@ pub fn set_pen(next: Pen) { @pen = next }
 // Replaces the mask, as one step that can be undone.
 pub fn set_mask(next: Mask) {
   @stroke = none
+  catch_up()
   if next == @finished { return }
-  @history.record(@finished.digits())
-  @saved_digits.set(next.digits())
+  @history.record(pack(next))
+  save()
 }
 
 pub fn begin_stroke(at: Point) { @stroke = Stroke.begin(@finished, @pen, at) }
@@ -45,25 +50,39 @@ pub fn extend_stroke(to: Point) {
   if edit @stroke is some(current) { current.move_to(to) }
 }
 
-pub fn end_stroke() { set_mask(@mask) }
+pub fn end_stroke() {
+  if @is_painting { set_mask(@mask) }
+}
 
 pub fn cancel_stroke() { @stroke = none }
 
 // In the middle of a stroke, this takes back just that stroke.
 pub fn undo_step() {
   if @is_painting { return cancel_stroke() }
-  var restored = @finished.digits()
-  if @history.undo(edit restored) { @saved_digits.set(restored) }
+  catch_up()
+  if @history.undo() { save() }
 }
 
 pub fn redo_step() {
   if @is_painting { return }
-  var restored = @finished.digits()
-  if @history.redo(edit restored) { @saved_digits.set(restored) }
+  catch_up()
+  if @history.redo() { save() }
 }
 
-// Once another tab has changed the mask, going on from this tab's older one would erase that work.
-fn forget_history() {
-  @history.clear()
+// Saves the mask that the history has reached, and then the history.
+fn save() {
+  @saved_digits.set(unpack(@history.mask()).digits())
+  saved_history.save(@history)
+}
+
+// Each step begins with this, since a tab that was asleep may not have heard of another's change.
+fn catch_up() {
+  @saved_digits.read_again()
+  @history = @history.caught_up(pack(@finished), saved_history.load())
+}
+
+// A stroke that began on the older mask would erase the other tab's work.
+fn follow_other_tab() {
   @stroke = none
+  catch_up()
 }
