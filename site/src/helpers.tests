@@ -54,3 +54,16 @@ pub fn enter(tab: BrowserTab, field: Str, text: Str) {
 pub fn has_style(tab: BrowserTab, selector: Str, part: Str) -> Bool {
   (tab.attribute(css(selector), "style") else "").contains(part)
 }
+
+// Paints a different dot each time, and returns the mask as it was before them and after each.
+pub fn paint_dots(tab: BrowserTab, count: Int) -> List<List<Shade>> {
+  var masks: List<List<Shade>> = [drawn_cells(tab)]
+  for dot in 0..count {
+    at = (F64(dot % 15 * 4 - 30), F64(dot / 15 * 4 + 10))
+    drag_on_opening(tab, at, at)
+    masks.push(drawn_cells(tab))
+    expect masks[dot + 1] != masks[dot]
+  }
+
+  masks
+}

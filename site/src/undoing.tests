@@ -1,7 +1,7 @@
 // Undo and Redo, through reloads and between tabs.
 import random
 import test_tabs { BrowserTab, css, open_blank_tab, open_tab, wait }
-import ./helpers { drag_on_opening, drawn_cells }
+import ./helpers { drag_on_opening, drawn_cells, paint_dots }
 import ./rules/mask { Shade }
 import ./rules/patterns { Pattern }
 
@@ -27,19 +27,6 @@ test "a painted mask that a pattern replaced is brought back by Undo after a rel
   tab.click("Redo")
   tab.click("Redo")
   expect drawn_cells(tab) == Pattern.cats_eye.mask().cells and tab.is_disabled("Redo")
-}
-
-// Paints a different dot each time, and returns the mask as it was before them and after each.
-fn paint_dots(tab: BrowserTab, count: Int) -> List<List<Shade>> {
-  var masks: List<List<Shade>> = [drawn_cells(tab)]
-  for dot in 0..count {
-    at = (F64(dot % 15 * 4 - 30), F64(dot / 15 * 4 + 10))
-    drag_on_opening(tab, at, at)
-    masks.push(drawn_cells(tab))
-    expect masks[dot + 1] != masks[dot]
-  }
-
-  masks
 }
 
 test "twenty steps outlast a reload, and so does a new stroke's end to Redo" {

@@ -74,14 +74,37 @@ pub fn History.redo(edit self) -> Bool {
   true
 }
 
+// How many steps away the farthest mask is.
+pub fn History.reach(self) -> Size { max(@at, @masks.size - 1 - @at) }
+
+// What's left when the farthest steps give way.
+pub fn History.within(self, reach: Size) -> History {
+  claim every steps: Int {
+    result.after(steps) == if -reach <= steps <= reach { @after(steps) } else { none }
+  }
+
+  from = max(@at - reach, 0)
+  History { masks: @masks[from..min(@at + reach + 1, @masks.size)], at: @at - from }
+}
+
 // The history to go on with, now that `mask` is on the bench and another tab may have saved one.
 pub fn History.caught_up(self, mask: Packed, saved: History?) -> History {
   // Going on from any other mask would jump over the change that made this one.
   claim result.mask() == mask
-  claim if saved is some(theirs) and theirs.mask() == mask { result == theirs }
   claim result == self or result == saved or not (result.can_undo() or result.can_redo())
 
-  if saved is some(theirs) and theirs.mask() == mask { return theirs }
+  // Every step that's saved for this mask is there to take.
+  claim if saved is some(theirs) and theirs.mask() == mask {
+    every steps: Int {
+      theirs.after(steps) is none or result.after(steps) == theirs.after(steps)
+    }
+  }
+
+  // If what's saved is only the part of this history that there was room for, the rest is kept.
+  if saved is some(theirs) and theirs.mask() == mask and theirs != @within(theirs.reach()) {
+    return theirs
+  }
+
   if @mask() == mask { self } else { History(mask) }
 }
 

@@ -38,3 +38,19 @@ test "text that's been cut short, or has any one byte changed, isn't a history" 
     expect History.from_text(text[..at]) is none
   }
 }
+
+test "the farthest steps give way first, on either side" {
+  history = painted(9, undone: 2)
+  expect history.reach() == 7 and history.within(7) == history
+  expect history.within(3) == History { masks: [4, 5, 6, 7, 8, 9].map(numbered), at: 3 }
+  expect history.within(1) == History { masks: [6, 7, 8].map(numbered), at: 1 }
+}
+
+test "a tab keeps the steps that there was no room to save, until the mask changes elsewhere" {
+  history = painted(9, undone: 2)
+  expect history.caught_up(numbered(7), each(none, history.within(1), painted(3))) == history
+
+  newer = painted(9, undone: 1).within(1)
+  expect history.caught_up(numbered(8), newer) == newer
+  expect history.caught_up(numbered(8), none) == History(numbered(8))
+}

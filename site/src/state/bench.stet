@@ -31,7 +31,10 @@ pub live is_painting = @stroke is not none
 pub live can_undo = @history.can_undo()
 pub live can_redo = @history.can_redo()
 
-pub fn set_setup(next: Setup) { @saved_setup.set(next) }
+pub fn set_setup(next: Setup) {
+  @saved_setup.set(next)
+  if @saved_setup.has_failed { make_room(() => @saved_setup.set(next)) }
+}
 
 pub fn set_pen(next: Pen) { @pen = next }
 
@@ -71,14 +74,38 @@ pub fn redo_step() {
 
 // Saves the mask that the history has reached, and then the history.
 fn save() {
-  @saved_digits.set(unpack(@history.mask()).digits())
-  saved_history.save(@history)
+  reached = unpack(@history.mask()).digits()
+  @saved_digits.set(reached)
+  if @saved_digits.has_failed and saved_history.remove() { @saved_digits.set(reached) }
+  save_history()
+}
+
+fn save_history() {
+  if not @saved_digits.has_failed { saved_history.save(@history) }
+}
+
+// For a save that has failed. It's tried again without the history, which gets what room is left.
+pub fn make_room(save_again: fn()) {
+  catch_up()
+  if not saved_history.remove() { return }
+  save_again()
+  save_history()
 }
 
 // Each step begins with this, since a tab that was asleep may not have heard of another's change.
 fn catch_up() {
   @saved_digits.read_again()
-  @history = @history.caught_up(pack(@finished), saved_history.load())
+  saved = saved_history.load()
+
+  // While the mask can't be saved, its slot ignores other tabs, and this tab saves no history. So
+  // one that turns up is from a later change.
+  if @saved_digits.has_failed and saved is some(theirs) {
+    @stroke = none
+    if theirs.mask() != @history.mask() { @history.record(theirs.mask()) }
+    return save()
+  }
+
+  @history = @history.caught_up(pack(@finished), saved)
 }
 
 // A stroke that began on the older mask would erase the other tab's work.

@@ -7,4 +7,18 @@ pub const key = "history"
 // This is none if there's no history, or it's damaged.
 pub fn load() -> History? { History.from_text(try Storage.get(:local, key)) }
 
-pub fn save(history: History) { _ = Storage.set(:local, key, history.text()) }
+// Saves as many of the nearest steps as there's room for.
+pub fn save(history: History) {
+  if Storage.set(:local, key, history.text()) { return }
+  _ = remove()
+
+  // A try that fails leaves the last one that fitted.
+  var fits = 0, too_far = history.reach()
+  while too_far - fits > 1 {
+    reach = (fits + too_far) / 2
+    if Storage.set(:local, key, history.within(reach).text()) { fits = reach } else { too_far = reach }
+  }
+}
+
+// Returns whether that made any room.
+pub fn remove() -> Bool { Storage.get(:local, key) is not none and Storage.set(:local, key, none) }

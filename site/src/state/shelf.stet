@@ -34,6 +34,14 @@ live work = developer(Order {
 pub live latest: Developed? = @work.latest
 pub live holds_bench = @bench_digits == @bare_digits or @kept.any(it => it.digits == @bench_digits)
 
+fn change<R: Owned>(make_change: pure fn(edit List<Kept>) -> R) -> R {
+  outcome = @saved.change(make_change)
+
+  // The slot still holds a change that it couldn't save, and its next save includes that.
+  if @saved.has_failed { bench.make_room(() => @saved.change(_ => {})) }
+  outcome
+}
+
 pub fn keep_bench() {
   if @holds_bench { return }
   if not add(Kept { digits: @bench_digits, name: name_for(bench.finished) }, @kept.size) {
@@ -43,7 +51,7 @@ pub fn keep_bench() {
 
 // Returns whether the mask is now on the shelf.
 fn add(entry: Kept, at: Int) -> Bool {
-  @saved.change(all => {
+  change(all => {
     if all.any(it => it.digits == entry.digits) { return true }
     if all.size >= capacity { return false }
     all.insert(min(at, all.size), entry)
@@ -62,7 +70,7 @@ fn name_for(mask: Mask) -> Text {
 // A blank name is turned down, and the field goes back to the old one.
 pub fn rename(digits: Text, typed: Text) {
   if typed.is_blank() { return }
-  @saved.change(all => {
+  change(all => {
     for edit entry in all {
       if entry.digits == digits { entry.name = typed.trim() }
     }
@@ -73,7 +81,7 @@ pub action remove(entry: Kept) {
   overlap if running
 
   at = @kept.find(entry) else return
-  @saved.change(all => all.retain(it => it.digits != entry.digits))
+  change(all => all.retain(it => it.digits != entry.digits))
   if not await toasts.show_with_button("Removed {entry.name}", "Put back") { return }
 
   // This may be the only copy of the mask, so the offer stands until there's room or it's
