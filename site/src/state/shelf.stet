@@ -38,7 +38,10 @@ fn change<R: Owned>(make_change: pure fn(edit List<Kept>) -> R) -> R {
   outcome = @saved.change(make_change)
 
   // The slot still holds a change that it couldn't save, and its next save includes that.
-  if @saved.has_failed { bench.make_room(() => @saved.change(_ => {})) }
+  if @saved.has_failed {
+    bench.make_room(() => @saved.change(_ => {}))
+  }
+
   outcome
 }
 
