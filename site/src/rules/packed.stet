@@ -1,6 +1,6 @@
 // A mask in few bytes, so that a hundred of them are quick to save. Each byte is a printable
 // character that stands for a stretch of cells in one shade.
-import ./mask { Mask, Shade, cell_count }
+import ./mask { Mask, Shade, cell_count, is_in_aperture }
 
 const first_code = 35
 const longest = 18
@@ -22,6 +22,12 @@ pub fn pack(mask: Mask) -> Packed {
 
   var codes = "", from = 0
   for to in 1..=cell_count {
+    // The codes so far stand for the cells before `from`, and the cells since then are all alike.
+    invariant cells_of(codes.bytes) == mask.cells[..from]
+    invariant 0 <= from and (from < to <= from + longest or from == cell_count)
+    invariant to <= cell_count or from == cell_count
+    invariant every cell in from..min(to, cell_count) { mask.cells[cell] == mask.cells[from] }
+
     shade = mask.cells[from]
     if to == cell_count or to - from == longest or mask.cells[to] != shade {
       codes.push(u8(first_code + 5 * (to - from - 1) + shade.quarters))
@@ -33,8 +39,16 @@ pub fn pack(mask: Mask) -> Packed {
 }
 
 pub fn unpack(packed: Packed) -> Mask {
+  claim every cell in 0..cell_count {
+    not is_in_aperture(cell) or cells_of(packed.bytes).get(cell) == result.cells[cell]
+  }
+
   var cells = List<Shade>()
-  for code in packed.bytes { cells.grow_by(length_of(code), shade_of(code)) }
+  for at, code in packed.bytes {
+    invariant cells == cells_of(packed.bytes[..at])
+
+    cells.grow_by(length_of(code), shade_of(code))
+  }
 
   Mask.drawn(cell => cells[cell])
 }
