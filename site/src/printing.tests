@@ -7,6 +7,9 @@ with test_tabs
 
 const pixels_per_millimeter = 96.0 / 25.4
 
+const condition = "This holds if the telescope has no struts, "
+  + "or if they're painted on this mask and the tube turns with it."
+
 // A mask that has every shade and no symmetry, turned so that the template has to turn it back.
 fn open_painted() -> BrowserTab {
   tab = open_tab("/")
@@ -59,10 +62,13 @@ test "on paper the sheets are full size, fit Letter and A4, and are all that sho
   }
 }
 
-test "the tallest sheet, with the longest key, fits between Letter's margins" {
+test "the tallest sheet, with the longest key and advice, fits between Letter's margins" {
   tab = open_painted()
+  enter(tab, "Separation", each("6", "0.30000000000000004"))
+  enter(tab, "Direction", "300")
   tab.click("Print template")
   tab.set_printing(true)
+  expect tab.has_text(css(".sheet:first-of-type p"), condition)
   expect tab.bounding_box(css(".sheet:first-of-type")).height / pixels_per_millimeter < 259.0
 }
 
@@ -76,6 +82,30 @@ test "the template names the recommended rotation, if there is one" {
   enter(tab, "Separation", "50")
   tab.click("Print template")
   expect not tab.has_text(css("dialog ol"), "Point the arrow")
+}
+
+test "the dialog and every sheet follow a rotation with its condition" {
+  tab = open_tab("/")
+  (diameter, count, best) = each(("200", 2, 145), ("600", 12, 137))
+  enter(tab, "Telescope", diameter)
+  tab.click("Print template")
+  advice = "The printed side faces into the telescope. Point the arrow to {best}° on the sky, from "
+    + "north through east, for the least glare on a companion that's 6\u{2033} away toward 60°. "
+    + condition
+  expect tab.texts(css("dialog ol li:last-of-type")) == [advice]
+  tab.set_printing(true)
+  expect tab.texts(css(".sheet p")) == List.filled(count, advice)
+}
+
+test "where no rotation is named, its condition is left out" {
+  tab = open_tab("/")
+  tab.click("Solid card")
+  wait(100ms)
+  tab.click("Print template")
+  advice = "The printed side faces into the telescope."
+  expect tab.texts(css("dialog ol li:last-of-type")) == [advice]
+  tab.set_printing(true)
+  expect tab.texts(css(".sheet p")) == [advice, advice]
 }
 
 test "a piece that nothing holds is pointed out, until a strut joins it to the rim" {
@@ -111,7 +141,8 @@ test "a template that's opened at once never names the last companion's rotation
   wait(100ms)
   expect tab.texts(css("dialog ol li:last-of-type")) == [
     "The printed side faces into the telescope. Point the arrow to 155° on the sky, from north "
-      + "through east, for the least glare on a companion that's 6\u{2033} away toward 70°.",
+      + "through east, for the least glare on a companion that's 6\u{2033} away toward 70°. "
+      + condition,
   ]
 }
 

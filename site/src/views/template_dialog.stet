@@ -10,12 +10,15 @@ import ./loose_warning { LooseWarning }
 import ./template_sheets { Card, InkKey, PrintedSheets }
 import ./words { arcsecond_mark, millimeters, percent }
 
+const condition =
+  "This holds if the telescope has no struts, or if they're painted on this mask and the tube turns with it."
+
 // How to mount the mask. It only names a rotation that was worked out for this mask and companion.
 fn mounting() -> Text {
   facing = "The printed side faces into the telescope."
   best = results.best else return facing
   companion = bench.setup.companion
-  "{facing} Point the arrow to {best}° on the sky, from north through east, for the least glare on a companion that's {companion.separation}{arcsecond_mark} away toward {companion.bearing}°."
+  "{facing} Point the arrow to {best}° on the sky, from north through east, for the least glare on a companion that's {companion.separation}{arcsecond_mark} away toward {companion.bearing}°. {condition}"
 }
 
 pub view TemplateDialog(on.close) {
