@@ -84,6 +84,23 @@ test "an entry that makes no sense is turned down, with the reason" {
   expect tab.value(field) == was and tab.attribute(css("#sky .companion"), "cx") == before
 }
 
+test "a comma is a decimal point, and a separation that isn't a number is told the range" {
+  tab = open_tab("/")
+  enter(tab, "Separation", "6,5")
+  expect tab.value("Separation") == "6.5"
+  expect tab.texts(css(".recommendation p"))
+    == ["The least glare is at 144°. The companion would be 21× the glare."]
+  for entry in ["abc", ""] {
+    enter(tab, "Separation", entry)
+    expect tab.is_visible("Enter a separation from 0.1 to 99 arcseconds.")
+    expect tab.value("Separation") == "6.5"
+    tab.click("Dismiss")
+  }
+
+  enter(tab, "Telescope", "abc")
+  expect tab.is_visible("Enter a diameter from 50 to 600 mm.")
+}
+
 test "a longer exposure brings out faint light, and the legend grows to match" {
   tab = open_tab("/")
   tab.click("No mask")
