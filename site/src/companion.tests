@@ -1,4 +1,4 @@
-import test_tabs { BrowserTab, css, open_tab, role, wait }
+import test_tabs { BrowserTab, css, open_blank_tab, open_tab, role, wait }
 import ./helpers { enter, has_style, sky_color }
 
 with test_tabs
@@ -99,6 +99,49 @@ test "a comma is a decimal point, and a separation that isn't a number is told t
 
   enter(tab, "Telescope", "abc")
   expect tab.is_visible("Enter a diameter from 50 to 600 mm.")
+}
+
+// The four number fields. `typed` is in range, and the field then shows it as `shown`.
+data NumberField { label: Text, typed: Text, shown: Text, too_large: Text }
+
+const number_fields = [
+  NumberField { label: "Separation", typed: "7.125", shown: "7.125", too_large: "99.5" },
+  NumberField { label: "Direction", typed: "-20.4", shown: "340", too_large: "400" },
+  NumberField { label: "Fainter by", typed: "8.50", shown: "8.5", too_large: "16.5" },
+  NumberField { label: "Telescope", typed: "152.4", shown: "152", too_large: "1000" },
+]
+
+test "every number field reads a point or a comma alike, in any language" {
+  set_time_limit(120s)
+  tab = open_blank_tab()
+  tab.set_language(each("en-US", "de-DE"))
+  tab.visit("/")
+  expect tab.count(css(".fields input")) == number_fields.size
+  mark = each(".", ",")
+  for field in number_fields {
+    // The second entry changes nothing, and is still tidied.
+    for _ in 0..2 {
+      enter(tab, field.label, " {field.typed.replace(".", mark)} ")
+      expect tab.value(field.label) == field.shown and tab.count(css(".toast")) == 0
+    }
+  }
+}
+
+test "every number field turns down what isn't a number just as it does one that's too large" {
+  set_time_limit(120s)
+  tab = open_tab("/")
+  field = number_fields[each(0..4)]
+  enter(tab, field.label, field.typed)
+  saved = tab.stored(:local, "setup")
+  enter(tab, field.label, field.too_large)
+  reason = tab.texts(css(".toast"))
+  expect reason.size == 1
+  for entry in ["", " ", "abc", ",", "6,5,1", "6.5,1", "60 mm", "NaN", "Infinity", "1e999"] {
+    tab.click("Dismiss")
+    enter(tab, field.label, entry)
+    expect tab.texts(css(".toast")) == reason and not tab.screen().contains("isn't valid")
+    expect tab.value(field.label) == field.shown and tab.stored(:local, "setup") == saved
+  }
 }
 
 test "a longer exposure brings out faint light, and the legend grows to match" {
