@@ -10,7 +10,6 @@
 
 .fields .input { min-width: 0; gap: 0.2rem; padding-inline: 0.5rem }
 .fields input { width: 100%; min-width: 0; padding-inline: 0; color: var(--foreground) }
-.input:has(:invalid) { border-color: var(--destructive) }
 
 .legend { margin: 0; color: var(--muted-foreground); font-size: 0.8rem; text-align: center }
 .legend ol { display: flex; margin: 0; padding: 0; list-style: none }

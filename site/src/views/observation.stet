@@ -1,12 +1,18 @@
 // The fields that describe the observation, and the controls for how it's shown.
 import widgets/toasts
 import ../rules/brightness { from_share }
+import ../rules/entry { read_number }
 import ../rules/picture { Field }
 import ../rules/scale { Depth, Scale, white_depth }
 import ../rules/setup { Setup }
 import ../rules/sky { Arcseconds, Companion, Diameter, Magnitudes }
 import ../state/bench
 import ./words { arcsecond_mark, power_of_ten }
+
+const separation_range = "Enter a separation from 0.1 to 99 arcseconds."
+const bearing_range = "Enter a direction from 0 to 360 degrees."
+const faintness_range = "Enter from 1 to 16 magnitudes."
+const diameter_range = "Enter a diameter from 50 to 600 mm."
 
 pub view FieldChoices() {
   <div class="segmented" role="group" aria-label="Field of view">
@@ -31,6 +37,7 @@ pub view Observation() {
       unit={arcsecond_mark}
       tip="How far the companion is from the star, in arcseconds"
       number={@companion.separation}
+      range={separation_range}
       on.enter={set_separation(value)}
     />
     <NumberField
@@ -38,6 +45,7 @@ pub view Observation() {
       unit="°"
       tip="The position angle, from north through east"
       number={F64(@companion.bearing)}
+      range={bearing_range}
       on.enter={set_bearing(value)}
     />
     <NumberField
@@ -45,6 +53,7 @@ pub view Observation() {
       unit="mag"
       tip="Five magnitudes are 100 times fainter"
       number={@companion.faintness}
+      range={faintness_range}
       on.enter={set_faintness(value)}
     />
     <NumberField
@@ -52,13 +61,15 @@ pub view Observation() {
       unit="mm"
       tip="The diameter of the telescope's opening"
       number={F64(bench.setup.diameter)}
+      range={diameter_range}
       on.enter={set_diameter(value)}
     />
   </div>
 }
 
-// If the handler turns an entry down, the field goes back to `number`.
-view NumberField(label: Str, unit: Str, tip: Str, number: F64, on.enter: F64) {
+// If an entry isn't a number, or the handler turns it down, the field goes back to `number`. The
+// field holds text, since Stet would keep the handler from hearing of what it can't read.
+view NumberField(label: Str, unit: Str, tip: Str, number: F64, range: Str, on.enter: F64) {
   <label data-tip={tip}>
     {label}
     <span class="input">
@@ -66,8 +77,8 @@ view NumberField(label: Str, unit: Str, tip: Str, number: F64, on.enter: F64) {
         aria-label={label}
         data-tip={tip}
         inputmode="decimal"
-        value={number}
-        on.change={on.enter(value)}
+        value="{number}"
+        on.change={on.enter(read_number(value) else return refuse(range))}
       />
       {unit}
     </span>
@@ -75,25 +86,22 @@ view NumberField(label: Str, unit: Str, tip: Str, number: F64, on.enter: F64) {
 }
 
 fn set_separation(entry: F64) {
-  separation =
-    Arcseconds.of(entry) else return refuse("Enter a separation from 0.1 to 99 arcseconds.")
+  separation = Arcseconds.of(entry) else return refuse(separation_range)
   set_companion(Companion { ..bench.setup.companion, separation })
 }
 
 fn set_bearing(entry: F64) {
-  degrees =
-    entry.round().to_int(-360, 360) else return refuse("Enter a direction from 0 to 360 degrees.")
+  degrees = entry.round().to_int(-360, 360) else return refuse(bearing_range)
   set_companion(Companion { ..bench.setup.companion, bearing: degrees.floor_mod(360) })
 }
 
 fn set_faintness(entry: F64) {
-  faintness = Magnitudes.of(entry) else return refuse("Enter from 1 to 16 magnitudes.")
+  faintness = Magnitudes.of(entry) else return refuse(faintness_range)
   set_companion(Companion { ..bench.setup.companion, faintness })
 }
 
 fn set_diameter(entry: F64) {
-  diameter = Diameter.of(entry.round().to_int() else 0)
-    else return refuse("Enter a diameter from 50 to 600 mm.")
+  diameter = Diameter.of(entry.round().to_int() else 0) else return refuse(diameter_range)
   bench.set_setup(Setup { ..bench.setup, diameter }.framed())
 }
 
