@@ -102,6 +102,7 @@ function tabOf(url, downloads, send) {
   }
 
   return {
+    send,
     run,
     until,
 
