@@ -45,6 +45,10 @@
   .app { max-width: 96rem; margin-inline: auto; padding: 0.75rem 1.25rem 3rem; background: none }
 }
 
+/* Only the keyboard gets a ring round a drawing. Chromium outlines an SVG however it got the focus,
+   and :focus-visible stays on when a pointer takes over from the keyboard. */
+svg:focus:not(:focus-visible), .pointing svg:focus { outline: none }
+
 .shade-blocked { fill: var(--blocked); background: var(--blocked) }
 .shade-dark { fill: var(--dark); background: var(--dark) }
 .shade-half { fill: var(--half); background: var(--half) }

@@ -20,7 +20,20 @@ import ./views/toolbox { Toolbox }
 const config = site.Config { base: "./", wasm: ["site/src/rules/darkroom"] }
 
 view Page() {
-  <div class="app dark" on.keydown={commands.press(event)}>
+  // Whether a mouse or a finger has been used since the last key.
+  var is_pointing = false
+
+  fn press_key(event: KeyEvent) {
+    @is_pointing = false
+    commands.press(event)
+  }
+
+  <div
+    class="app dark"
+    class.pointing={@is_pointing}
+    on.pointerdown={@is_pointing = true}
+    on.keydown={press_key(event)}
+  >
     <Masthead/>
     <main>
       <PatternsBar/>

@@ -4,6 +4,7 @@
   max-width: var(--round-width);
   margin-inline: auto;
   border-radius: 50%;
+  outline-offset: 4px; /* The dial's letters reach the edge. */
   cursor: crosshair;
   touch-action: none;
   user-select: none;

@@ -10,8 +10,7 @@ import ./loose_warning { LooseWarning }
 import ./template_sheets { Card, InkKey, PrintedSheets }
 import ./words { arcsecond_mark, millimeters, percent }
 
-const condition =
-  "This holds if the telescope has no struts, or if they're painted on this mask and the tube turns with it."
+const condition = "This holds if the telescope has no struts, or if they're painted on this mask and the tube turns with it."
 
 // How to mount the mask. It only names a rotation that was worked out for this mask and companion.
 fn mounting() -> Text {
