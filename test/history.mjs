@@ -42,4 +42,16 @@ await withTab(process.env.SITE, 180, async (tab) => {
   }
 
   assert(await isOff("Redo"), "Redo should stop at the last change");
+
+  // Another tab hears of each write by itself, and mustn't have the new mask without its history.
+  await tab.run(`{
+    const { setItem } = Storage.prototype;
+    window.written = [];
+    Storage.prototype.setItem = function (key, text) {
+      written.push(key);
+      setItem.call(this, key, text);
+    };
+  }`);
+  await click("Undo");
+  assert.deepEqual(await tab.run("written"), ["history", "mask"]);
 });

@@ -72,11 +72,19 @@ pub fn redo_step() {
   if @history.redo() { save() }
 }
 
-// Saves the mask that the history has reached, and then the history.
+// Saves the history and the mask that it has reached. Other tabs hear of them one at a time, so the
+// history goes first, or a change there in between would begin a new one.
 fn save() {
   reached = unpack(@history.mask()).digits()
+  if not @saved_digits.has_failed {
+    saved_history.save(@history)
+    @saved_digits.set(reached)
+    if not @saved_digits.has_failed { return }
+  }
+
+  // Room is short, so the mask goes first.
+  _ = saved_history.remove()
   @saved_digits.set(reached)
-  if @saved_digits.has_failed and saved_history.remove() { @saved_digits.set(reached) }
   save_history()
 }
 
