@@ -15,7 +15,7 @@ experimental, and it has only been tried in Chromium.
 
     stet run --watch      # serves it at http://127.0.0.1:8080, with Node 22.15 or later
     stet test             # runs the tests, many of which need Chromium
-    stet test --scripts   # also prints the built site to PDF, and checks the pages
+    stet test --scripts   # also checks the built site's printing, focus rings and history
     stet prove            # proves the claims
     stet release          # writes the site to site/dist
 
@@ -65,19 +65,44 @@ they're inked. It reads the downloaded file in the same way. Chromium rounds a s
 quarter of a millimeter, and a printer can still shrink a page, so each sheet has a 100 mm bar to
 measure.
 
+**While the browser has room, each change to the mask can be undone, cell for cell and in order,**
+whatever reloads or other tabs came between. It's proved that:
+
+- A mask that's put in the history comes out cell for cell.
+- A change loses no earlier step until that's more than 100 back, and leaves nothing to redo. Undo
+  and Redo each go one step, and lose none.
+- A tab goes on only from a history that has reached the mask on the opening, and it has every step
+  of one that's saved for that mask.
+- When a history is cut short, just its farthest steps go.
+
+Writing the history to the browser, reading it back, noticing damage and hearing from other tabs are
+only tested, against two plain stacks.
+
+**Saving the history never costs the mask, the observation or a kept mask its own save.** This is
+only tested, in a browser whose storage is really full.
+
 It's also proved that no cell that's wholly outside the telescope's rim is ever open. And where
 light gets through, a companion is called lost just when its measured light is zero or less than its
 glare, and otherwise clear just when it's at least three times its glare. The step that an arrow
 key takes never moves the companion in or out unless it's asked to.
 
-Everything else is only tested, including the painting tools and their symmetry, loose pieces and
-saving in the browser.
+Everything else is only tested, including the painting tools and their symmetry, loose pieces,
+the number fields and saving in the browser.
 
 ## Other rules
 
-- A mask that isn't kept is replaced by a pattern without asking, and Undo brings it back. A reload
-  drops a name or a stroke that isn't finished, and a browser that's killed can lose its last minute
-  of saves.
+- A pattern replaces the mask without asking, and Undo brings it back. Undo and Redo cover 100 steps
+  between them, outlast a reload, and are shared by every tab.
+- If the browser is short of room, the saved history gives way, its farthest steps first. A tab
+  keeps those steps until it's reloaded, or another tab changes the mask.
+- A history is dropped, and nothing else is, if it's damaged or a tab of an earlier build has
+  changed the mask since.
+- A reload drops a name or a stroke that isn't finished, and a browser that's killed can lose its
+  last minute of saves. A browser has no lock on its storage, so if two tabs change the mask within
+  a tenth of a second, one of those changes may be lost.
+- In the number fields, a comma is a decimal point, so "1,000" is 1. An entry that's empty or isn't
+  a number is turned down as one that's out of range is, and the last good value comes back.
+- The opening and the sky have a focus ring only while the keyboard is in use.
 - While a change is being worked out, the panels go on showing the last answer, with no sign that
   they're catching up. That lasts about a tenth of a second on a desktop, or a quarter for a full
   comparison. Meanwhile the large picture's legend and ruler are already the new ones.
@@ -91,9 +116,10 @@ saving in the browser.
 - The optics are perfect and the air is still, so the figures are a best case. Use them to compare
   masks.
 - **Everything that's painted turns together,** and is printed together. So a rotation holds if the
-  telescope has no struts, or if they're painted on the mask and the tube turns with it. For a
-  hexagon over four struts, with the companion on a strut's spike, the page promises 4.4 times the
-  glare, and turning only the card gives 0.2.
+  telescope has no struts, or if they're painted on the mask and the tube turns with it, as the print
+  dialog and the sheets say wherever they name one. For a hexagon over four struts, with the
+  companion on a strut's spike, the page promises 4.4 times the glare, and turning only the card
+  gives 0.2.
 - The opening is 128 cells across, and its rim is the staircase that those cells make. So "No mask"
   has a best rotation, which from 24 λ/D out has up to 21% less glare than a round telescope.
 - A shaded cell dims light without bending it, as a good filter does.
@@ -108,14 +134,15 @@ saving in the browser.
 
 ## The code
 
-In site/src, `rules/` has the optics, the painting and the template as plain functions, with their
-claims. `state/` has what the page remembers, and runs `rules/darkroom` as Wasm in workers. `views/`
-draws it. The page tests are beside app.stet. The script in test/ runs on Node, and starts Chromium
-itself, without its sandbox if it's run as root.
+In site/src, `rules/` has the optics, the painting, the history and the template as plain functions,
+with their claims. `state/` has what the page remembers, and runs `rules/darkroom` as Wasm in
+workers. `views/` draws it. The page tests are beside app.stet. The scripts in test/ run on Node,
+and start Chromium themselves, without its sandbox if they're run as root.
 
-It uses Stet's look, icons, dialog, toasts, tooltips, shortcuts and extra/undo. Two parts that might
-have fitted were left:
+It uses Stet's look, icons, dialog, toasts, tooltips and shortcuts. Three parts that might have
+fitted were left:
 
+- **extra/undo,** because its steps are private, so they can't be saved or shared between tabs.
 - **extra/zoomable,** because a drag here paints or moves the companion, and a closer view of the
   star has to be worked out again, not enlarged.
 - **extra/data_table,** because the comparison is a gallery of large pictures, and there's no table.
