@@ -3,7 +3,7 @@ import fnv
 import json { Json }
 import ./packed { Packed }
 
-pub const max_steps = 100
+const max_steps = 100
 
 // The masks are in the order that they were made, and `at` is the one on the bench.
 pub type History { masks: List<Packed>, at: Int } where 0 <= at < masks.size <= max_steps + 1
@@ -92,6 +92,9 @@ pub fn History.caught_up(self, mask: Packed, saved: History?) -> History {
   // Going on from any other mask would jump over the change that made this one.
   claim result.mask() == mask
   claim result == self or result == saved or not (result.can_undo() or result.can_redo())
+
+  // Having no room to save a history doesn't cost a tab its own.
+  claim if saved is none and @mask() == mask { result == self }
 
   // Every step that's saved for this mask is there to take.
   claim if saved is some(theirs) and theirs.mask() == mask {

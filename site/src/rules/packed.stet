@@ -25,7 +25,6 @@ pub fn pack(mask: Mask) -> Packed {
     // The codes so far stand for the cells before `from`, and the cells since then are all alike.
     invariant cells_of(codes.bytes) == mask.cells[..from]
     invariant 0 <= from and (from < to <= from + longest or from == cell_count)
-    invariant to <= cell_count or from == cell_count
     invariant every cell in from..min(to, cell_count) { mask.cells[cell] == mask.cells[from] }
 
     shade = mask.cells[from]
