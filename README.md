@@ -65,18 +65,18 @@ they're inked. It reads the downloaded file in the same way. Chromium rounds a s
 quarter of a millimeter, and a printer can still shrink a page, so each sheet has a 100 mm bar to
 measure.
 
-**While the browser has room, each change to the mask can be undone, cell for cell and in order,**
-whatever reloads or other tabs came between. It's proved that:
+**While the browser has room, each of the last 100 changes to the mask can be undone,** cell for
+cell and in order, whatever reloads or other tabs came between. It's proved that:
 
 - A mask that's put in the history comes out cell for cell.
 - A change loses no earlier step until that's more than 100 back, and leaves nothing to redo. Undo
   and Redo each go one step, and lose none.
-- A tab goes on only from a history that has reached the mask on the opening, and it has every step
-  of one that's saved for that mask.
+- When a tab catches up, it's left with a history that has reached the mask on the opening, and with
+  every step of one that was saved for that mask.
 - When a history is cut short, just its farthest steps go.
 
-Writing the history to the browser, reading it back, noticing damage and hearing from other tabs are
-only tested, against two plain stacks.
+The rest is only tested: that a tab catches up before each step, writing the history and reading it
+back, noticing damage, and finding how much of it fits.
 
 **Saving the history never costs the mask, the observation or a kept mask its own save.** This is
 only tested, in a browser whose storage is really full.
@@ -116,8 +116,8 @@ the number fields and saving in the browser.
 - The optics are perfect and the air is still, so the figures are a best case. Use them to compare
   masks.
 - **Everything that's painted turns together,** and is printed together. So a rotation holds if the
-  telescope has no struts, or if they're painted on the mask and the tube turns with it, as the print
-  dialog and the sheets say wherever they name one. For a hexagon over four struts, with the
+  telescope has no struts, or if they're painted on the mask and the tube turns with it, as the
+  print dialog and the sheets say wherever they name one. For a hexagon over four struts, with the
   companion on a strut's spike, the page promises 4.4 times the glare, and turning only the card
   gives 0.2.
 - The opening is 128 cells across, and its rim is the staircase that those cells make. So "No mask"
