@@ -89,6 +89,21 @@ key takes never moves the companion in or out unless it's asked to.
 Everything else is only tested, including the painting tools and their symmetry, loose pieces,
 the number fields and saving in the browser.
 
+## The telescope's secondary and struts
+
+- The secondary is a whole 0 to 50% of the diameter. There are 0 to 4 struts, evenly spaced, from 0.2
+  to 5 mm thick, each straight from the middle to the rim. Earlier saves have neither.
+- They never turn with the card, and never get into the mask. The template, the kept masks and Undo
+  hold just what's painted, and a piece that rests on them is still loose.
+- Light passes only where neither card nor telescope blocks it, so each rotation has its own light
+  and its own companion's brightness. Shares of the light and the brightness scale are counted
+  against this telescope with no mask.
+- The comparison and the print dialog give the light at the recommended rotation, or else at 0°.
+- With 1 or 3 struts, rotations go to 359°. With an even count, one past 179° drops by 180°.
+- A rotation that lets no light through is never recommended.
+- An all-clear mask has nothing to turn. Its picture and figures are those at 0°, and it gets no
+  recommended rotation.
+
 ## Other rules
 
 - A pattern replaces the mask without asking, and Undo brings it back. Undo and Redo cover 100 steps
