@@ -1,6 +1,7 @@
 // Slow, plain models for the tests, which share no arithmetic with the code that they check.
 import math { tau }
 import ./mask { Mask, Shade }
+import ./obstruction { Obstruction }
 import ./sky { Companion }
 
 // Adds up the wave from every cell, at `right` and `down` λ/D from the star. A cell's phase is its
@@ -86,6 +87,28 @@ pub fn glare_at_telescope(mask: Mask, diameter: Int, arrow: Int, companion: Comp
   }
 
   total / 7.0
+}
+
+// Whether the secondary or a strut is in the way, so many cells east and north of the middle.
+pub fn is_obstructed(obstruction: Obstruction, diameter: Int, east: F64, north: F64) -> Bool {
+  east.hypot(north) < 0.64 * F64(obstruction.secondary)
+    or is_under_strut(obstruction, diameter, obstruction.struts, east, north)
+}
+
+fn strut_angle(obstruction: Obstruction, strut: Int) -> F64 {
+  F64(obstruction.direction).to_radians() + tau * F64(strut) / F64(obstruction.struts)
+}
+
+// This looks only at the first `count` struts.
+fn is_under_strut(obstruction: Obstruction, diameter: Int, count: Int, east: F64, north: F64) -> Bool {
+  for strut in 0..count {
+    angle = strut_angle(obstruction, strut)
+    along = east * angle.sin() + north * angle.cos()
+    millimeters_aside = (east * angle.cos() - north * angle.sin()) * F64(diameter) / 128.0
+    if along >= 0.0 and 2.0 * millimeters_aside.abs() < obstruction.thickness { return true }
+  }
+
+  false
 }
 
 // Reads back the cells that a path of `M3 7H9v1H3z` rectangles fills, and gives them a shade.

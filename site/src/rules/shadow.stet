@@ -1,0 +1,122 @@
+// Where the secondary and struts fall on the card, at each of its rotations.
+//
+// The card is divided into tiles, four to a cell, which are numbered row by row. What's covered of
+// a tile is worked out from the true outlines, so a strut may be much thinner than one.
+import ./mask { Cell, is_in_aperture, side }
+import ./obstruction { Obstruction }
+import ./point { Point, Turn }
+import ./polygon { Bound, Piece, clipped, pieces }
+import ./sky { Diameter, Rotation }
+
+pub const tiles_across = 2 * side
+pub const tile_count = tiles_across * tiles_across
+pub type Tile = Int where 0 <= it < tile_count
+
+pub fn cell_of(tile: Tile) -> Cell { tile / tiles_across / 2 * side + tile % tiles_across / 2 }
+
+// Areas are in whole grains, so that they add up to the same in any order.
+pub const grains_in_tile = 1 << 30
+pub const grains_in_cell = 4 * grains_in_tile
+
+// Part of a tile that a strut covers. Its `center` is in cells from the card's middle. A patch
+// whose area is negative takes back a part that the secondary covers already.
+pub data Patch { tile: Tile, area: Int, center: Point }
+
+// One strut's patches, and the sum of their areas.
+type Strut { patches: List<Patch>, area: Int }
+
+// `open` is what the rim and the secondary leave of each tile. They're round, so that's the same at
+// every rotation. `struts` has a strut toward each degree of a quarter turn, if there are any.
+pub type Shadow {
+  pub readonly open: List<Int>,
+  open_area: Int,
+  struts: List<Strut>,
+  directions: List<Int>,
+}
+
+pub fn Shadow.new(obstruction: Obstruction, diameter: Diameter) -> Shadow {
+  // With a corner at each degree, this is the same polygon however the card is turned.
+  secondary = List.filled_by(360, it => Point.polar(2.0 * obstruction.secondary_radius(), it))
+  var open =
+    List.filled_by(tile_count, it => if is_in_aperture(cell_of(it)) { grains_in_tile } else { 0 })
+
+  for patch in pieces(secondary).filter_map(it => patch_of(it, 1)) {
+    open[patch.tile] -= patch.area
+  }
+
+  var struts = List<Strut>()
+  if obstruction.struts > 0 {
+    outline = within_strut(beyond_rim, obstruction, diameter)
+    overlap = within_strut(secondary, obstruction, diameter)
+    for degrees in 0..90 {
+      patches = (patches_under(outline, degrees, 1) + patches_under(overlap, degrees, -1)).filter(
+        it => open[it.tile] > 0
+      )
+      struts.push(Strut { patches, area: patches.sum(it => it.area) })
+    }
+  }
+
+  Shadow { open, open_area: open.sum(), struts, directions: obstruction.strut_directions() }
+}
+
+// A square that holds every cell inside the rim, however it's turned. Outlines are in tiles.
+const beyond_rim = [45, 135, 225, 315].map(degrees => Point.polar(1.5 * F64(side), degrees))
+
+// The part of a polygon that a strut toward the top covers. Where struts meet, each is left with
+// the part that's nearest to it, so that nothing is counted twice.
+fn within_strut(corners: [Point], obstruction: Obstruction, diameter: Diameter) -> List<Point> {
+  half_width = obstruction.strut_width(diameter)
+  half_angle = 180 / max(obstruction.struts, 2)
+  var part = corners.list()
+  for way in [-1, 1] {
+    part = clipped(part, Bound { normal: Point.polar(1.0, way * 90), limit: half_width })
+    part = clipped(part, Bound { normal: Point.polar(1.0, way * (90 + half_angle)), limit: 0.0 })
+  }
+
+  part
+}
+
+fn patches_under(outline: [Point], degrees: Int, sign: Int) -> List<Patch> {
+  turn = Turn.by(degrees)
+  pieces(outline.map(corner => corner.turned(turn))).filter_map(it => patch_of(it, sign))
+}
+
+// It's none for a piece that's off the card.
+fn patch_of(piece: Piece, sign: Int) -> Patch? {
+  (column, row) = (piece.column + side, piece.row + side)
+  if not (0 <= column < tiles_across and 0 <= row < tiles_across) { return none }
+  area = (piece.area * F64(grains_in_tile)).round().to_int() else panic("a piece is within a tile")
+  Patch { tile: row * tiles_across + column, area: sign * area, center: piece.center.times(0.5) }
+}
+
+// All that the struts cover of a card that's turned by `rotation`.
+pub fn Shadow.patches(self, rotation: Rotation) -> List<Patch> {
+  var found = List<Patch>()
+  for direction in @directions {
+    // Turning the card one way is the same as turning the struts the other.
+    degrees = (direction - rotation).floor_mod(360)
+    for patch in @struts[degrees % 90].patches {
+      var turned = patch
+      for _ in 0..degrees / 90 { turned = turned.after_quarter_turn() }
+
+      found.push(turned)
+    }
+  }
+
+  found
+}
+
+fn Patch.after_quarter_turn(self) -> Patch {
+  (column, row) = (@tile % tiles_across, @tile / tiles_across)
+  Patch {
+    tile: (tiles_across - 1 - column) * tiles_across + row,
+    area: @area,
+    center: Point { x: @center.y, y: -@center.x },
+  }
+}
+
+// The area that's open with no mask. The rim is the staircase of the card's cells, so this differs
+// by a few cells from one rotation to another.
+pub fn Shadow.bare_area(self, rotation: Rotation) -> Int {
+  @open_area - @directions.sum(direction => @struts[(direction - rotation).floor_mod(90)].area)
+}
