@@ -13,6 +13,9 @@ pub table Shade | quarters: Int | label: Str {
   clear         | 4             | "Clear"
 }
 
+// A wave's amplitude is the square root of its light.
+pub fn Shade.amplitude(self) -> F64 { (F64(@quarters) / 4.0).sqrt() }
+
 // Cells are numbered row by row, from the top left.
 pub type Cell = Int where 0 <= it < cell_count
 pub type Line = Int where 0 <= it < side

@@ -1,15 +1,15 @@
 // The image that an opening forms of a star, in light of one color.
 //
 // Angles are in units of λ/D, the wavelength over the telescope's diameter. Brightness is a share
-// of the peak that the bare telescope would give, so it means the same for every mask.
+// of the peak that the telescope would give with no mask, so it means the same for every mask.
 import math
 import ./fourier { Spectrum, padding, spectrum_size }
-import ./mask { Mask, open_area, side }
+import ./mask { Line, Mask, open_area, side }
 import ./point { Point }
 
 // The image is this many samples square, with `padding` of them to each λ/D.
-const size = spectrum_size
-const middle = size / 2
+pub const size = spectrum_size
+pub const middle = size / 2
 
 // How far the image goes from the star, up, down and to each side.
 pub const reach: F64 = F64(middle / padding - 1)
@@ -18,16 +18,22 @@ pub const reach: F64 = F64(middle / padding - 1)
 const tolerance = 1e-9
 
 // Any star image is the same after a half turn, so `samples` has only the right half. It goes
-// column by column from the star outward, each from the top down.
-pub type StarImage { samples: List<F64> }
+// column by column from the star outward, each from the top down. A sample of 1 holds `unit` of the
+// light, and `beyond` is the light that falls past their edge.
+pub type StarImage { samples: List<F64>, unit: F64, beyond: F64 }
 
+// The image through a telescope that has no secondary and no struts.
 pub fn StarImage.of(mask: Mask) -> StarImage {
-  claim (result.total_light() - mask.light()).abs() <= tolerance * mask.light()
+  StarImage.holding(mask.light(), diffract(mask), F64(open_area) / F64(size * size), 0.0)
+}
 
-  image = StarImage { samples: diffract(mask) }
+pub fn StarImage.holding(light: F64, take samples: List<F64>, unit: F64, beyond: F64) -> StarImage {
+  claim (result.total_light() - light).abs() <= tolerance * light
+
+  image = StarImage { samples, unit, beyond }
 
   // By Parseval's theorem, only a fault in the transform could fail this check.
-  if not ((image.total_light() - mask.light()).abs() <= tolerance * mask.light()) {
+  if not ((image.total_light() - light).abs() <= tolerance * light) {
     panic("the star image doesn't hold the light that the opening lets through")
   }
 
@@ -36,7 +42,8 @@ pub fn StarImage.of(mask: Mask) -> StarImage {
 
 // The square of the opening's two-dimensional Fourier transform.
 fn diffract(mask: Mask) -> List<F64> {
-  (rows_re, rows_im) = transform_rows(mask)
+  (rows_re, rows_im) =
+    transform_rows(F64(open_area), (column, row) => mask.at(column, row).amplitude())
   var spectrum = Spectrum(), samples = List.filled((middle + 1) * size, 0.0)
   for column in 0..=middle {
     start = column * side
@@ -51,34 +58,37 @@ fn diffract(mask: Mask) -> List<F64> {
   samples
 }
 
-// Transforms each row, and lays the results out column by column for the second pass.
-fn transform_rows(mask: Mask) -> (List<F64>, List<F64>) {
+// Transforms each row, and lays the results out column by column for the second pass. They're
+// shares of `peak`.
+pub fn transform_rows(peak: F64, amplitude_at: fn(Line, Line) -> F64) -> (List<F64>, List<F64>) {
   var re = List.filled((middle + 1) * side, 0.0), im = List.filled((middle + 1) * side, 0.0)
   var spectrum = Spectrum()
   zeros = List.filled(side, 0.0)
   for row in 0..side {
-    // A wave's amplitude is the square root of its light.
-    amplitudes = List.filled_by(side, column => (F64(mask.at(column, row).quarters) / 4.0).sqrt())
+    amplitudes = List.filled_by(side, column => amplitude_at(column, row))
     spectrum.transform(amplitudes, zeros)
     for column in 0..=middle {
-      re[column * side + row] = spectrum.re[column] / F64(open_area)
-      im[column * side + row] = spectrum.im[column] / F64(open_area)
+      re[column * side + row] = spectrum.re[column] / peak
+      im[column * side + row] = spectrum.im[column] / peak
     }
   }
 
   (re, im)
 }
 
-// All of the light in the image, as a share of what the bare telescope would gather.
+// All of the light in the image, as a share of what the telescope would gather with no mask.
 pub fn StarImage.total_light(self) -> F64 {
   var total = 0.0
   for column in 0..=middle {
-    // Each column stands for its twin on the left too, except the two that are their own twins.
-    twins = if column == 0 or column == middle { 1.0 } else { 2.0 }
-    total += twins * math.sum(@samples[column * size..(column + 1) * size])
+    total += twins(column) * math.sum(@samples[column * size..(column + 1) * size])
   }
 
-  total * F64(open_area) / F64(size * size)
+  total * @unit + @beyond
+}
+
+// Each column stands for its twin on the left too, except the two that are their own twins.
+pub fn twins(column: Int) -> F64 {
+  if column == 0 or column == middle { 1.0 } else { 2.0 }
 }
 
 // Counts columns and rows from the star.
@@ -87,7 +97,7 @@ fn StarImage.sample(self, column: Int, row: Int) -> F64 {
 }
 
 // Splits an angle into the sample before it, and how far it is toward the next.
-fn locate(angle: F64) -> (Int, F64) {
+pub fn locate(angle: F64) -> (Int, F64) {
   require angle.abs() <= reach
 
   position = angle * F64(padding)
@@ -103,7 +113,7 @@ pub fn StarImage.at(self, offset: Point) -> F64 {
 }
 
 // The cubic through the values at -1, 0, 1 and 2, at `t` between the middle two.
-fn cubic(t: F64, value: fn(Int) -> F64) -> F64 {
+pub fn cubic(t: F64, value: fn(Int) -> F64) -> F64 {
   outer = (t - 1.0) * t * ((t + 1.0) * value(2) - (t - 2.0) * value(-1)) / 6.0
   inner = (t + 1.0) * (t - 2.0) * ((t - 1.0) * value(0) - t * value(1)) / 2.0
   outer + inner

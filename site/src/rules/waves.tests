@@ -1,0 +1,24 @@
+import ./shadow { tile_count }
+
+// This has no symmetry, and tiles in one cell differ.
+fn amplitude(tile: Tile) -> F64 { F64((tile % 256 / 7 + tile / 256 * (tile % 256) / 300) % 5) }
+
+test "the waves are the sum of the tiles' own, and hold their light" {
+  waves = Waves.of(1000.0, amplitude)
+  for (x, y) in [(0.0, 0.0), (0.05, -0.3), (-3.3, 7.77), (49.9, 12.0), (-20.01, -45.5)] {
+    var re = 0.0, im = 0.0
+    for tile in 0..tile_count {
+      phase = tau * (x * (F64(tile % 256) - 127.5) + y * (F64(tile / 256) - 127.5)) / 256.0
+      re += amplitude(tile) * phase.cos() / 4000.0
+      im -= amplitude(tile) * phase.sin() / 4000.0
+    }
+
+    expect waves.at(Point { x, y }).minus(Wave { re, im }).light() < 1e-5 * (re * re + im * im)
+  }
+
+  var total = waves.outer_light, wanted = 0.0
+  for at, wave in waves.samples { total += twins(at / size) * wave.light() }
+  for tile in 0..tile_count { wanted += amplitude(tile).powi(2) / 4.0 }
+
+  expect (total * 1e6 / F64(size * size) / wanted).is_near(1.0, 1e-10)
+}
