@@ -1,0 +1,92 @@
+// Adds up the waves from many small sources, in every color at once.
+//
+// Toward one point of the sky, all that matters about a source is how far its wave is delayed. So
+// the sources are first gathered into bins by their delays, and each color then sums just the bins.
+import math { pi }
+import ./mask { side }
+import ./point { Point }
+import ./sky { Color }
+import ./waves { Wave }
+
+// Each 5 nm of white light, by how much smaller its image is than a green one. Even at the farthest
+// place, that's two bands to each ring.
+pub const bands = List.filled_by(42, band => Color.green.nanometers / (447.5 + 5.0 * F64(band)))
+
+// A source's `center` is in cells from the card's middle.
+pub data Source { amplitude: F64, center: Point }
+
+// Bins to each cycle of green light.
+const bins_in_cycle = 12.0
+
+// The bins go this far to each side of no delay, which is enough for a source that's on the rim.
+fn bins_needed(distance: F64) -> Int {
+  (65.0 * distance / F64(side) * bins_in_cycle).ceil().to_int_clamped() + 2
+}
+
+const middle_bin = bins_needed(41.0)
+const bin_count = 2 * middle_bin + 1
+
+// The wave from each bin, band by band.
+pub type Delays { re: List<F64>, im: List<F64> }
+
+pub fn Delays.new() -> Delays {
+  var re = List<F64>(), im = List<F64>()
+  for shrink in bands {
+    // Sharing a source among three bins weakens its wave by this factor, which is made up here.
+    half_step = pi * shrink / bins_in_cycle
+    weakening = (half_step.sin() / half_step).powi(3)
+    for bin in -middle_bin..=middle_bin {
+      wave = Wave.delayed_by(F64(bin) * shrink / bins_in_cycle)
+      re.push(wave.re / weakening)
+      im.push(wave.im / weakening)
+    }
+  }
+
+  Delays { re, im }
+}
+
+// The sum of the sources' waves in each band, at an offset from the star.
+pub fn Delays.waves(self, sources: [Source], offset: Point) -> List<Wave> {
+  reach = bins_needed(offset.length())
+  per_cell = offset.times(bins_in_cycle / F64(side))
+  var bins = List.filled(2 * reach + 1, 0.0)
+  for source in sources {
+    // A smooth spread, by a quadratic B-spline, keeps the bins from acting as a grating.
+    position = source.center.dot(per_cell) + F64(reach) + 0.5
+    bin = position.to_int() else panic("a source is on the card")
+    past = position - F64(bin)
+    half = source.amplitude / 2.0
+    (before, after) = (half * (1.0 - past) * (1.0 - past), half * past * past)
+    bins[bin - 1] += before
+    bins[bin] += source.amplitude - before - after
+    bins[bin + 1] += after
+  }
+
+  List.filled_by(bands.size, band => {
+    start = band * bin_count + middle_bin - reach
+    end = start + bins.size
+    Wave { re: math.dot(bins, @re[start..end]), im: math.dot(bins, @im[start..end]) }
+  })
+}
+
+test "the binned waves are the sum of the sources' own" (
+  places: List<(i8, i8)>,
+  tenths: u16,
+  bearing: u16,
+) {
+  sources = places.map(((out, round)) => Source {
+    amplitude: F64(round % 3),
+    center: Point.polar(F64(out) * 64.8 / 128.0, 7 * Int(round)),
+  })
+
+  offset = Point.polar(F64(tenths % 406) / 10.0, bearing)
+  for band, found in Delays().waves(sources, offset) {
+    var wanted = Wave {}
+    for source in sources {
+      wave = Wave.delayed_by(source.center.dot(offset) * bands[band] / 128.0)
+      wanted = wanted.plus(wave.times(Wave { re: source.amplitude }))
+    }
+
+    expect found.minus(wanted).light().sqrt() <= 0.003 * sources.sum(it => it.amplitude.abs())
+  }
+}
