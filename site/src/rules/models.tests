@@ -2,7 +2,7 @@
 import math { tau }
 import ./mask { Mask, Shade }
 import ./obstruction { Obstruction }
-import ./sky { Companion }
+import ./sky { Companion, Place }
 
 // Adds up the wave from every cell, at `right` and `down` λ/D from the star. A cell's phase is its
 // column's plus its row's, so each row is added up and then delayed.
@@ -109,6 +109,127 @@ fn is_under_strut(obstruction: Obstruction, diameter: Int, count: Int, east: F64
   }
 
   false
+}
+
+// A speck of the secondary or a strut. Its place and its area are in cells.
+data Speck { east: F64, north: F64, area: F64 }
+
+// The secondary in rings and each strut in lanes, with specks no more than a fifth of a cell apart.
+fn specks_of(obstruction: Obstruction, diameter: Int) -> List<Speck> {
+  var specks = List<Speck>()
+  radius = 0.64 * F64(obstruction.secondary)
+  for (from_middle, depth) in steps_over(radius) {
+    for (round, length) in steps_over(tau * from_middle) {
+      angle = round / from_middle
+      specks.push(Speck {
+        east: from_middle * angle.sin(),
+        north: from_middle * angle.cos(),
+        area: depth * length,
+      })
+    }
+  }
+
+  width = obstruction.thickness * 128.0 / F64(diameter)
+  for strut in 0..obstruction.struts {
+    (sin, cos) = (strut_angle(obstruction, strut).sin(), strut_angle(obstruction, strut).cos())
+    for (lane, breadth) in steps_over(width) {
+      for (along, length) in steps_over(65.0) {
+        aside = lane - width / 2.0
+        (east, north) = (along * sin + aside * cos, along * cos - aside * sin)
+        if east.hypot(north) >= radius
+            and not is_under_strut(obstruction, diameter, strut, east, north) {
+          specks.push(Speck { east, north, area: breadth * length })
+        }
+      }
+    }
+  }
+
+  specks
+}
+
+// The middle and the length of each step.
+fn steps_over(length: F64) -> List<(F64, F64)> {
+  count = if length > 0.0 { max(8, (5.0 * length).ceil().to_int_clamped()) } else { 0 }
+  List.filled_by(count, step => ((F64(step) + 0.5) * length / F64(count), length / F64(count)))
+}
+
+// A card on a telescope, as true shapes: its cells are squares, and its top points to `arrow` on the
+// sky. `specks` each have the quarters of the light that the card lets through to them.
+pub type Mounted { mask: Mask, arrow: F64, specks: List<(Speck, Int)>, bare_area: F64 }
+
+pub fn Mounted.new(mask: Mask, obstruction: Obstruction, diameter: Int, arrow: Int) -> Mounted {
+  (top, bare) = (F64(arrow).to_radians(), Mask.filled(:clear))
+  specks = specks_of(obstruction, diameter)
+  Mounted {
+    mask,
+    arrow: top,
+    specks: specks.map(it => (it, quarters_under(mask, top, it))).filter(it => it.1 > 0),
+    bare_area: 12_892.0 - specks.sum(it => it.area * F64(quarters_under(bare, 0.0, it)) / 4.0),
+  }
+}
+
+// How far right and down on the card a step east and north goes.
+fn on_card(top: F64, east: F64, north: F64) -> (F64, F64) {
+  (north * top.sin() - east * top.cos(), -east * top.sin() - north * top.cos())
+}
+
+fn quarters_under(mask: Mask, top: F64, speck: Speck) -> Int {
+  (right, down) = on_card(top, speck.east, speck.north)
+  column = (right + 64.0).floor().to_int(0, 127) else return 0
+  row = (down + 64.0).floor().to_int(0, 127) else return 0
+  mask.cells[row * 128 + column].quarters
+}
+
+// The share of the light that gets through, of what would with no mask.
+pub fn Mounted.light(self) -> F64 {
+  stopped = @specks.sum(((speck, quarters)) => speck.area * F64(quarters))
+  (F64(@mask.cells.sum(it => it.quarters)) - stopped) / 4.0 / @bare_area
+}
+
+// The waves from every square, less those from every speck, at `east` and `north` λ/D from the star.
+pub fn Mounted.brightness(self, east: F64, north: F64) -> F64 {
+  (right, down) = on_card(@arrow, east, north)
+  (columns, rows) = (waves_of_squares(right), waves_of_squares(down))
+  var re = 0.0, im = 0.0
+  for cell, shade in @mask.cells {
+    ((across_re, across_im), (down_re, down_im)) = (columns[cell % 128], rows[cell / 128])
+    re += amplitudes[shade.quarters] * (across_re * down_re - across_im * down_im)
+    im += amplitudes[shade.quarters] * (across_re * down_im + across_im * down_re)
+  }
+
+  for (speck, quarters) in @specks {
+    phase = tau * (east * speck.east + north * speck.north) / 128.0
+    re -= amplitudes[quarters] * speck.area * phase.cos()
+    im -= amplitudes[quarters] * speck.area * phase.sin()
+  }
+
+  (re * re + im * im) / (@bare_area * @bare_area)
+}
+
+// The integral of a wave across each column or row.
+fn waves_of_squares(angle: F64) -> List<(F64, F64)> {
+  per_cell = tau * angle / 128.0
+  spread = if per_cell == 0.0 { 1.0 } else { (per_cell / 2.0).sin() / (per_cell / 2.0) }
+  List.filled_by(128, cell => {
+    phase = per_cell * (F64(cell) - 63.5)
+    (spread * phase.cos(), spread * phase.sin())
+  })
+}
+
+pub fn Mounted.glare(self, place: Place) -> F64 {
+  bearing = F64(place.bearing).to_radians()
+  var total = 0.0
+  for index in 0..7 {
+    step = if index == 6 { 0.0 } else { 0.5 }
+    toward = bearing + F64(index) * tau / 6.0
+    east = place.distance * bearing.sin() + step * toward.sin()
+    north = place.distance * bearing.cos() + step * toward.cos()
+    total += in_white_light(nanometers => {
+      @brightness(east * 550.0 / nanometers, north * 550.0 / nanometers)
+    })
+  }
+
+  total / 7.0
 }
 
 // Reads back the cells that a path of `M3 7H9v1H3z` rectangles fills, and gives them a shade.

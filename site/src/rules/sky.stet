@@ -63,18 +63,24 @@ const spot = [Point {}] + List.filled_by(6, corner => Point.polar(0.5, 60 * corn
 // between them, which a search would take for places with no glare.
 const spectrum = List.filled_by(210, band => Color.green.nanometers / (445.5 + F64(band)))
 
-// The star's light at a place, averaged over the spot and the spectrum, with the mask turned.
-pub fn glare(image: StarImage, place: Place, rotation: Rotation) -> Brightness {
+// Each point of the spot round a place, as the turned mask sees it.
+pub fn spot_at(place: Place, rotation: Rotation) -> List<Point> {
   // Turning the mask one way is the same as turning the sky the other.
   turn = Turn.by(place.bearing - rotation)
+  spot.map(point => point.plus(Point { y: -place.distance }).turned(turn))
+}
+
+// The star's light at a place, averaged over the spot and the spectrum, with the mask turned.
+pub fn glare(image: StarImage, place: Place, rotation: Rotation) -> Brightness {
   var total = 0.0
-  for point in spot {
-    offset = point.plus(Point { y: -place.distance }).turned(turn)
+  for offset in spot_at(place, rotation) {
     for shrink in spectrum { total += image.at(offset.times(shrink)) * shrink * shrink }
   }
 
   from_share(total / F64(spot.size * spectrum.size))
 }
 
+pub const on_star = Place { distance: 0.0, bearing: 0 }
+
 // The star's light at its own center, measured as glare is.
-pub fn core(image: StarImage) -> Brightness { glare(image, Place { distance: 0.0, bearing: 0 }, 0) }
+pub fn core(image: StarImage) -> Brightness { glare(image, on_star, 0) }
