@@ -74,10 +74,43 @@ test "a companion that only just outshines its glare is on the edge" {
   tab.click("No mask")
   wait(100ms)
   expect verdict(tab) == "On the edge of being seen"
+}
+
+test "a round mask is said to gain little from turning" {
+  tab = open_page()
+  tab.click("Soft edge")
+  wait(100ms)
   expect tab.has_text(css(".recommendation"), "Turning this mask makes little difference.")
   tab.click("Hexagon")
   wait(100ms)
   expect not tab.has_text(css(".recommendation"), "little difference")
+}
+
+// Here the staircase of the rim's cells has least glare at 45°, where the companion would be clear.
+test "an all-clear mask is studied at 0° wherever the slider is, and no rotation is recommended" {
+  tab = open_page()
+  tab.click("No mask")
+  enter(tab, "Separation", "17")
+  enter(tab, "Fainter by", "12.8")
+  picture = [0, 33, 60, 105].map(degrees => sky_color(tab, 0.8, degrees))
+  for rotation in ["0", "45", "179"] {
+    tab.type("Rotation", rotation)
+    wait(100ms)
+    expect verdict(tab) == "On the edge of being seen"
+    expect tab.has_text(css(".verdict p"), "With no mask, the companion is 2.5× as bright")
+    expect [0, 33, 60, 105].map(degrees => sky_color(tab, 0.8, degrees)) == picture
+  }
+
+  expect Set.of(charted_glares(tab).map(it => it.bits())).size == 1
+  expect tab.count(css(".recommendation, #chart .best")) == 0
+  expect tab.attribute(css("#chart"), "aria-label") == "The glare at each rotation"
+  expect tab.texts(css(".entry strong")) == ["On the edge of being seen"]
+  expect tab.texts(css(".entry dt")) == ["Glare", "Companion ÷ glare", "Light sacrificed"]
+  expect tab.texts(css(".entry dd"))[1..] == ["2.5×", "0.0%"]
+  tab.click("Print template")
+  expect not tab.has_text(css("dialog"), "Point the arrow")
+  tab.set_printing(true)
+  expect tab.texts(css(".sheet p")) == List.filled(2, "The printed side faces into the telescope.")
 }
 
 test "the light in the image is what's let through, and the rest is sacrificed" {

@@ -25,7 +25,13 @@ spec fn Advice.is_sound(self, image: StarImage, place: Place) -> Bool {
   }
 }
 
+// An all-clear mask has nothing to turn, so every rotation has the glare that's measured at 0°.
+spec fn Advice.is_unturned(self, image: StarImage, place: Place) -> Bool {
+  @best == 0 and every there in @glares { there == glare(image, place, 0) }
+}
+
 pub data Study {
+  is_all_clear: Bool,
   // These are shares of the bare telescope's light: through the opening, and summed in the image.
   light: F64,
   image_light: F64,
@@ -39,7 +45,8 @@ pub data Study {
 
 // All that a study says is about this mask and this order.
 spec fn Study.is_of(self, mask: Mask, image: StarImage, order: Order) -> Bool {
-  @has_light_of(mask, image, order.setup)
+  @is_all_clear == mask.is_all_clear()
+    and @has_light_of(mask, image, order.setup)
     and @has_advice_for(image, order.setup)
     and @is_turned_for(order)
     and @has_picture_of(image, order)
@@ -54,10 +61,12 @@ spec fn Study.has_light_of(self, mask: Mask, image: StarImage, setup: Setup) -> 
 // There's advice whenever the companion is in reach.
 spec fn Study.has_advice_for(self, image: StarImage, setup: Setup) -> Bool {
   place = setup.place() else return @advice is none
-  @advice is some(advice) and advice.is_sound(image, place)
+  advice = @advice else return false
+  if @is_all_clear { advice.is_unturned(image, place) } else { advice.is_sound(image, place) }
 }
 
 spec fn Study.is_turned_for(self, order: Order) -> Bool {
+  if @is_all_clear { return @rotation == 0 }
   if not order.turns_to_best { return @rotation == order.setup.rotation }
   if @advice is some(advice) { @rotation == advice.best } else { @rotation == 0 }
 }
@@ -114,8 +123,12 @@ export fn Darkroom.develop(edit self, order: Order) -> List<Study> {
   studies
 }
 
-fn advise(image: StarImage, place: Place) -> Advice {
-  claim result.is_sound(image, place)
+fn advise(image: StarImage, place: Place, is_all_clear: Bool) -> Advice {
+  claim if is_all_clear { result.is_unturned(image, place) } else { result.is_sound(image, place) }
+
+  if is_all_clear {
+    return Advice { glares: List.filled(rotation_count, glare(image, place, 0)), best: 0 }
+  }
 
   sweep = Sweep.of(image, place)
   Advice { glares: sweep.glares, best: sweep.best }
@@ -127,10 +140,12 @@ fn study(mask: Mask, image: StarImage, order: Order, scale: Scale) -> Study {
 
   setup = order.setup
   contrast = setup.companion.contrast()
-  advice = setup.place().map(place => advise(image, place))
-  rotation = if order.turns_to_best { advice?.best else 0 } else { setup.rotation }
+  is_all_clear = mask.is_all_clear()
+  advice = setup.place().map(place => advise(image, place, is_all_clear))
+  rotation = if order.turns_to_best or is_all_clear { advice?.best else 0 } else { setup.rotation }
   scene = Scene { rotation, place: setup.place(), contrast, field: setup.field, width: order.width }
   Study {
+    is_all_clear,
     light: mask.light(),
     image_light: image.total_light(),
     signal: from_share(contrast * to_share(core(image))),
@@ -140,12 +155,12 @@ fn study(mask: Mask, image: StarImage, order: Order, scale: Scale) -> Study {
   }
 }
 
-// It's none if the companion is out of reach, or no light gets through.
+// It's none if the companion is out of reach, no light gets through, or there's nothing to turn.
 pub fn Study.recommended(self) -> Rotation? {
-  claim (result is not none) == (@light > 0.0 and @advice is not none)
+  claim (result is not none) == (@light > 0.0 and @advice is not none and not @is_all_clear)
   claim if result is some(best) { @advice is some(advice) and best == advice.best }
 
-  if @light > 0.0 { @advice?.best } else { none }
+  if @light > 0.0 and not @is_all_clear { @advice?.best } else { none }
 }
 
 // How the companion fares at one rotation. `margin` is how many times brighter it is than its

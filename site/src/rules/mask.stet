@@ -56,6 +56,17 @@ pub fn Mask.filled(shade: Shade) -> Mask { Mask.drawn(_ => shade) }
 
 pub fn Mask.at(self, column: Line, row: Line) -> Shade { @cells[row * side + column] }
 
+// Whether this is no mask at all.
+pub fn Mask.is_all_clear(self) -> Bool {
+  claim result == every cell in 0..cell_count { not is_in_aperture(cell) or @cells[cell] == :clear }
+
+  for cell in 0..cell_count {
+    if is_in_aperture(cell) and @cells[cell] != :clear { return false }
+  }
+
+  true
+}
+
 // The share of the bare telescope's light that gets through, from 0 to 1.
 pub fn Mask.light(self) -> F64 {
   F64(@cells.sum(shade => shade.quarters)) / F64(4 * open_area)

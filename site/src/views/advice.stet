@@ -39,16 +39,21 @@ view OutOfReach(setup: Setup) {
 
 view Outlook(study: Study, advice: Advice) {
   live now = study.reading(advice, study.rotation)
+  live when = if study.is_all_clear { "With no mask" } else { "At {study.rotation}°" }
 
   <div class="verdict" role="status">
     <strong class={tone(@now.verdict)}>{@now.verdict.label}</strong>
     <p>
-      "At {study.rotation}°, the companion is {times(@now.margin)} as bright as the glare on it. That glare is {scientific(@now.glare)} of the unmasked star's peak."
+      "{@when}, the companion is {times(@now.margin)} as bright as the glare on it. That glare is {scientific(@now.glare)} of the unmasked star's peak."
     </p>
   </div>
-  <GlareChart advice={advice} signal={study.signal}/>
+  <GlareChart advice={advice} best={study.recommended()} signal={study.signal}/>
   <RotationSlider/>
-  <Recommendation study={study} advice={advice}/>
+  if study.is_all_clear {
+    <p class="muted">"The opening is all clear, so there's nothing to turn."</p>
+  } else {
+    <Recommendation study={study} advice={advice}/>
+  }
 }
 
 view RotationSlider() {

@@ -109,9 +109,11 @@ view Figures(study: Study) {
     <strong class="muted">"The companion is too far out"</strong>
   }
   <dl>
-    if @reading is some(reading) and study.recommended() is some(best) {
+    if study.recommended() is some(best) {
       <dt>"Best rotation"</dt>
       <dd>"{best}°"</dd>
+    }
+    if @reading is some(reading) and reading.verdict != :no_light {
       <dt>"Glare"</dt>
       <dd>{scientific(reading.glare)}</dd>
       <dt>"Companion ÷ glare"</dt>

@@ -36,7 +36,7 @@ fn turn_by_pointer(event: PointerEvent) {
   turning.turn_to(degrees.round().to_int_clamped(0, rotation_count - 1))
 }
 
-pub view GlareChart(advice: Advice, signal: Int) {
+pub view GlareChart(advice: Advice, best: Rotation?, signal: Int) {
   // While the chart is held, this is the rotation that it found.
   var held_from: Rotation? = none
 
@@ -45,6 +45,7 @@ pub view GlareChart(advice: Advice, signal: Int) {
   live curve = List.filled_by(@heights.size, at => "{x(at)},{@heights[at]}").join(" ")
   live clear_y = @axis.y(exponent(signal / clear_margin))
   live signal_y = @axis.y(exponent(signal))
+  live least = best.map(it => ", which is least at {it} degrees") else ""
 
   fn grab(event: PointerEvent) {
     if event.button != 0 { return }
@@ -62,7 +63,7 @@ pub view GlareChart(advice: Advice, signal: Int) {
       id="chart"
       viewBox="{-left_margin} -10 {whole_width} {plot_height + 30.0}"
       role="img"
-      aria-label="The glare at each rotation, which is least at {advice.best} degrees"
+      aria-label="The glare at each rotation{@least}"
       on.pointerdown={grab(event)}
       on.pointermove={if @held_from is not none { turn_by_pointer(event) }}
       on.pointerup={@held_from = none}
@@ -72,7 +73,7 @@ pub view GlareChart(advice: Advice, signal: Int) {
       <Grid axis={@axis}/>
       <line class="signal" x2={plot_width} y1={@signal_y} y2={@signal_y}/>
       <polyline class="curve" points={@curve}/>
-      <circle class="best" cx={x(advice.best)} cy={@heights[advice.best]} r="6"/>
+      if best is some(at) { <circle class="best" cx={x(at)} cy={@heights[at]} r="6"/> }
       <line class="now" x1={x(bench.setup.rotation)} x2={x(bench.setup.rotation)} y2={plot_height}/>
       <circle class="now" cx={x(bench.setup.rotation)} cy={@heights[bench.setup.rotation]} r="3.5"/>
     </svg>
