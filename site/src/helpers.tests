@@ -67,3 +67,9 @@ pub fn paint_dots(tab: BrowserTab, count: Int) -> List<List<Shade>> {
 
   masks
 }
+
+// How far below the chart's top each point of one of its lines is.
+pub fn chart_heights(tab: BrowserTab, line: Str) -> List<F64> {
+  points = tab.attribute(css(line), "points") else ""
+  points.split(' ').list().map(point => point.cut(',').1?.to_float() else panic("it's a point"))
+}

@@ -11,7 +11,7 @@ const quota = 5 * 1024 * 1024 - 112
 
 // What each save takes, with its key. The kept mask is named "Mask 1".
 const mask_room = 16_390
-const setup_room = 118
+const setup_room = 187
 const shelf_room = 16_420
 
 const long_name = "The one for Sirius B, in March"

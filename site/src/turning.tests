@@ -1,5 +1,5 @@
 import test_tabs { BrowserTab, css, open_tab, wait }
-import ./helpers { drag_on_opening, drawn_at, enter, has_style, sky_color }
+import ./helpers { chart_heights, drag_on_opening, drawn_at, enter, has_style, sky_color }
 import ./rules/mask { Mask }
 import ./rules/models { summed_glare }
 import ./rules/patterns { Pattern }
@@ -24,10 +24,7 @@ fn number(tab: BrowserTab, selector: Str, attribute: Str) -> F64 {
 // The hexagon's chart runs from a thousandth at the top down to a millionth.
 fn charted(y: F64) -> F64 { 10.0.pow(-3.0 - 3.0 * y / 230.0) }
 
-fn charted_glares(tab: BrowserTab) -> List<F64> {
-  points = tab.attribute(css(".curve"), "points") else ""
-  points.split(' ').list().map(point => charted(point.cut(',').1?.to_float() else 0.0))
-}
+fn charted_glares(tab: BrowserTab) -> List<F64> { chart_heights(tab, ".curve").map(charted) }
 
 test "the companion starts behind a spike, and the recommended turn brings it out" {
   tab = open_page()
@@ -51,8 +48,11 @@ test "the figures and the chart agree with the sum of the cells' waves" {
   hexagon = Pattern.hexagon.mask()
   signal = 0.0001 * summed_glare(hexagon, 0.0, 0)
   expect tab.texts(css("#chart .power")) == ["10⁻⁶", "10⁻⁵", "10⁻⁴", "10⁻³"]
-  expect (charted(number(tab, ".signal", "y1")) / signal).is_near(1.0, 0.01)
-  expect (charted(number(tab, "#chart .clear", "y")) * 3.0 / signal).is_near(1.0, 0.01)
+  (companion, clear) = (chart_heights(tab, ".signal"), chart_heights(tab, "#chart .clear"))
+  for rotation in 0..180 {
+    expect (charted(companion[rotation]) / signal).is_near(1.0, 0.01)
+    expect (charted(clear[rotation]) * 3.0 / signal).is_near(1.0, 0.01)
+  }
 
   glares = charted_glares(tab)
   expect glares.size == 180 and glares.min() == glares[145] and number(tab, ".best", "cx") == 290.0

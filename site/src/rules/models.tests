@@ -100,7 +100,13 @@ fn strut_angle(obstruction: Obstruction, strut: Int) -> F64 {
 }
 
 // This looks only at the first `count` struts.
-fn is_under_strut(obstruction: Obstruction, diameter: Int, count: Int, east: F64, north: F64) -> Bool {
+fn is_under_strut(
+  obstruction: Obstruction,
+  diameter: Int,
+  count: Int,
+  east: F64,
+  north: F64,
+) -> Bool {
   for strut in 0..count {
     angle = strut_angle(obstruction, strut)
     along = east * angle.sin() + north * angle.cos()
@@ -153,8 +159,8 @@ fn steps_over(length: F64) -> List<(F64, F64)> {
   List.filled_by(count, step => ((F64(step) + 0.5) * length / F64(count), length / F64(count)))
 }
 
-// A card on a telescope, as true shapes: its cells are squares, and its top points to `arrow` on the
-// sky. `specks` each have the quarters of the light that the card lets through to them.
+// A card on a telescope, as true shapes: its cells are squares, and its top points to `arrow` on
+// the sky. `specks` each have the quarters of the light that the card lets through to them.
 pub type Mounted { mask: Mask, arrow: F64, specks: List<(Speck, Int)>, bare_area: F64 }
 
 pub fn Mounted.new(mask: Mask, obstruction: Obstruction, diameter: Int, arrow: Int) -> Mounted {
@@ -186,7 +192,8 @@ pub fn Mounted.light(self) -> F64 {
   (F64(@mask.cells.sum(it => it.quarters)) - stopped) / 4.0 / @bare_area
 }
 
-// The waves from every square, less those from every speck, at `east` and `north` λ/D from the star.
+// The waves from every square, less those from every speck, at `east` and `north` λ/D from the
+// star.
 pub fn Mounted.brightness(self, east: F64, north: F64) -> F64 {
   (right, down) = on_card(@arrow, east, north)
   (columns, rows) = (waves_of_squares(right), waves_of_squares(down))

@@ -24,7 +24,7 @@ test "for the patterns, light and glare are close to a slow sum over the true sh
   set_time_limit(120s)
   (pattern, telescope) = (each(0..8), each(0..5))
   (mask, (obstruction, diameter)) = (Pattern.all[pattern].mask(), telescopes[telescope])
-  rotation = (pattern + telescope) % 4 * 45 + pattern % 2 * 17
+  rotation = (pattern + telescope) % 8 * 45 + pattern % 2 * 17
   (found, slow) =
     (mount(mask, obstruction, diameter), Mounted(mask, obstruction, diameter, rotation))
 
@@ -67,7 +67,7 @@ test "with no mask, all of the light gets through and the peak is 1, whatever th
   (obstruction, diameter) = telescopes[each(0..5)]
   bare = mount(Mask.filled(:clear), obstruction, diameter)
   expect bare.image(0).at(Point {}).is_near(1.0, 1e-12)
-  for rotation in [0, 1, 45, 179] { expect bare.light(rotation) == 1.0 }
+  for rotation in [0, 1, 45, 200] { expect bare.light(rotation) == 1.0 }
 }
 
 test "any image holds the light that's let through" (

@@ -19,6 +19,14 @@ pub data Obstruction {
 
 pub fn Obstruction.is_absent(self) -> Bool { @secondary == 0 and @struts == 0 }
 
+// How many whole degrees of rotation differ. A half turn of the whole opening gives the same image
+// again, and so does one of the card alone unless it's over an odd number of struts.
+pub fn Obstruction.rotation_count(self) -> Int {
+  claim result == if @struts is 1 | 3 { 360 } else { 180 }
+
+  if @struts % 2 == 0 { 180 } else { 360 }
+}
+
 // In cells.
 pub fn Obstruction.secondary_radius(self) -> F64 { F64(@secondary * side) / 200.0 }
 

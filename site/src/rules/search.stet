@@ -1,35 +1,32 @@
 // Finding the rotation that puts the least glare on the companion, and judging the result.
 import ./brightness { Brightness }
-import ./sky { Place, Rotation, glare, rotation_count }
-import ./star { StarImage }
+import ./optics { Measure }
+import ./sky { Rotation }
 
-// The glare at every rotation, and the one to recommend.
-pub type Sweep { pub readonly glares: List<Brightness>, pub readonly best: Rotation }
-  claim @glares.size == rotation_count
-  // No rotation has less glare than the best, and of those that tie it's the smallest turn.
-  claim every rotation in 0..rotation_count { @glares[@best] <= @glares[rotation] }
-  claim every rotation in 0..@best { @glares[@best] < @glares[rotation] }
-
-pub fn Sweep.of(image: StarImage, place: Place) -> Sweep {
-  claim every rotation in 0..rotation_count {
-    result.glares[rotation] == glare(image, place, rotation)
+// Of the rotations that let light through, `best` has the least glare, and of those that tie it's
+// the smallest turn. It's none just when none of them does.
+pub spec fn is_best(best: Rotation?, measures: [Measure]) -> Bool {
+  chosen = best else return every measure in measures { not (measure.light > 0.0) }
+  chosen < measures.size and measures[chosen].light > 0.0 and every rotation, measure in measures {
+    not (measure.light > 0.0)
+      or measures[chosen].glare < measure.glare
+      or (measures[chosen].glare == measure.glare and chosen <= rotation)
   }
-
-  // Following the advice never makes things worse, however the mask is turned now.
-  claim every now: Rotation { glare(image, place, result.best) <= glare(image, place, now) }
-
-  Sweep.among(List.filled_by(rotation_count, rotation => glare(image, place, rotation)))
 }
 
-fn Sweep.among(take glares: List<Brightness>) -> Sweep {
-  require glares.size == rotation_count
+// `measures` has one for each degree.
+pub fn best_among(measures: [Measure]) -> Rotation? {
+  require measures.size <= 360
+  claim is_best(result, measures)
 
-  var best: Rotation = 0
-  for rotation in 1..rotation_count {
-    if glares[rotation] < glares[best] { best = rotation }
+  var best: Rotation? = none
+  for rotation, measure in measures {
+    if not (measure.light > 0.0) { continue }
+    if best is some(so_far) and measures[so_far].glare <= measure.glare { continue }
+    best = rotation
   }
 
-  Sweep { glares, best }
+  best
 }
 
 pub table Verdict | label: Str {

@@ -1,33 +1,48 @@
 import ./mask { Mask }
+import ./optics { Optics }
 import ./painting { Shape, Symmetry, painted }
 import ./point { Point }
+import ./sky { Place }
 
 // Struts that run from the middle to the rim, the first of them straight up.
-fn spider(struts: Int) -> StarImage {
+fn spider(struts: Int) -> Mask {
   strut = Shape.bar(Point {}, Point { y: -70.0 }, 4.0)
-  StarImage.of(painted(Mask.filled(:clear), strut, :blocked, Symmetry { folds: struts }))
+  painted(Mask.filled(:clear), strut, :blocked, Symmetry { folds: struts })
+}
+
+// The glare at each rotation, and the best of them.
+fn sweep(mask: Mask, place: Place) -> (List<Brightness>, Rotation?) {
+  optics = Optics(mask, none)
+  measures = List.filled_by(180, rotation => optics.measure(place, 0.001, rotation))
+  (measures.map(it => it.glare), best_among(measures))
 }
 
 test "turning the mask counterclockwise carries its spikes toward the east" {
   // An upright strut's spike lies east and west, so a turn of 30° puts it on a bearing of 120°.
-  sweep = Sweep.of(spider(2), Place { distance: 15.0, bearing: 120 })
-  expect sweep.glares.max() == sweep.glares[30]
-  expect (sweep.best - 30).abs() > 10
+  (glares, best) = sweep(spider(2), Place { distance: 15.0, bearing: 120 })
+  expect glares.max() == glares[30]
+  expect best is some(at) and (at - 30).abs() > 10
 }
 
 test "of two rotations that symmetry makes equal, the smaller is recommended" {
-  sweep = Sweep.of(spider(4), Place { distance: 15.0, bearing: each(0, 17, 45, 301) })
-  expect sweep.best < 90 and sweep.glares[sweep.best + 90] == sweep.glares[sweep.best]
+  (glares, best) = sweep(spider(4), Place { distance: 15.0, bearing: each(0, 17, 45, 301) })
+  expect best is some(at) and at < 90 and glares[at + 90] == glares[at]
 }
 
-test "the least glare is found wherever it is" {
-  lowest = each(0, 1, 90, 178, 179)
-  expect Sweep.among(List.filled_by(180, at => if at == lowest { 4 } else { 5 })).best == lowest
+test "the least glare is found wherever it is, among the rotations that let light through" {
+  lowest = each(0, 1, 90, 178, 179, 180, 359)
+  measures = List.filled_by(360, at => if at % 100 == 50 {
+    Measure { light: 0.0, signal: 0, glare: 0 }
+  } else {
+    Measure { light: 0.5, signal: 9, glare: if at == lowest { 4 } else { 5 } }
+  })
+
+  expect best_among(measures) == lowest
 }
 
-test "a solid card has no glare, and needs no turn" {
-  sweep = Sweep.of(StarImage.of(Mask.filled(:blocked)), Place { distance: 9.0, bearing: 70 })
-  expect sweep.best == 0 and sweep.glares.all(it => it == 0)
+test "a solid card has no glare, and no best rotation" {
+  (glares, best) = sweep(Mask.filled(:blocked), Place { distance: 9.0, bearing: 70 })
+  expect best is none and glares.all(it => it == 0)
 }
 
 expect verdict(0, 0, 0.0) == :no_light and verdict(0, 0, 0.1) == :lost

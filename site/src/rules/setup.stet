@@ -1,18 +1,42 @@
 // Everything about an observation but the mask.
 import json { Json }
+import ./obstruction { Obstruction }
 import ./picture { Field }
 import ./scale { Depth }
 import ./sky { Companion, Diameter, Place, Rotation, farthest, resolution }
 
 pub data Setup {
   diameter: Diameter = 200,
+  obstruction: Obstruction = Obstruction {},
   companion: Companion = Companion { separation: 6.0, bearing: 60, faintness: 10.0 },
   rotation: Rotation = 0,
   field: Field = :middle,
   depth: Depth = 6,
-}
+} where rotation < obstruction.rotation_count()
 
 pub Setup is Json
+
+// All that decides where the secondary and struts fall on the card.
+pub data Telescope { obstruction: Obstruction, diameter: Diameter }
+
+// It's none if there's no secondary and no struts.
+pub fn Setup.telescope(self) -> Telescope? {
+  if @obstruction.is_absent() { return none }
+  Telescope { obstruction: @obstruction, diameter: @diameter }
+}
+
+// Where a half turn makes no difference, a rotation past 179° drops by 180°.
+pub fn Setup.turned_to(self, rotation: Rotation) -> Setup {
+  claim result.rotation
+    == if rotation > 179 and @obstruction.struts is 0 | 2 | 4 { rotation - 180 } else { rotation }
+  claim identical(result, Setup { ..self, rotation: result.rotation })
+
+  Setup { ..self, rotation: rotation % @obstruction.rotation_count() }
+}
+
+pub fn Setup.with_obstruction(self, obstruction: Obstruction) -> Setup {
+  Setup { ..self, obstruction, rotation: 0 }.turned_to(@rotation)
+}
 
 pub fn Setup.place(self) -> Place? { @companion.place(@diameter) }
 

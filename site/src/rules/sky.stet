@@ -29,9 +29,8 @@ pub fn resolution(diameter: Diameter) -> F64 {
   (Color.green.nanometers * 1e-6 / F64(diameter)).to_degrees() * 3600.0
 }
 
-// How far the mask is turned counterclockwise, in degrees. A half turn gives the same image again.
-pub const rotation_count = 180
-pub type Rotation = Int where 0 <= it < rotation_count
+// How far the mask is turned counterclockwise, in degrees.
+pub type Rotation = Int where 0 <= it < 360
 
 // Further out than this many λ/D, the cells are too coarse to stand for a real opening.
 pub const farthest = 40.0

@@ -3,7 +3,6 @@ import ./mask { Mask }
 import ./models { summed_glare }
 import ./painting { Shape, painted }
 import ./patterns { Pattern }
-import ./search { Sweep }
 
 // One strut, off center, and a shaded patch. No mirror or turn leaves this mask the same.
 fn lopsided() -> Mask {
@@ -48,7 +47,8 @@ test "glare is as close in the dark wedges that a good mask leaves" {
   image = StarImage.of(mask)
   for distance in [1.3, 4.0, 10.6, 23.0, 39.0] {
     place = Place { distance, bearing: 60 }
-    best = Sweep.of(image, place).best
+    best =
+      List.filled_by(180, it => it).min_by(it => glare(image, place, it)) else panic("it has 180")
     measured = to_share(glare(image, place, best))
     expect (measured / summed_glare(mask, distance, 60 - best)).is_near(1.0, 0.01)
   }

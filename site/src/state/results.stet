@@ -11,12 +11,11 @@ pub live latest: Developed? = @work.latest
 pub live has_failed = @work.has_failed
 pub live is_current = @work.is_current
 
-// The recommended rotation, unless it's out of date or there's nothing to recommend. Turning the
-// mask doesn't put it out of date.
-pub live best: Rotation? = if @latest is some(latest)
-    and latest.order.masks == [bench.digits]
-    and latest.order.setup.place() == bench.setup.place() {
-  latest.studies[0].recommended()
-} else {
-  none
-}
+// Whether the latest advice is up to date. Turning the mask doesn't put it out of date.
+live is_advised = @latest is some(latest)
+  and latest.order.masks == [bench.digits]
+  and latest.order.setup.telescope() == bench.setup.telescope()
+  and latest.order.setup.place() == bench.setup.place()
+
+// The recommended rotation, unless it's out of date or there's nothing to recommend.
+pub live best: Rotation? = if @is_advised { @latest?.studies[0].recommended() } else { none }

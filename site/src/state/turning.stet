@@ -1,5 +1,4 @@
 // Turning the mask, by hand or to the recommended rotation.
-import ../rules/setup { Setup }
 import ../rules/sky { Rotation }
 import ./bench
 import ./results
@@ -11,7 +10,7 @@ pub fn turn_to(rotation: Rotation) {
   set_rotation(rotation)
 }
 
-fn set_rotation(rotation: Rotation) { bench.set_setup(Setup { ..bench.setup, rotation }) }
+fn set_rotation(rotation: Rotation) { bench.set_setup(bench.setup.turned_to(rotation)) }
 
 // The mask glides round, so that the spikes are seen to sweep off the companion.
 pub action turn_to_best() {

@@ -2,6 +2,7 @@
 import icons { Icon }
 import ../rules/darkroom { Advice, Study }
 import ../rules/setup { Setup }
+import ../rules/sky { Rotation }
 import ../state/bench
 import ../state/results
 import ../state/turning
@@ -11,8 +12,8 @@ import ./words { arcsecond_mark, percent, scientific, times, tone }
 pub view Findings() {
   if results.latest is some(latest) {
     study = latest.studies[0]
-    if study.light == 0.0 {
-      <Notice title="No light gets through">"Choose Clear, and paint a hole in the card."</Notice>
+    if study.light == 0.0 and study.recommended() is none {
+      <NoLight setup={latest.order.setup}/>
     } else if study.advice is some(advice) {
       <Outlook study={study} advice={advice}/>
     } else {
@@ -31,6 +32,16 @@ view Notice(title: Str, children: view()) {
   <RotationSlider/>
 }
 
+view NoLight(setup: Setup) {
+  <Notice title="No light gets through">
+    if setup.obstruction.is_absent() {
+      "Choose Clear, and paint a hole in the card."
+    } else {
+      "Choose Clear, and paint a hole in the card that the telescope doesn't cover."
+    }
+  </Notice>
+}
+
 view OutOfReach(setup: Setup) {
   <Notice title="The companion is too far out">
     "With a {setup.diameter} mm telescope, glare can be worked out as far as {setup.reach()}{arcsecond_mark}. Move the companion closer."
@@ -38,21 +49,24 @@ view OutOfReach(setup: Setup) {
 }
 
 view Outlook(study: Study, advice: Advice) {
-  live now = study.reading(advice, study.rotation)
+  live now = advice.reading(study.rotation)
   live when = if study.is_all_clear { "With no mask" } else { "At {study.rotation}°" }
 
   <div class="verdict" role="status">
     <strong class={tone(@now.verdict)}>{@now.verdict.label}</strong>
     <p>
-      "{@when}, the companion is {times(@now.margin)} as bright as the glare on it. That glare is {scientific(@now.glare)} of the unmasked star's peak."
+      if @now.verdict == :no_light {
+        "{@when}, the telescope covers every hole in the card."
+      } else {
+        "{@when}, the companion is {times(@now.margin)} as bright as the glare on it. That glare is {scientific(@now.glare)} of the unmasked star's peak."
+      }
     </p>
   </div>
-  <GlareChart advice={advice} best={study.recommended()} signal={study.signal}/>
+  <GlareChart advice={advice}/>
   <RotationSlider/>
+  if advice.best is some(best) { <Recommendation advice={advice} rotation={best}/> }
   if study.is_all_clear {
-    <p class="muted">"The opening is all clear, so there's nothing to turn."</p>
-  } else {
-    <Recommendation study={study} advice={advice}/>
+    <p class="muted">"The mask is all clear, so there's nothing to turn."</p>
   }
 }
 
@@ -63,7 +77,7 @@ view RotationSlider() {
       type="range"
       aria-label="Rotation"
       min="0"
-      max="179"
+      max={bench.setup.obstruction.rotation_count() - 1}
       value={bench.setup.rotation}
       on.input={turning.turn_to(value)}
     />
@@ -71,13 +85,14 @@ view RotationSlider() {
   </label>
 }
 
-view Recommendation(study: Study, advice: Advice) {
-  live best = study.reading(advice, advice.best)
-  live is_there = advice.glares[bench.setup.rotation] == @best.glare
+view Recommendation(advice: Advice, rotation: Rotation) {
+  live best = advice.reading(rotation)
+  live now = advice.reading(bench.setup.rotation)
+  live is_there = @now.glare == @best.glare and @now.verdict != :no_light
 
   <div class="recommendation">
     <p>
-      <b>"The least glare is at {advice.best}°."</b>
+      <b>"The least glare is at {rotation}°."</b>
       " The companion would be {times(@best.margin)} the glare."
       if advice.is_flat() { " Turning this mask makes little difference." }
     </p>
@@ -87,7 +102,7 @@ view Recommendation(study: Study, advice: Advice) {
         "At its best"
       } else {
         <Icon name={icons.rotate_ccw}/>
-        "Turn to {advice.best}°"
+        "Turn to {rotation}°"
       }
     </button>
   </div>

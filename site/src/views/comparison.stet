@@ -101,7 +101,7 @@ view Portrait(digits: Str, study: Study, setup: Setup, width: Int) {
 }
 
 view Figures(study: Study) {
-  live reading = study.advice.map(advice => study.reading(advice, advice.best))
+  live reading = study.advice.map(advice => advice.reading(study.rotation))
 
   if @reading is some(reading) {
     <strong class={tone(reading.verdict)}>{reading.verdict.label}</strong>

@@ -14,7 +14,8 @@ text { fill: var(--muted-foreground); font-size: 11px; text-anchor: middle }
 text.power { text-anchor: end }
 .grid { stroke: var(--line) }
 .clear { fill: var(--teal); opacity: 0.12 }
-.signal { stroke: var(--teal); stroke-width: 1.2; stroke-dasharray: 5 4 }
+.unlit { fill: var(--muted-foreground); opacity: 0.3; shape-rendering: crispEdges }
+.signal { fill: none; stroke: var(--teal); stroke-width: 1.2; stroke-dasharray: 5 4 }
 .curve { fill: none; stroke: var(--pale); stroke-width: 1.8; stroke-linejoin: round }
 .best { fill: none; stroke: var(--teal); stroke-width: 1.8 }
 .now { fill: var(--amber); stroke: var(--amber) }
@@ -40,3 +41,4 @@ figcaption span::before {
 .key-glare::before { border-top: 2px solid var(--pale) }
 .key-signal::before { border-top: 2px dashed var(--teal) }
 .key-clear::before { height: 0.7rem; background: var(--teal); opacity: 0.25 }
+.key-unlit::before { height: 0.7rem; background: var(--muted-foreground); opacity: 0.3 }

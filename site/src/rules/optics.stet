@@ -1,0 +1,50 @@
+// A mask on a telescope, with as much worked out as doesn't depend on its rotation.
+import ./brightness { Brightness, from_share, to_share }
+import ./mask { Mask }
+import ./obstructed { Obstructed }
+import ./shadow { Shadow }
+import ./sky { Place, Rotation, core, glare }
+import ./star { StarImage }
+
+// With no secondary and no struts, the image just turns with the mask, so one serves every
+// rotation.
+pub type Optics =
+  | plain(light: F64, core: Brightness, image: Frozen<StarImage>)
+  | obstructed(Obstructed)
+
+pub fn Optics.new(mask: Mask, shadow: Frozen<Shadow>?) -> Optics {
+  if shadow is some(cast) { return :obstructed(Obstructed(mask, cast)) }
+  image = StarImage.of(mask)
+  :plain(mask.light(), core(image), Frozen.of(image))
+}
+
+// The share of the light that gets through, of what would with no mask.
+pub fn Optics.light(self, rotation: Rotation) -> F64 {
+  match self {
+    :plain(light, _, _) => light
+    :obstructed(mask) => mask.light(rotation)
+  }
+}
+
+// The star's image, as the turned card sees it.
+pub fn Optics.image(self, rotation: Rotation) -> Frozen<StarImage> {
+  match self {
+    :plain(_, _, image) => image
+    :obstructed(mask) => Frozen.of(mask.image(rotation))
+  }
+}
+
+// What one rotation gives. `signal` is the companion's own light, measured as its glare is.
+pub data Measure { light: F64, signal: Brightness, glare: Brightness }
+
+// The companion is at `place`, with `contrast` times the star's light.
+pub fn Optics.measure(self, place: Place, contrast: F64, rotation: Rotation) -> Measure {
+  claim identical(result.light, @light(rotation))
+
+  (light, on_star, on_companion) = match self {
+    :plain(share, center, image) => (share, center, glare(image.value, place, rotation))
+    :obstructed(mask) => mask.measure(place, rotation)
+  }
+
+  Measure { light, signal: from_share(contrast * to_share(on_star)), glare: on_companion }
+}
