@@ -47,6 +47,7 @@ pub fn Delays.new() -> Delays {
 
 // The sum of the sources' waves in each band, at an offset from the star.
 pub fn Delays.waves(self, sources: [Source], offset: Point) -> List<Wave> {
+  if sources.is_empty() { return List.filled(bands.size, Wave {}) }
   reach = bins_needed(offset.length())
   per_cell = offset.times(bins_in_cycle / F64(side))
   var bins = List.filled(2 * reach + 1, 0.0)

@@ -3,14 +3,15 @@
 //
 // The secondary is round, so the card and the secondary are transformed just once. At each
 // rotation, the waves that the struts stop are then taken away.
+import math { pi }
 import ./brightness { Brightness, from_share }
 import ./delays { Delays, Source, bands }
-import ./mask { Mask, Shade }
+import ./mask { Mask, Shade, side }
 import ./point { Point }
 import ./shadow { Patch, Shadow, Tile, cell_of, grains_in_cell, grains_in_tile }
 import ./sky { Place, Rotation, on_star, spot_at }
 import ./star { StarImage, size }
-import ./waves { Waves }
+import ./waves { Wave, Waves }
 
 // Less than a millionth of a cell is only what rounding leaves of a hole that's covered.
 const least_area = grains_in_cell / 1_000_000
@@ -66,25 +67,37 @@ pub fn Obstructed.measure(self, place: Place, rotation: Rotation) -> (F64, Brigh
   if light == 0.0 { return (light, 0, 0) }
 
   peak = peak_area(@shadow.value)
-  stopped = patches.map(it => Source {
-    amplitude: shade_of(@mask, it.tile).amplitude() * in_cells(it.area) / peak,
-    center: it.center,
-  })
-
-  (light, @mean_over(spot_at(on_star, 0), stopped), @mean_over(spot_at(place, rotation), stopped))
-}
-
-// The star's light, averaged over a spot and the spectrum.
-fn Obstructed.mean_over(self, spot: [Point], stopped: [Source]) -> Brightness {
-  var total = 0.0
-  for offset in spot {
-    for band, lost in @delays.waves(stopped, offset) {
-      shrink = bands[band]
-      total += @waves.at(offset.times(shrink)).minus(lost).light() * shrink * shrink
-    }
+  var stopped = Stopped {}
+  for patch in patches {
+    amplitude = shade_of(@mask, patch.tile).amplitude() * in_cells(patch.area) / peak
+    edit sources = if patch.is_whole_cell() { stopped.cells } else { stopped.tiles }
+    sources.push(Source { amplitude, center: patch.center })
   }
 
-  from_share(total / F64(spot.size * bands.size))
+  // Round the star, each point of the spot is as bright as the one that's opposite it.
+  core = spot_at(on_star, 0)[..4].map(it => @in_white_light(it, stopped))
+  spot = spot_at(place, rotation).map(it => @in_white_light(it, stopped))
+  (light, from_share((core[0] + 2.0 * core[1..].sum()) / 7.0), from_share(spot.sum() / 7.0))
+}
+
+// The waves that the struts stop, from whole cells and from tiles or parts of them.
+data Stopped { cells: List<Source> = [], tiles: List<Source> = [] }
+
+// The star's light at an offset, averaged over the spectrum.
+fn Obstructed.in_white_light(self, offset: Point, stopped: Stopped) -> F64 {
+  from_cells = @delays.waves(stopped.cells, offset)
+  from_tiles = @delays.waves(stopped.tiles, offset)
+  var total = 0.0
+  for band, shrink in bands {
+    there = offset.times(shrink)
+
+    // A cell's four tiles are a quarter of a cell each way from its center.
+    phase = there.times(pi / F64(2 * side))
+    from_whole = from_cells[band].times(Wave { re: phase.x.cos() * phase.y.cos() })
+    total += @waves.at(there).minus(from_whole).minus(from_tiles[band]).light() * shrink * shrink
+  }
+
+  total / F64(bands.size)
 }
 
 // The whole image at one rotation. Here a tile that's partly covered is evenly dimmed instead, and
@@ -93,8 +106,7 @@ pub fn Obstructed.image(self, rotation: Rotation) -> StarImage {
   claim (result.total_light() - @light(rotation)).abs() <= 1e-9 * @light(rotation)
 
   light = @light(rotation)
-  var open = copy @shadow.open
-  for patch in @shadow.patches(rotation) { open[patch.tile] -= patch.area }
+  var open = @shadow.open_at(rotation)
   if light == 0.0 { open.fill(0) }
 
   var thrown = 0.0

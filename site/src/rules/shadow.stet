@@ -2,8 +2,9 @@
 //
 // The card is divided into tiles, four to a cell, which are numbered row by row. What's covered of
 // a tile is worked out from the true outlines, so a strut may be much thinner than one.
-import ./mask { Cell, is_in_aperture, side }
+import ./mask { Cell, cell_count, is_in_aperture, side }
 import ./obstruction { Obstruction }
+import ./painting { center_of }
 import ./point { Point, Turn }
 import ./polygon { Bound, Piece, clipped, pieces }
 import ./sky { Diameter, Rotation }
@@ -21,6 +22,32 @@ pub const grains_in_cell = 4 * grains_in_tile
 // Part of a tile that a strut covers. Its `center` is in cells from the card's middle. A patch
 // whose area is negative takes back a part that the secondary covers already.
 pub data Patch { tile: Tile, area: Int, center: Point }
+
+// Where a thick strut covers all four tiles of a cell, one patch stands for them, which is quicker.
+pub fn Patch.is_whole_cell(self) -> Bool { @area == grains_in_cell }
+
+fn tiles_of(cell: Cell) -> [Tile; 4] {
+  first = cell / side * 2 * tiles_across + cell % side * 2
+  [first, first + 1, first + tiles_across, first + tiles_across + 1]
+}
+
+fn with_whole_cells(patches: [Patch]) -> List<Patch> {
+  var covered = List.filled(cell_count, 0), joined = List<Patch>()
+  for patch in patches {
+    if patch.area == grains_in_tile { covered[cell_of(patch.tile)] += 1 }
+  }
+
+  for patch in patches {
+    cell = cell_of(patch.tile)
+    if covered[cell] < 4 or patch.area != grains_in_tile {
+      joined.push(patch)
+    } else if patch.tile == tiles_of(cell)[0] {
+      joined.push(Patch { tile: patch.tile, area: grains_in_cell, center: center_of(cell) })
+    }
+  }
+
+  joined
+}
 
 // One strut's patches, and the sum of their areas.
 type Strut { patches: List<Patch>, area: Int }
@@ -52,7 +79,7 @@ pub fn Shadow.new(obstruction: Obstruction, diameter: Diameter) -> Shadow {
       patches = (patches_under(outline, degrees, 1) + patches_under(overlap, degrees, -1)).filter(
         it => open[it.tile] > 0
       )
-      struts.push(Strut { patches, area: patches.sum(it => it.area) })
+      struts.push(Strut { patches: with_whole_cells(patches), area: patches.sum(it => it.area) })
     }
   }
 
@@ -113,6 +140,20 @@ fn Patch.after_quarter_turn(self) -> Patch {
     area: @area,
     center: Point { x: @center.y, y: -@center.x },
   }
+}
+
+// What the whole telescope leaves of each tile.
+pub fn Shadow.open_at(self, rotation: Rotation) -> List<Int> {
+  var left = copy @open
+  for patch in @patches(rotation) {
+    if patch.is_whole_cell() {
+      for tile in tiles_of(cell_of(patch.tile)) { left[tile] -= grains_in_tile }
+    } else {
+      left[patch.tile] -= patch.area
+    }
+  }
+
+  left
 }
 
 // The area that's open with no mask. The rim is the staircase of the card's cells, so this differs

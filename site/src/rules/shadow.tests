@@ -26,9 +26,8 @@ test "what's left of each tile is what the true shapes leave, at any rotation" (
 ) {
   set_time_limit(120s)
   shadow = Shadow(obstruction, diameter)
-  var left = copy shadow.open
+  left = shadow.open_at(rotation)
   for patch in shadow.patches(rotation) {
-    left[patch.tile] -= patch.area
     expect patch.center.minus(point_in(patch.tile, 0.5, 0.5)).length() < 0.36
   }
 

@@ -62,7 +62,7 @@ const spot = [Point {}] + List.filled_by(6, corner => Point.polar(0.5, 60 * corn
 // between them, which a search would take for places with no glare.
 const spectrum = List.filled_by(210, band => Color.green.nanometers / (445.5 + F64(band)))
 
-// Each point of the spot round a place, as the turned mask sees it.
+// The spot round a place, as the turned mask sees it: its center, and then six points in order.
 pub fn spot_at(place: Place, rotation: Rotation) -> List<Point> {
   // Turning the mask one way is the same as turning the sky the other.
   turn = Turn.by(place.bearing - rotation)
