@@ -12,7 +12,7 @@
   --teal: #6fe0cf;
 
   /* The opening and the star image shrink on a short screen, to keep their controls in sight. */
-  --round-width: max(25rem, 100dvh - 28rem);
+  --round-width: max(25rem, 100dvh - 31.5rem);
 
   /* The mask's shades run from cardboard to open sky. */
   --blocked: #4b3a2a;

@@ -10,7 +10,7 @@ import ./views/comparison { Comparison }
 import ./views/eyepiece { Eyepiece, Peek }
 import ./views/help { HelpDialog }
 import ./views/loose_warning { LooseWarning }
-import ./views/observation { Exposure, FieldChoices, Legend, Observation }
+import ./views/observation { Exposure, FieldChoices, Legend, Observation, TelescopeFields }
 import ./views/painter { Painter }
 import ./views/patterns_bar { PatternsBar }
 import ./views/template_dialog { TemplateDialog }
@@ -36,6 +36,7 @@ view Page() {
   >
     <Masthead/>
     <main>
+      <TelescopeFields/>
       <PatternsBar/>
       <div id="bench" class="bench">
         <PaintPanel/>

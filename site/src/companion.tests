@@ -78,6 +78,11 @@ test "an entry that makes no sense is turned down, with the reason" {
     ("Separation", "0", "6", "Enter a separation from 0.1 to 99 arcseconds."),
     ("Direction", "400", "60", "Enter a direction from 0 to 360 degrees."),
     ("Fainter by", "-3", "10", "Enter from 1 to 16 magnitudes."),
+    ("Secondary", "51", "0", "Enter a secondary from 0 to 50% of the diameter."),
+    ("Secondary", "abc", "0", "Enter a secondary from 0 to 50% of the diameter."),
+    ("Struts", "-1", "0", "Enter from 0 to 4 struts."),
+    ("Strut thickness", "0.1", "1", "Enter a thickness from 0.2 to 5 mm."),
+    ("Strut direction", "400", "0", "Enter a direction from 0 to 360 degrees."),
   )
   enter(tab, field, entry)
   expect tab.is_visible(reason)
@@ -101,7 +106,7 @@ test "a comma is a decimal point, and a separation that isn't a number is told t
   expect tab.is_visible("Enter a diameter from 50 to 600 mm.")
 }
 
-// The four number fields. `typed` is in range, and the field then shows it as `shown`.
+// The number fields. `typed` is in range, and the field then shows it as `shown`.
 data NumberField { label: Text, typed: Text, shown: Text, too_large: Text }
 
 const number_fields = [
@@ -109,6 +114,10 @@ const number_fields = [
   NumberField { label: "Direction", typed: "-20.4", shown: "340", too_large: "400" },
   NumberField { label: "Fainter by", typed: "8.50", shown: "8.5", too_large: "16.5" },
   NumberField { label: "Telescope", typed: "152.4", shown: "152", too_large: "1000" },
+  NumberField { label: "Secondary", typed: "24.6", shown: "25", too_large: "51" },
+  NumberField { label: "Struts", typed: "3.0", shown: "3", too_large: "5" },
+  NumberField { label: "Strut thickness", typed: "0.5", shown: "0.5", too_large: "5.1" },
+  NumberField { label: "Strut direction", typed: "-20.4", shown: "340", too_large: "400" },
 ]
 
 test "every number field reads a point or a comma alike, in any language" {
@@ -130,7 +139,7 @@ test "every number field reads a point or a comma alike, in any language" {
 test "every number field turns down what isn't a number just as it does one that's too large" {
   set_time_limit(120s)
   tab = open_tab("/")
-  field = number_fields[each(0..4)]
+  field = number_fields[each(0..8)]
   enter(tab, field.label, field.typed)
   saved = tab.stored(:local, "setup")
   enter(tab, field.label, field.too_large)

@@ -1,6 +1,6 @@
 // What the page tests share.
-import test_tabs { BrowserTab, TestColor, css, wait }
-import ./rules/mask { Shade, cell_count }
+import test_tabs { BrowserTab, TestColor, css, open_blank_tab, wait }
+import ./rules/mask { Mask, Shade, cell_count }
 import ./rules/models { fill_cells }
 
 // The cells that a drawing on the page shows, read back from its paths.
@@ -72,4 +72,18 @@ pub fn paint_dots(tab: BrowserTab, count: Int) -> List<List<Shade>> {
 pub fn chart_heights(tab: BrowserTab, line: Str) -> List<F64> {
   points = tab.attribute(css(line), "points") else ""
   points.split(' ').list().map(point => point.cut(',').1?.to_float() else panic("it's a point"))
+}
+
+// A 25% secondary and four struts, 1 mm thick, one toward 0°.
+pub fn enter_newtonian(tab: BrowserTab) {
+  enter(tab, "Secondary", "25")
+  enter(tab, "Struts", "4")
+}
+
+// Opens the page with this mask saved.
+pub fn open_with(mask: Mask) -> BrowserTab {
+  tab = open_blank_tab()
+  tab.store(:local, "mask", "\"{mask.digits()}\"")
+  tab.visit("/")
+  tab
 }

@@ -1,0 +1,204 @@
+// The telescope's own secondary and struts. The figures here are from a sum over the true shapes.
+import test_tabs { BrowserTab, css, open_blank_tab, open_tab, wait }
+import ./helpers { chart_heights, enter, enter_newtonian, open_with, sky_color }
+import ./rules/mask { Mask, Shade }
+import ./rules/painting { center_of, painted }
+import ./rules/patterns { Pattern }
+import ./rules/point { Point }
+
+with test_tabs
+
+const fields = ["Secondary", "Struts", "Strut thickness", "Strut direction"]
+
+fn open_newtonian() -> BrowserTab {
+  tab = open_tab("/")
+  enter_newtonian(tab)
+  tab
+}
+
+fn text_of(tab: BrowserTab, selector: Str) -> Text { tab.texts(css(selector)).join("") }
+
+// The number that comes just before a mark, such as "×" or "%".
+fn number_before(text: Str, mark: Str) -> F64 {
+  text.cut_text(mark).0.split(' ').list().last()?.to_float() else panic("{text} has no {mark}")
+}
+
+fn factor_now(tab: BrowserTab) -> F64 { number_before(text_of(tab, ".verdict p"), "×") }
+
+fn best_factor(tab: BrowserTab) -> F64 { number_before(text_of(tab, ".recommendation p"), "×") }
+
+fn best_rotation(tab: BrowserTab) -> F64 { number_before(text_of(tab, ".recommendation b"), "°") }
+
+fn expect_factor(found: F64, wanted: F64) { expect found.is_near(wanted, 0.1 * wanted) }
+
+fn expect_sacrificed(tab: BrowserTab, wanted: F64) {
+  [through, in_image, sacrificed] = tab.texts(css(".budget dd")) else panic("there are three")
+  expect through == in_image and number_before(through, "%").is_near(100.0 - wanted, 0.2)
+  expect number_before(sacrificed, "%").is_near(wanted, 0.2)
+}
+
+fn turn_to(tab: BrowserTab, rotation: Int) {
+  tab.type("Rotation", "{rotation}")
+  wait(100ms)
+}
+
+fn turn_to_best(tab: BrowserTab) {
+  tab.click(css(".recommendation button"))
+  wait(1s)
+  expect tab.is_disabled("At its best")
+}
+
+fn bare_figures(tab: BrowserTab) -> List<Text> { tab.texts(css(".entry:nth-of-type(1) dd")) }
+
+test "on a Newtonian the hexagon gains much less, and the struts' spikes stay put" {
+  set_time_limit(120s)
+  tab = open_newtonian()
+  expect tab.has_text(css(".telescope"), "% = 50 mm")
+  expect_factor(factor_now(tab), 0.22)
+  expect_factor(best_factor(tab), 3.7)
+  turn_to_best(tab)
+  expect_factor(factor_now(tab), 3.7)
+  expect_sacrificed(tab, 20.0)
+  for picture in ["#eyepiece canvas", ".entry:nth-of-type(2) canvas"] {
+    for degrees in [0, 90, 180, 270] {
+      expect sky_color(tab, 0.8, degrees, picture: picture).r > 50
+    }
+
+    // The card is at 97°, so a strut that turned with it would have a spike toward 7°.
+    expect sky_color(tab, 0.8, 7, picture: picture).r < 30
+  }
+
+  [_, margin, sacrificed] = bare_figures(tab) else panic("no mask has no best rotation")
+  expect_factor(number_before(margin, "×"), 1.0)
+  expect sacrificed == "0.0%"
+  expect tab.texts(css(".entry:nth-of-type(2) dd")).last() == text_of(tab, ".sacrificed")
+}
+
+test "no turn of the card takes a strut's spike off the companion" {
+  set_time_limit(120s)
+  tab = open_newtonian()
+  enter(tab, "Direction", "90")
+  expect_factor(best_factor(tab), 1.1)
+  expect_factor(number_before(bare_figures(tab)[1], "×"), 0.63)
+  enter(tab, "Strut thickness", "2")
+  expect_factor(best_factor(tab), 0.46)
+  enter(tab, "Strut thickness", "1")
+  enter(tab, "Strut direction", "45")
+  expect_factor(best_factor(tab), 3.5)
+  turn_to_best(tab)
+  expect text_of(tab, ".verdict strong") == "Clear of the glare"
+}
+
+test "on a Newtonian the cat's eye is best across the way that it is without one" {
+  set_time_limit(120s)
+  tab = open_newtonian()
+  tab.click("Cat's eye")
+  enter(tab, "Direction", "90")
+  expect best_rotation(tab).is_near(90.0, 1.0)
+  expect_factor(best_factor(tab), 0.93)
+  turn_to(tab, 2)
+  expect_factor(factor_now(tab), 0.37)
+}
+
+test "three struts make a half turn differ, and that's saved and shared until there are four" {
+  set_time_limit(120s)
+  eye = Pattern.cats_eye.mask()
+  tab = open_with(Mask.drawn(cell => if cell / 128 < 64 { eye.cells[cell] } else { :blocked }))
+  entries: List<Text> = ["25", "3", "2", "20"]
+  for at, field in fields { enter(tab, field, entries[at]) }
+
+  enter(tab, "Direction", "110")
+  expect best_rotation(tab).is_near(200.0, 2.0)
+  expect_factor(best_factor(tab), 4.0)
+  expect tab.texts(css("#chart text:not(.power)"))
+    == ["0°", "60°", "120°", "180°", "240°", "300°", "360°"]
+  turn_to(tab, 20)
+  expect_factor(factor_now(tab), 0.14)
+
+  // At 20° the card's opening is over one strut, and at 200° it's between two.
+  companion = chart_heights(tab, ".signal")
+  expect companion.size == 360 and companion[20] > companion[200]
+  tab.point_at(css("#chart"), 200.0, 50.0)
+  tab.pointer_down()
+  tab.pointer_up()
+  tab.reload()
+  other = open_tab("/")
+  wait(100ms)
+  for it in [tab, other] {
+    expect it.value("Rotation") == "200" and it.attribute("Rotation", "max") == "359"
+    expect fields.map(field => it.value(field)) == entries
+    expect it.attribute(css("circle.now"), "cx") == "200"
+    expect_sacrificed(it, 76.2)
+  }
+
+  enter(tab, "Struts", "4")
+  for it in [tab, other] {
+    expect it.value("Rotation") == "20" and it.attribute("Rotation", "max") == "179"
+    expect it.value("Struts") == "4" and it.has_text(css(".verdict p"), "At 20°")
+  }
+}
+
+test "the mask can be turned past 179° before the answer for three struts has come" {
+  tab = open_newtonian()
+  tab.type("Struts", "3")
+  tab.press("enter")
+  tab.type("Rotation", "300")
+  expect tab.count(css("#chart, .recommendation")) == 2
+  wait(100ms)
+  expect tab.has_text(css(".verdict p"), "At 300°")
+}
+
+test "a strut that's thinner than a cell has its spike near the end of the reach" {
+  tab = open_newtonian()
+  enter(tab, "Separation", "22")
+  enter(tab, "Direction", "90")
+  expect_factor(factor_now(tab), 3.3)
+}
+
+test "a hole that the secondary covers lets no light through, at any rotation" {
+  tab = open_with(painted(Mask.filled(:blocked), :disc(Point {}, 10.0), :clear))
+  enter_newtonian(tab)
+  expect text_of(tab, ".verdict strong") == "No light gets through"
+  expect tab.count(css(".recommendation")) == 0 and sky_color(tab, 0.0, 0).g == 0
+  expect tab.texts(css(".budget dd")) == ["0.0%", "0.0%", "100.0%"]
+  expect tab.texts(css(".entry:nth-of-type(2) :is(strong, dd)"))
+    == ["No light gets through", "100.0%"]
+}
+
+test "a rotation at which a strut covers the only hole is never recommended" {
+  set_time_limit(120s)
+  tab = open_with(Mask.drawn(cell => {
+    at = center_of(cell)
+    if at.x.abs() < 1.0 and (at.y + 40.0).abs() < 1.0 { Shade.clear } else { Shade.blocked }
+  }))
+
+  enter_newtonian(tab)
+  enter(tab, "Strut thickness", "5")
+  for rotation in [0, 90] {
+    turn_to(tab, rotation)
+    expect text_of(tab, ".verdict strong") == "No light gets through"
+    expect text_of(tab, ".verdict p")
+      == "At {rotation}°, the telescope covers every hole in the card."
+    expect tab.texts(css(".budget dd")) == ["0.0%", "0.0%", "100.0%"]
+  }
+
+  expect tab.count(css("#chart .unlit")) == 2
+  expect not tab.has_text(css(".recommendation"), "little difference")
+  turn_to_best(tab)
+  expect tab.texts(css(".budget dd")) == ["<0.1%", "<0.1%", ">99.9%"]
+  expect tab.texts(css(".entry:nth-of-type(2) dd")).last() == ">99.9%"
+}
+
+test "what an earlier build saved opens with no secondary and no struts" {
+  tab = open_blank_tab()
+  tab.store(
+    :local,
+    "setup",
+    `{"diameter":200,"companion":{"separation":6,"bearing":60,"faintness":10},"rotation":145,"field":"middle","depth":6}`,
+  )
+  tab.visit("/")
+  wait(100ms)
+  expect fields.map(field => tab.value(field)) == ["0", "0", "1", "0"]
+  expect tab.has_text(css(".verdict p"), "At 145°, the companion is 15× as bright")
+  expect tab.is_disabled("At its best") and text_of(tab, ".sacrificed") == "18.7%"
+}
