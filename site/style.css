@@ -10,6 +10,7 @@
   --line: #252d42;
   --amber: #f2b04e;
   --teal: #6fe0cf;
+  --telescope: #c43bd9;
 
   /* The opening and the star image shrink on a short screen, to keep their controls in sight. */
   --round-width: max(25rem, 100dvh - 31.5rem);

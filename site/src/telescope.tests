@@ -1,6 +1,8 @@
 // The telescope's own secondary and struts. The figures here are from a sum over the true shapes.
 import test_tabs { BrowserTab, css, open_blank_tab, open_tab, wait }
-import ./helpers { chart_heights, enter, enter_newtonian, open_with, sky_color }
+import ./helpers {
+  chart_heights, drag_on_opening, drawn_cells, enter, enter_newtonian, open_with, sky_color,
+}
 import ./rules/mask { Mask, Shade }
 import ./rules/painting { center_of, painted }
 import ./rules/patterns { Pattern }
@@ -187,6 +189,67 @@ test "a rotation at which a strut covers the only hole is never recommended" {
   turn_to_best(tab)
   expect tab.texts(css(".budget dd")) == ["<0.1%", "<0.1%", ">99.9%"]
   expect tab.texts(css(".entry:nth-of-type(2) dd")).last() == ">99.9%"
+}
+
+// The left, top, right and bottom of each part, in cells from the middle of a drawing.
+fn drawn_parts(tab: BrowserTab, drawing: Str, cells_across: F64) -> List<List<F64>> {
+  frame = tab.bounding_box(css(drawing))
+  tab.bounding_boxes(css("{drawing} .obstruction > *")).map(box => {
+    (left, top) = (box.x - frame.x, box.y - frame.y)
+    [left, top, left + box.width, top + box.height].map(
+      it => (it / frame.width - 0.5) * cells_across
+    )
+  })
+}
+
+test "the secondary and struts are drawn at their true size, and stand still while the card turns" {
+  set_time_limit(120s)
+  tab = open_tab("/")
+  expect tab.count(css(".obstruction")) == 0
+  enter_newtonian(tab)
+  enter(tab, "Strut thickness", "5")
+  turn_to(tab, 30)
+  secondary = [-16.0, -16.0, 16.0, 16.0]
+  (north, east) = ([-1.6, -64.0, 1.6, 0.0], [-64.0, -1.6, 0.0, 1.6])
+  (south, west) = ([-1.6, 0.0, 1.6, 64.0], [0.0, -1.6, 64.0, 1.6])
+  var wanted: List<[F64; 4]> = [secondary, north, east, south, west]
+  if each(false, true) {
+    enter(tab, "Struts", "1")
+    enter(tab, "Strut direction", "90")
+    wanted = [secondary, east]
+  }
+
+  for (drawing, cells_across, error) in [
+    ("#opening", 156.0, 0.3),
+    (".entry:nth-of-type(1) .unturned", 136.0, 1.2),
+    (".entry:nth-of-type(2) .unturned", 136.0, 1.2),
+  ] {
+    found = drawn_parts(tab, drawing, cells_across)
+    expect found.size == wanted.size
+    for at, part in found {
+      for edge in 0..4 { expect part[edge].is_near(wanted[at][edge], error) }
+    }
+  }
+
+  expect tab.count(css(".patterns .obstruction")) == 0
+}
+
+test "the card under the secondary can be painted, and only the card is kept or undone" {
+  set_time_limit(120s)
+  tab = open_newtonian()
+  hexagon = Pattern.hexagon.mask()
+  tab.click("Disc")
+  drag_on_opening(tab, (0.0, 0.0), (20.0, 0.0))
+  expect drawn_cells(tab) == painted(hexagon, :disc(Point {}, 20.0), :blocked).cells
+  expect tab.texts(css(".loose")) == ["1 piece would fall out. Add a strut to the rim."]
+  tab.click("Undo")
+  expect drawn_cells(tab) == hexagon.cells and tab.is_disabled("Undo")
+  expect fields.map(field => tab.value(field)) == ["25", "4", "1", "0"]
+
+  tab.click("Keep")
+  expect tab.stored(:local, "mask") == "\"{hexagon.digits()}\""
+  expect tab.stored(:local, "shelf")
+    == "[\{\"digits\":\"{hexagon.digits()}\",\"name\":\"Hexagon\"}]"
 }
 
 test "what an earlier build saved opens with no secondary and no struts" {

@@ -1,6 +1,7 @@
 // Drawings of a mask. A cell is one unit wide, and the origin is the middle of the aperture.
 import ../rules/mask { Mask, Shade }
 import ../rules/runs { fill_path, runs }
+import ../rules/setup { Telescope }
 
 // The card is drawn first, and stands for the blocked cells.
 pub view Cells(mask: Mask) {
@@ -18,4 +19,24 @@ pub view Thumbnail(mask: Mask, rotation: Int = 0) {
   <svg class="thumbnail" viewBox="-68 -68 136 136" aria-hidden="true" style.rotate="{-rotation}deg">
     <Cells mask={mask}/>
   </svg>
+}
+
+// The telescope's own secondary and struts, as they stand on the sky. The card shows through them.
+pub view SecondaryAndStruts(telescope: Telescope) {
+  live obstruction = telescope.obstruction
+  live width = @obstruction.strut_width(telescope.diameter)
+
+  <g class="obstruction">
+    if @obstruction.secondary > 0 { <circle class="secondary" r={@obstruction.secondary_radius()}/> }
+    for direction in @obstruction.strut_directions() {
+      <rect
+        class="strut"
+        x={-@width / 2.0}
+        y="-64"
+        width={@width}
+        height="64"
+        transform="rotate({-direction})"
+      />
+    }
+  </g>
 }

@@ -39,7 +39,7 @@ input:not(:hover, :focus) { border-color: transparent; background: none; box-sha
 .portrait { position: relative; aspect-ratio: 1 }
 .marks { position: absolute; inset: 0; width: 100%; height: 100% }
 
-.portrait :global(.thumbnail) {
+.portrait :global(.thumbnail), .unturned {
   position: absolute;
   right: -2%;
   bottom: -2%;

@@ -5,7 +5,7 @@ import ../rules/mask { Mask }
 import ../rules/setup { Setup }
 import ../state/bench
 import ../state/shelf
-import ./cells { Thumbnail }
+import ./cells { SecondaryAndStruts, Thumbnail }
 import ./eyepiece { CompanionRing }
 import ./observation { Legend }
 import ./photo { Photo }
@@ -97,6 +97,11 @@ view Portrait(digits: Str, study: Study, setup: Setup, width: Int) {
       <CompanionRing setup={setup}/>
     </svg>
     if @mask is some(mask) { <Thumbnail mask={mask} rotation={study.rotation}/> }
+    if setup.telescope() is some(telescope) {
+      <svg class="unturned" viewBox="-68 -68 136 136" aria-hidden="true">
+        <SecondaryAndStruts telescope={telescope}/>
+      </svg>
+    }
   </div>
 }
 

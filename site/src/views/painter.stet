@@ -1,7 +1,7 @@
 // The opening, on which the mask is painted. It's drawn turned, as it would sit on the telescope.
 import ../rules/point { Point, Turn }
 import ../state/bench
-import ./cells { Cells }
+import ./cells { Cells, SecondaryAndStruts }
 import ./commands { arrow }
 
 // The drawing goes this many cells from the middle, which leaves room for the dial.
@@ -90,6 +90,7 @@ pub view Painter() {
         <circle class="cursor" cx={tip.x} cy={tip.y} r={F64(bench.pen.width) / 2.0}/>
       }
     </g>
+    if bench.setup.telescope() is some(telescope) { <SecondaryAndStruts telescope={telescope}/> }
   </svg>
 }
 
