@@ -8,11 +8,15 @@ import { colorAt, isInBox, readPages } from "./support/pdf.mjs";
 const papers = { A4: { width: 210, height: 297 }, Letter: { width: 215.9, height: 279.4 } };
 const [black, white] = ["0 0 0", "1 1 1"];
 
+// This has the longest sentence on a sheet, and mustn't show on the card.
+const spider = { secondary: 18, struts: 3, thickness: 0.30000000000000004, direction: 300 };
+
 // The smallest card, the tallest and the widest sheets, and the most sheets. `across` and `down`
 // are where the card is divided, worked out by hand.
 const layouts = [
   { diameter: 50, across: [0, 70], down: [0, 70] },
   { diameter: 200, across: [0, 110, 220], down: [0, 220] },
+  { diameter: 200, obstruction: spider, across: [0, 110, 220], down: [0, 220] },
   { diameter: 360, across: [0, 190, 380], down: [0, 190, 380] },
   { diameter: 600, across: [0, 155, 310, 465, 620], down: [0, 207, 414, 620] },
 ];
@@ -151,9 +155,9 @@ function click(tab, label) {
 
 await withTab(process.env.SITE, 180, async (tab) => {
   for (const layout of layouts) {
-    const { diameter } = layout;
+    const { diameter, obstruction } = layout;
     const mask = cells.map(([column, row]) => shadeAt(column, row)).join("");
-    await tab.open({ mask, setup: { diameter, rotation: 40 } });
+    await tab.open({ mask, setup: { diameter, obstruction, rotation: 40 } });
     await click(tab, "Print template");
 
     // The advice makes the heading taller.

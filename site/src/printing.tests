@@ -1,7 +1,7 @@
 import test_tabs { BrowserTab, css, open_tab, wait }
-import ./helpers { drag_on_opening, drawn_cells, enter }
+import ./helpers { drag_on_opening, drawn_cells, enter, enter_newtonian, open_with }
 import ./rules/models { cells_in_file }
-import ./rules/mask { Shade }
+import ./rules/mask { Mask, Shade }
 
 with test_tabs
 
@@ -70,6 +70,92 @@ test "the tallest sheet, with the longest key and advice, fits between Letter's 
   tab.set_printing(true)
   expect tab.has_text(css(".sheet:first-of-type p"), condition)
   expect tab.bounding_box(css(".sheet:first-of-type")).height / pixels_per_millimeter < 259.0
+}
+
+test "the tallest sheet still fits with the longest sentence about the telescope" {
+  set_time_limit(120s)
+  tab = open_painted()
+  for (field, entry) in [
+    ("Separation", "0.30000000000000004"),
+    ("Direction", "300"),
+    ("Secondary", "18"),
+    ("Struts", "3"),
+    ("Strut thickness", "0.30000000000000004"),
+    ("Strut direction", "300"),
+  ] {
+    enter(tab, field, entry)
+  }
+
+  tab.click("Print template")
+  tab.set_printing(true)
+  expect tab.has_text(css(".sheet:first-of-type p"), "one toward 300°. Turn only the card.")
+  expect tab.bounding_box(css(".sheet:first-of-type")).height / pixels_per_millimeter < 259.0
+}
+
+test "the template is the card alone, and each sheet names the telescope after its rotation" {
+  set_time_limit(120s)
+  tab = open_tab("/")
+  enter_newtonian(tab)
+  for (field, entry, sentence) in [
+    (
+      "Struts",
+      "4",
+      "This holds with a 25% secondary and 4 struts, 1 mm thick, one toward 0°. Turn only the card.",
+    ),
+    ("Struts", "0", "This holds with a 25% secondary and no struts. Turn only the card."),
+    ("Secondary", "0", condition),
+  ] {
+    enter(tab, field, entry)
+    best = tab.texts(css(".entry:nth-of-type(2) dd"))[0]
+    advice =
+      "The printed side faces into the telescope. Point the arrow to {best} on the sky, from "
+        + "north through east, for the least glare on a companion that's 6\u{2033} away toward 60°. "
+        + sentence
+    tab.click("Print template")
+    tab.click("Download SVG")
+    expect tab.texts(css("dialog ol li:last-of-type")) == [advice]
+    tab.set_printing(true)
+    expect tab.texts(css(".sheet p")) == [advice, advice]
+    expect tab.count(css("dialog .obstruction")) == 0
+    tab.set_printing(false)
+    tab.click("Close")
+  }
+
+  files = tab.downloads().map(it => it.text())
+  expect files == List.filled(3, files[2])
+}
+
+// Half of the card is open. At 0° the one strut lies wholly in that half, and at 180° outside it.
+test "the dialog gives the light at the recommended rotation, or else at 0°, wherever the slider is" {
+  set_time_limit(120s)
+  tab = open_with(Mask.drawn(cell => if cell / 128 < 64 { :clear } else { :blocked }))
+  for (field, entry) in [("Struts", "1"), ("Strut thickness", "5"), ("Direction", "90")] {
+    enter(tab, field, entry)
+  }
+
+  tab.type("Rotation", "10")
+  for (separation, sacrificed) in [("6", "49.2%"), ("50", "50.8%")] {
+    enter(tab, "Separation", separation)
+    expect tab.texts(css(".entry:nth-of-type(2) dd")).last() == sacrificed
+    tab.click("Print template")
+    expect tab.has_text(css(".facts"), "The mask sacrifices {sacrificed} of the light.")
+    tab.click("Close")
+    tab.type("Rotation", "180")
+  }
+}
+
+test "a template that's opened at once never gives the last telescope's rotation or light" {
+  tab = open_tab("/")
+  enter_newtonian(tab)
+  (field, entry) = each(("Secondary", "40"), ("Struts", "3"), ("Strut direction", "30"))
+  tab.type(field, entry)
+  tab.press("enter")
+  tab.click("Print template")
+  expect not tab.has_text(css("dialog"), "Point the arrow")
+  expect not tab.has_text(css("dialog"), "sacrifices")
+  wait(100ms)
+  expect tab.has_text(css("dialog"), "Point the arrow")
+    and tab.has_text(css("dialog"), "sacrifices")
 }
 
 test "the template names the recommended rotation, if there is one" {

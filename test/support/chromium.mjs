@@ -120,6 +120,7 @@ function tabOf(url, downloads, send) {
     // Calls `download`, and shows the file that it saves.
     async openDownload(name, download) {
       const file = join(downloads, name);
+      await rm(file, { force: true });
       await download();
       while (!existsSync(file)) await run("null");
       await send("Page.navigate", { url: pathToFileURL(file).href });

@@ -19,3 +19,13 @@ live is_advised = @latest is some(latest)
 
 // The recommended rotation, unless it's out of date or there's nothing to recommend.
 pub live best: Rotation? = if @is_advised { @latest?.studies[0].recommended() } else { none }
+
+// The share of the light that gets through at the recommended rotation, or else at 0°. Behind a
+// secondary or struts, it's none until that's been worked out.
+pub live advised_light: F64? = if bench.setup.obstruction.is_absent() {
+  bench.mask.light()
+} else if @is_advised {
+  @latest?.studies[0].advised_light
+} else {
+  none
+}

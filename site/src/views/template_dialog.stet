@@ -8,16 +8,14 @@ import ../state/bench
 import ../state/results
 import ./loose_warning { LooseWarning }
 import ./template_sheets { Card, InkKey, PrintedSheets }
-import ./words { arcsecond_mark, millimeters, percent }
+import ./words { arcsecond_mark, condition, millimeters, percent }
 
-const condition = "This holds if the telescope has no struts, or if they're painted on this mask and the tube turns with it."
-
-// How to mount the mask. It only names a rotation that was worked out for this mask and companion.
+// How to mount the mask. It only names a rotation that was worked out for this mask, telescope and companion.
 fn mounting() -> Text {
   facing = "The printed side faces into the telescope."
   best = results.best else return facing
   companion = bench.setup.companion
-  "{facing} Point the arrow to {best}° on the sky, from north through east, for the least glare on a companion that's {companion.separation}{arcsecond_mark} away toward {companion.bearing}°. {condition}"
+  "{facing} Point the arrow to {best}° on the sky, from north through east, for the least glare on a companion that's {companion.separation}{arcsecond_mark} away toward {companion.bearing}°. {condition(bench.setup.obstruction)}"
 }
 
 pub view TemplateDialog(on.close) {
@@ -35,7 +33,10 @@ pub view TemplateDialog(on.close) {
       <div class="stack">
         <h2>"Full-size template"</h2>
         <p class="facts">
-          "The opening is {@diameter} mm across, and each cell is {millimeters(1, @diameter)}. The mask sacrifices {percent(1.0 - bench.mask.light())} of the light."
+          "The opening is {@diameter} mm across, and each cell is {millimeters(1, @diameter)}."
+          if results.advised_light is some(light) {
+            " The mask sacrifices {percent(1.0 - light)} of the light."
+          }
         </p>
         <LooseWarning/>
         <InkKey template={@template}/>
