@@ -45,7 +45,7 @@ view Page() {
       </div>
       <Comparison/>
       <p class="muted caveat">
-        "These figures are for perfect optics and still air. Everything that's painted turns together, struts included."
+        "These figures are for perfect optics and still air. The telescope's own secondary and struts, in purple, stay put. Everything that's painted turns with the card, including the two strut patterns."
       </p>
     </main>
     if dialogs.shown == :template { <TemplateDialog on.close={dialogs.close()}/> }

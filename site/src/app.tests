@@ -9,8 +9,15 @@ test "choosing a pattern draws its cells, and marks it as the one in use" {
   for pattern in Pattern.all {
     tab.click(pattern.label)
     expect drawn_cells(tab) == pattern.mask().cells
-    expect tab.texts(css(".patterns [aria-pressed=true]")) == [pattern.label]
+    expect tab.attribute(css(".patterns [aria-pressed=true]"), "aria-label") == pattern.label
+    expect tab.has_text(css(".patterns [aria-pressed=true]"), pattern.label)
   }
+}
+
+test "the two strut patterns say that they're on the card" {
+  tab = open_tab("/")
+  expect tab.count(css(".patterns small")) == 2
+  for label in ["Four struts", "Three struts"] { expect tab.has_text(label, "on the card") }
 }
 
 test "the star's center is white through the bare telescope, and black through a solid card" {

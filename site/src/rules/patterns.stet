@@ -5,8 +5,8 @@ import ./point { Point }
 
 pub table Pattern | label: Str     | hint: Str {
   bare            | "No mask"      | "A plain round opening gives rings, and no spikes"
-  four_struts     | "Four struts"  | "A Newtonian's mirror and spider give the classic cross"
-  three_struts    | "Three struts" | "Three struts give six fainter spikes"
+  four_struts     | "Four struts"  | "Painted on the card, they turn with it and give a cross"
+  three_struts    | "Three struts" | "Painted on the card, they turn with it and give six spikes"
   hexagon         | "Hexagon"      | "Sweeps the rings into six spikes, with dark sky between"
   segments        | "Segments"     | "Eighteen mirrors with gaps between them, like Webb's"
   cats_eye        | "Cat's eye"    | "A bell-shaped slot leaves two very dark wedges"

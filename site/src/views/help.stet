@@ -16,7 +16,16 @@ pub view HelpDialog(on.close) {
       <li>
         "Glare is the star's light on a spot as wide as the companion's own image. A companion that's 3× as bright as that counts as clear, and one that's fainter than it as lost."
       </li>
-      <li>"Every whole degree from 0 to 179 is tried. Another half turn gives the same image."</li>
+      <li>
+        "Enter your telescope's own secondary and struts beside its diameter. They're drawn in purple, stay put while the card turns, and aren't on the template. Light passes only where neither they nor the card block it."
+      </li>
+      <li>
+        "Everything that you paint turns with the card and is printed on it. That includes the Four struts and Three struts patterns, which aren't the telescope's own."
+      </li>
+      <li>"Light and brightness are counted against your telescope with no mask."</li>
+      <li>
+        "Every whole degree from 0 to 179 is tried, or to 359 with 1 or 3 struts, where a half turn makes a difference. One that lets no light through is never recommended, and an all-clear mask has nothing to turn."
+      </li>
       <li>
         "The mask is drawn as you'd see it from inside the telescope, with north up and east to the left."
       </li>
@@ -26,9 +35,7 @@ pub view HelpDialog(on.close) {
       <li>
         "The optics are perfect and the air is still. A real night adds glare, so use the figures to compare masks."
       </li>
-      <li>
-        "Everything that you paint turns together. If you paint your telescope's own struts, turn its tube along with the mask."
-      </li>
+      <li>"The secondary is round and centered, and the struts are straight and evenly spaced."</li>
     </ul>
     <h3>"Keys"</h3>
     <p>

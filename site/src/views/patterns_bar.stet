@@ -13,11 +13,15 @@ view PatternButton(pattern: Pattern) {
 
   <button
     class="ghost"
+    aria-label={pattern.label}
     data-tip={pattern.hint}
     aria-pressed={bench.mask == @mask}
     on.click={bench.set_mask(@mask)}
   >
     <Thumbnail mask={@mask}/>
-    {pattern.label}
+    <span>
+      {pattern.label}
+      if pattern is :four_struts | :three_struts { <small>"on the card"</small> }
+    </span>
   </button>
 }
