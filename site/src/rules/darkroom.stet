@@ -141,6 +141,15 @@ export fn Darkroom.develop(edit self, order: Order) -> List<Study> {
 fn advise(mask: Mask, optics: Optics, setup: Setup, place: Place) -> Advice {
   claim result.is_sound(mask, optics, setup, place)
 
+  // Following the advice never leaves her in the dark, or with more glare than she has now.
+  claim if result.best is some(best) {
+    optics.light(best) > 0.0 and every now in 0..setup.obstruction.rotation_count() {
+      not (optics.light(now) > 0.0)
+        or optics.measure(place, setup.companion.contrast(), best).glare
+          <= optics.measure(place, setup.companion.contrast(), now).glare
+    }
+  }
+
   (count, contrast) = (setup.obstruction.rotation_count(), setup.companion.contrast())
   if mask.is_all_clear() {
     return Advice { measures: List.filled(count, optics.measure(place, contrast, 0)), best: none }
@@ -154,6 +163,7 @@ fn advise(mask: Mask, optics: Optics, setup: Setup, place: Place) -> Advice {
 fn study(mask: Mask, optics: Optics, order: Order, scale: Scale) -> Study {
   proved require identical(scale, Scale(order.setup.depth))
   claim result.is_of(mask, optics, order)
+  claim (result.image_light - result.light).abs() <= 1e-9 * result.light
 
   setup = order.setup
   contrast = setup.companion.contrast()

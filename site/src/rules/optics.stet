@@ -8,28 +8,31 @@ import ./star { StarImage }
 
 // With no secondary and no struts, the image just turns with the mask, so one serves every
 // rotation.
-pub type Optics =
-  | plain(light: F64, core: Brightness, image: Frozen<StarImage>)
-  | obstructed(Obstructed)
+pub type Plain { light: F64, core: Brightness, image: Frozen<StarImage> }
+  claim (@image.total_light() - @light).abs() <= 1e-9 * @light
+
+pub type Optics = plain(Plain) | obstructed(Obstructed)
 
 pub fn Optics.new(mask: Mask, shadow: Frozen<Shadow>?) -> Optics {
   if shadow is some(cast) { return :obstructed(Obstructed(mask, cast)) }
   image = StarImage.of(mask)
-  :plain(mask.light(), core(image), Frozen.of(image))
+  :plain(Plain { light: mask.light(), core: core(image), image: Frozen.of(image) })
 }
 
 // The share of the light that gets through, of what would with no mask.
 pub fn Optics.light(self, rotation: Rotation) -> F64 {
   match self {
-    :plain(light, _, _) => light
+    :plain(mask) => mask.light
     :obstructed(mask) => mask.light(rotation)
   }
 }
 
 // The star's image, as the turned card sees it.
 pub fn Optics.image(self, rotation: Rotation) -> Frozen<StarImage> {
+  claim (result.total_light() - @light(rotation)).abs() <= 1e-9 * @light(rotation)
+
   match self {
-    :plain(_, _, image) => image
+    :plain(mask) => mask.image
     :obstructed(mask) => Frozen.of(mask.image(rotation))
   }
 }
@@ -42,7 +45,7 @@ pub fn Optics.measure(self, place: Place, contrast: F64, rotation: Rotation) -> 
   claim identical(result.light, @light(rotation))
 
   (light, on_star, on_companion) = match self {
-    :plain(share, center, image) => (share, center, glare(image.value, place, rotation))
+    :plain(mask) => (mask.light, mask.core, glare(mask.image.value, place, rotation))
     :obstructed(mask) => mask.measure(place, rotation)
   }
 

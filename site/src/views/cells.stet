@@ -27,7 +27,9 @@ pub view SecondaryAndStruts(telescope: Telescope) {
   live width = @obstruction.strut_width(telescope.diameter)
 
   <g class="obstruction">
-    if @obstruction.secondary > 0 { <circle class="secondary" r={@obstruction.secondary_radius()}/> }
+    if @obstruction.secondary > 0 {
+      <circle class="secondary" r={@obstruction.secondary_radius()}/>
+    }
     for direction in @obstruction.strut_directions() {
       <rect
         class="strut"

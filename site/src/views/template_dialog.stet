@@ -10,7 +10,8 @@ import ./loose_warning { LooseWarning }
 import ./template_sheets { Card, InkKey, PrintedSheets }
 import ./words { arcsecond_mark, condition, millimeters, percent }
 
-// How to mount the mask. It only names a rotation that was worked out for this mask, telescope and companion.
+// How to mount the mask. It only names a rotation that was worked out for this mask, telescope and
+// companion.
 fn mounting() -> Text {
   facing = "The printed side faces into the telescope."
   best = results.best else return facing
