@@ -139,8 +139,9 @@ fn specks_of(obstruction: Obstruction, diameter: Int) -> List<Speck> {
   for strut in 0..obstruction.struts {
     (sin, cos) = (strut_angle(obstruction, strut).sin(), strut_angle(obstruction, strut).cos())
     for (lane, breadth) in steps_over(width) {
-      for (along, length) in steps_over(65.0) {
-        aside = lane - width / 2.0
+      for step, (along, length) in steps_over(65.0) {
+        // Specks wander across their lane, or a card's edge that ran along it would be misplaced.
+        aside = lane + breadth * ((F64(step) * 0.618034).floor_mod(1.0) - 0.5) - width / 2.0
         (east, north) = (along * sin + aside * cos, along * cos - aside * sin)
         if east.hypot(north) >= radius
             and not is_under_strut(obstruction, diameter, strut, east, north) {
