@@ -3,11 +3,14 @@
 Try a cardboard mask for a telescope before you cut it. The page shows the rings and spikes that an
 opening forms round a star, and whether a faint companion could be seen among them.
 
-1. **Paint the opening** as clear, blocked or partly shaded, from a pattern or a blank card. Strokes
-   can be mirrored, and repeated round the middle.
-2. **Place the companion** by dragging it, or type its separation, direction and faintness.
-3. **Turn the mask** to the rotation with the least glare, and see how much light it sacrifices.
-4. **Keep** up to eight masks to compare, and **print** a full-size template on A4 or Letter, or
+1. **Describe the telescope:** its diameter, and its own secondary mirror and struts, which stay
+   put.
+2. **Paint the opening** as clear, blocked or partly shaded, from a pattern or a blank card. Strokes
+   can be mirrored, and repeated round the middle. All of that is on the card and turns with it,
+   including the Four struts and Three struts patterns.
+3. **Place the companion** by dragging it, or type its separation, direction and faintness.
+4. **Turn the mask** to the rotation with the least glare, and see how much light it sacrifices.
+5. **Keep** up to eight masks to compare, and **print** a full-size template on A4 or Letter, or
    download it as SVG. The page warns of pieces that would fall out.
 
 It has no server, and saves your masks in the browser. It's written in Stet, whose pages are
@@ -15,7 +18,7 @@ experimental, and it has only been tried in Chromium.
 
     stet run --watch      # serves it at http://127.0.0.1:8080, with Node 22.15 or later
     stet test             # runs the tests, many of which need Chromium
-    stet test --scripts   # also checks the built site's printing, focus rings and history
+    stet test --scripts   # also checks the built site's printing, focus rings, history and heaviest work
     stet prove            # proves the claims
     stet release          # writes the site to site/dist
 
@@ -25,15 +28,21 @@ The proofs reach as far as the figures, pixels and paths that `rules/` hands to 
 that return. What the page then draws is only tested, by reading it back.
 
 It's proved that a mask that's saved or sent to be studied reads back cell for cell, and that each
-mask gets its own figures and picture, even when its star image is reused from earlier work. That
-the template never names a rotation for an earlier mask or companion is only tested.
+mask gets its own figures and picture on the telescope that was entered, even when earlier work is
+reused. That the template never names a rotation for an earlier mask, telescope or companion is only
+tested.
 
-**The image's total light matches what the opening lets through.** This is checked on every call:
-an image whose sum is off by more than a part in a billion is never shown. It's proved that no
-picture gets past that check, and that the figures given with it are the two that were compared.
-That the transform passes the check, that it's right, and that both sums are, is only tested,
-against a sum of every cell's wave and against Airy's rings. The total is that of the whole
-transform, of which a picture shows the middle.
+**The secondary and struts never turn with the card, and never get into the mask.** This is only
+tested: against a slow sum over the true shapes with the card turned on the sky, and by reading back
+the drawings, the template, the kept masks and Undo.
+
+**The image's total light matches what the opening lets through.** This is checked on every call: an
+image whose sum is off by more than a part in a billion is never shown. It's proved that no picture
+gets past that check, and that the figures given with it are the two that were compared. That the
+transform passes the check, that it's right, and that both sums are, is only tested, against a sum
+of every cell's wave and against Airy's rings. The total is that of the whole transform, of which a
+picture shows the middle. The light that a secondary or a strut throws past the transform's edge is
+worked out from the areas that they cover, and counted in it.
 
 **Compared masks share one brightness scale.** It's proved that a picture's scale depends on the
 exposure alone, and that in any two pictures with the same exposure, the pixel with more red, green
@@ -41,13 +50,15 @@ or blue light is never drawn darker in that color. A pixel's light, and which le
 only tested. So is that the page gives the comparison, its legend and the large picture the same
 exposure.
 
-**The recommended rotation has the least glare of those tested.** It's proved that there's advice
-for every companion that's in reach, that every whole degree from 0 to 179 is measured, that none
-measures less than the recommended one, and that a tie goes to the smallest turn. It's also proved
-that a mask that's asked for at its best is pictured at that rotation, and that none is recommended
-when no light gets through. The measurement, and turning arcseconds into a place that's in reach,
-are only tested: in the cases tried, glare is within 1% of a slow sum of waves through the turned
-card, over the whole spectrum.
+**The recommended rotation has the least glare of those that pass light.** It's proved that for a
+companion that's in reach, every whole degree from 0 to 179 is measured, or to 359 with 1 or 3
+struts. One is recommended if any is found to pass light. That one passes light, none that does
+measures less, and a tie goes to the smallest turn. It's also proved that a mask that's asked for at
+its best is pictured at that rotation, and that an all-clear mask is measured and pictured at 0°,
+with no recommendation. The measurements of light and glare, and turning arcseconds into a place
+that's in reach, are only tested. With no secondary and no struts, glare is within 1% of a slow sum
+of waves through the turned card in the cases tried, over the whole spectrum. The errors with them
+are below.
 
 **The template reproduces the painted cells exactly.** It's proved that:
 
@@ -60,7 +71,7 @@ card, over the whole spectrum.
 
 The rest is only tested: writing the cuts and the file as SVG, the inks, the arrow, the size, and
 where it all lands on paper. For that, test/paper.mjs prints the built site to PDF on A4 and Letter,
-for four telescopes, and reads back every cell and cut, the arrow, the trim lines and how strongly
+for five telescopes, and reads back every cell and cut, the arrow, the trim lines and how strongly
 they're inked. It reads the downloaded file in the same way. Chromium rounds a sheet's edges to a
 quarter of a millimeter, and a printer can still shrink a page, so each sheet has a 100 mm bar to
 measure.
@@ -91,18 +102,36 @@ the number fields and saving in the browser.
 
 ## The telescope's secondary and struts
 
-- The secondary is a whole 0 to 50% of the diameter. There are 0 to 4 struts, evenly spaced, from 0.2
-  to 5 mm thick, each straight from the middle to the rim. Earlier saves have neither.
+- The secondary is a whole 0 to 50% of the diameter. There are 0 to 4 struts, evenly spaced, from
+  0.2 to 5 mm thick, each straight from the middle to the rim. Earlier saves have neither.
 - They never turn with the card, and never get into the mask. The template, the kept masks and Undo
   hold just what's painted, and a piece that rests on them is still loose.
 - Light passes only where neither card nor telescope blocks it, so each rotation has its own light
   and its own companion's brightness. Shares of the light and the brightness scale are counted
   against this telescope with no mask.
-- The comparison and the print dialog give the light at the recommended rotation, or else at 0°.
+- The comparison and the print dialog give the light at the recommended rotation, or else at 0°. The
+  dialog leaves it out until it's been worked out.
 - With 1 or 3 struts, rotations go to 359°. With an even count, one past 179° drops by 180°.
-- A rotation that lets no light through is never recommended.
+- A rotation that lets no light through is never recommended, and is gray on the chart. Less than a
+  millionth of a cell counts as no light.
 - An all-clear mask has nothing to turn. Its picture and figures are those at 0°, and it gets no
   recommended rotation.
+- The secondary, the number of struts and their direction are rounded to whole numbers, as the
+  diameter is. A tab of an earlier build forgets them if it saves the observation.
+
+These errors were measured against a slow sum over the true shapes: square cells, a round secondary
+and straight struts. There were 4,800 cases, over the eight patterns that pass light and 800 random
+telescopes. Half had the companion on a strut's spike, and a third were at the least glare.
+
+| Figure | At most this much too low | Or too high |
+|-|-|-|
+| Glare, out to 12 λ/D | 1.8% | 1.9% |
+| Glare, from 12 to 24 λ/D | 2.9% | 3.8% |
+| Glare, from 24 to 40 λ/D | 9.2% | 12.6% |
+| The companion's own light | 0.2% | 0.1% |
+| A share of the light | 0.04 of a point | 0.05 of a point |
+
+The pictures are rougher far out, where a thin strut's spike may be drawn a quarter too dim.
 
 ## Other rules
 
@@ -120,7 +149,9 @@ the number fields and saving in the browser.
 - The opening and the sky have a focus ring only while the keyboard is in use.
 - While a change is being worked out, the panels go on showing the last answer, with no sign that
   they're catching up. That lasts about a tenth of a second on a desktop, or a quarter for a full
-  comparison. Meanwhile the large picture's legend and ruler are already the new ones.
+  comparison. A Newtonian takes a fifth of a second and about one second, and the thickest struts on
+  the smallest telescope take a third to a half and two to four. Meanwhile the large picture's
+  legend and ruler are already the new ones.
 - A removed mask can be put back for ten seconds. If the shelf has filled up by then, the offer
   stays until it's taken or dismissed.
 - A drag that the browser interrupts, as when a finger scrolls past the chart, changes nothing.
@@ -130,29 +161,36 @@ the number fields and saving in the browser.
 
 - The optics are perfect and the air is still, so the figures are a best case. Use them to compare
   masks.
-- **Everything that's painted turns together,** and is printed together. So a rotation holds if the
-  telescope has no struts, or if they're painted on the mask and the tube turns with it, as the
-  print dialog and the sheets say wherever they name one. For a hexagon over four struts, with the
-  companion on a strut's spike, the page promises 4.4 times the glare, and turning only the card
-  gives 0.2.
-- The opening is 128 cells across, and its rim is the staircase that those cells make. So "No mask"
-  has a best rotation, which from 24 λ/D out has up to 21% less glare than a round telescope.
+- **Everything that's painted turns together,** and is printed together. The secondary and struts
+  that are entered stay put, and the print dialog and the sheets say what they are wherever they
+  name a rotation. If none are entered, a rotation holds if the telescope has no struts, or if
+  they're painted on the mask and the tube turns with it.
+- The secondary is round and centered, and it and the struts are flat, in the card's own plane.
+- The opening is 128 cells across, and its rim is the staircase that those cells make, which turns
+  with the card. So a mask that's open to the rim can seem up to 21% better at some rotations, from
+  24 λ/D out. A share of the light is counted against no mask with the same staircase, so it's never
+  over 100%.
 - A shaded cell dims light without bending it, as a good filter does.
-- White light is an even mix from 445 to 655 nm. Glare is its mean, a nanometer at a time, over a
-  spot one λ/D wide. A companion is clear at three times its glare, and lost below one. The pictures
-  use only seven colors, so far out they show beads where the sky has a smooth streak.
-- The transform takes each cell as a point, which overstates a cut edge's glare far from the star,
-  by up to 45% at 40 λ/D. So the companion can be no farther out than that. The error is toward
-  "lost", and in the patterns it costs the recommended rotation at most 5% more glare.
+- White light is an even mix from 445 to 655 nm. Glare is its mean over a spot one λ/D wide, a
+  nanometer at a time, or five with a secondary or struts. A companion is clear at three times its
+  glare, and lost below one. The pictures use only seven colors, so far out they show beads where
+  the sky has a smooth streak.
+- With no secondary and no struts, the transform takes each cell as a point, which overstates a cut
+  edge's glare far from the star, by up to 45% at 40 λ/D. So the companion can be no farther out
+  than that. The error is toward "lost", and in the patterns it costs the recommended rotation at
+  most 5% more glare. With either, each cell is four points, so far out even a tiny secondary seems
+  to lower the glare.
 - North is up and east is left, and the mask is seen from inside the telescope. A half turn gives
-  the same star image, so rotations stop at 179°.
+  the same star image, so rotations stop at 179° unless there are 1 or 3 struts.
 
 ## The code
 
 In site/src, `rules/` has the optics, the painting, the history and the template as plain functions,
 with their claims. `state/` has what the page remembers, and runs `rules/darkroom` as Wasm in
-workers. `views/` draws it. The page tests are beside app.stet. The scripts in test/ run on Node,
-and start Chromium themselves, without its sandbox if they're run as root.
+workers. `rules/shadow` finds what the secondary and struts cover of the card, and
+`rules/obstructed` takes their waves away. `views/` draws it. The page tests are beside app.stet.
+The scripts in test/ run on Node, and start Chromium themselves, without its sandbox if they're run
+as root.
 
 It uses Stet's look, icons, dialog, toasts, tooltips and shortcuts. Three parts that might have
 fitted were left:
