@@ -18,7 +18,7 @@ experimental, and it has only been tried in Chromium.
 
     stet run --watch      # serves it at http://127.0.0.1:8080, with Node 22.15 or later
     stet test             # runs the tests, many of which need Chromium
-    stet test --scripts   # also checks the built site's printing, focus rings, history and heaviest work
+    stet test --scripts   # also checks the built site's printing, focus, history and heaviest work
     stet prove            # proves the claims
     stet release          # writes the site to site/dist
 
@@ -121,7 +121,7 @@ the number fields and saving in the browser.
 
 These errors were measured against a slow sum over the true shapes: square cells, a round secondary
 and straight struts. There were 4,800 cases, over the eight patterns that pass light and 800 random
-telescopes. Half had the companion on a strut's spike, and a third were at the least glare.
+telescopes. About half had the companion across a strut, and a third were at the least glare.
 
 | Figure | At most this much too low | Or too high |
 |-|-|-|
@@ -150,8 +150,8 @@ The pictures are rougher far out, where a thin strut's spike may be drawn a quar
 - While a change is being worked out, the panels go on showing the last answer, with no sign that
   they're catching up. That lasts about a tenth of a second on a desktop, or a quarter for a full
   comparison. A Newtonian takes a fifth of a second and about one second, and the thickest struts on
-  the smallest telescope take a third to a half and two to four. Meanwhile the large picture's
-  legend and ruler are already the new ones.
+  the smallest telescope take up to half a second and two to four seconds. Meanwhile the large
+  picture's legend and ruler are already the new ones.
 - A removed mask can be put back for ten seconds. If the shelf has filled up by then, the offer
   stays until it's taken or dismissed.
 - A drag that the browser interrupts, as when a finger scrolls past the chart, changes nothing.
@@ -167,9 +167,9 @@ The pictures are rougher far out, where a thin strut's spike may be drawn a quar
   they're painted on the mask and the tube turns with it.
 - The secondary is round and centered, and it and the struts are flat, in the card's own plane.
 - The opening is 128 cells across, and its rim is the staircase that those cells make, which turns
-  with the card. So a mask that's open to the rim can seem up to 21% better at some rotations, from
-  24 λ/D out. A share of the light is counted against no mask with the same staircase, so it's never
-  over 100%.
+  with the card. So from 24 λ/D out, a mask that's open to the rim can have up to 21% less glare at
+  some rotations than a round rim would give. A share of the light is counted against no mask with
+  the same staircase, so it's never over 100%.
 - A shaded cell dims light without bending it, as a good filter does.
 - White light is an even mix from 445 to 655 nm. Glare is its mean over a spot one λ/D wide, a
   nanometer at a time, or five with a secondary or struts. A companion is clear at three times its

@@ -185,7 +185,11 @@ fn study(mask: Mask, optics: Optics, order: Order, scale: Scale) -> Study {
 }
 
 // It's none if the companion is out of reach, no light gets through, or there's nothing to turn.
-pub fn Study.recommended(self) -> Rotation? { @advice?.best }
+pub fn Study.recommended(self) -> Rotation? {
+  claim if @advice is some(advice) { result == advice.best } else { result is none }
+
+  @advice?.best
+}
 
 // How the companion fares at one rotation. `margin` is how many times brighter it is than its
 // glare.

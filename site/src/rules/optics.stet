@@ -10,10 +10,15 @@ import ./star { StarImage }
 // rotation.
 pub type Plain { light: F64, core: Brightness, image: Frozen<StarImage> }
   claim (@image.total_light() - @light).abs() <= 1e-9 * @light
+  claim @core == core(@image.value)
 
 pub type Optics = plain(Plain) | obstructed(Obstructed)
 
 pub fn Optics.new(mask: Mask, shadow: Frozen<Shadow>?) -> Optics {
+  claim if shadow is none {
+    result is :plain(plain) and identical(plain.light, mask.light())
+  }
+
   if shadow is some(cast) { return :obstructed(Obstructed(mask, cast)) }
   image = StarImage.of(mask)
   :plain(Plain { light: mask.light(), core: core(image), image: Frozen.of(image) })
@@ -43,6 +48,10 @@ pub data Measure { light: F64, signal: Brightness, glare: Brightness }
 // The companion is at `place`, with `contrast` times the star's light.
 pub fn Optics.measure(self, place: Place, contrast: F64, rotation: Rotation) -> Measure {
   claim identical(result.light, @light(rotation))
+  claim if self is :plain(plain) {
+    result.glare == glare(plain.image.value, place, rotation)
+      and result.signal == from_share(contrast * to_share(core(plain.image.value)))
+  }
 
   (light, on_star, on_companion) = match self {
     :plain(mask) => (mask.light, mask.core, glare(mask.image.value, place, rotation))

@@ -24,6 +24,8 @@ pub type StarImage { samples: List<F64>, unit: F64, beyond: F64 }
 
 // The image through a telescope that has no secondary and no struts.
 pub fn StarImage.of(mask: Mask) -> StarImage {
+  claim (result.total_light() - mask.light()).abs() <= tolerance * mask.light()
+
   StarImage.holding(mask.light(), diffract(mask), F64(open_area) / F64(size * size), 0.0)
 }
 
