@@ -114,6 +114,7 @@ the number fields and saving in the browser.
 - With 1 or 3 struts, rotations go to 359°. With an even count, one past 179° drops by 180°.
 - A rotation that lets no light through is never recommended, and is gray on the chart. Less than a
   millionth of a cell counts as no light.
+- The recommendation is the least glare, even where a strut then leaves only a sliver of light.
 - An all-clear mask has nothing to turn. Its picture and figures are those at 0°, and it gets no
   recommended rotation.
 - The secondary, the number of struts and their direction are rounded to whole numbers, as the
@@ -133,8 +134,23 @@ telescopes. About half had the companion across a strut, and a third were at the
 
 The pictures are rougher far out, where a thin strut's spike may be drawn a quarter too dim.
 
+## The dial, and which way the card faces
+
+- The printed side faces the sky. With any number on the dial toward north, the arrow points that
+  many degrees from north through east.
+- **The template is the mirror image of the opening,** left for right. The opening is painted as
+  it's seen from inside the telescope, and the print is on the card's other side. So the card that's
+  mounted has each cell just where it was painted, and where the glare was worked out for.
+- The dial is in the card's border: in the preview, on the sheets and in the download, whether or
+  not there's a rotation to recommend. It has a tick at every degree, a longer one at every fifth,
+  and a number at every tenth, or every thirtieth for a telescope under 100 mm.
+- The arrow stands for 0, and the numbers rise counterclockwise as printed. Each is upright when
+  it's at the top. They're black on the card's gray, since white means a hole.
+- No cut ever reaches the dial, and each sheet fits its page at full size.
+
 ## Other rules
 
+- A turned card has no specks on the opening that weren't painted.
 - A pattern replaces the mask without asking, and Undo brings it back. Undo and Redo cover 100 steps
   between them, outlast a reload, and are shared by every tab.
 - If the browser is short of room, the saved history gives way, its farthest steps first. A tab
@@ -180,8 +196,9 @@ The pictures are rougher far out, where a thin strut's spike may be drawn a quar
   than that. The error is toward "lost", and in the patterns it costs the recommended rotation at
   most 5% more glare. With either, each cell is four points, so far out even a tiny secondary seems
   to lower the glare.
-- North is up and east is left, and the mask is seen from inside the telescope. A half turn gives
-  the same star image, so rotations stop at 179° unless there are 1 or 3 struts.
+- In the panels and the comparison, north is up and east is left, and the mask is seen from inside
+  the telescope. The template shows the side that faces the sky. A half turn gives the same star
+  image, so rotations stop at 179° unless there are 1 or 3 struts.
 
 ## The code
 
