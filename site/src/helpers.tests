@@ -7,7 +7,10 @@ import ./rules/models { fill_cells }
 pub fn drawn_cells(tab: BrowserTab, paths: Str = "#opening .shade") -> List<Shade> {
   var cells = List.filled(cell_count, Shade.blocked)
   for shade in [Shade.dark, Shade.half, Shade.pale, Shade.clear] {
-    path = tab.attribute(css("{paths}-{shade.name}"), "d") else ""
+    var path = tab.attribute(css("{paths}-{shade.name}"), "d") else ""
+
+    // Only the opening's rows overlap. Any other drawing has to be exact.
+    if paths.starts_with("#opening") { path = path.replace("v1.05H", "v1H") }
     fill_cells(edit cells, path, shade)
   }
 

@@ -36,6 +36,8 @@ test "the companion starts behind a spike, and the recommended turn brings it ou
   wait(1s)
   expect number(tab, "circle.now", "cx") == 290.0
   expect verdict(tab) == "Clear of the glare" and tab.is_disabled("At its best")
+  expect tab.has_text(css(".verdict p"), "At 145°, the companion is 15× as bright")
+  expect tab.texts(css(".budget dd")).last() == "18.7%"
   expect tab.value("Rotation") == "145"
   expect tab.attribute(css("#opening .turned"), "transform") == "rotate(-145)"
 

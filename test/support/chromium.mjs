@@ -91,7 +91,8 @@ export async function withTab(site, seconds, use) {
 
 function tabOf(url, downloads, send) {
   async function run(expression) {
-    const reply = await send("Runtime.evaluate", { expression, returnByValue: true });
+    const options = { returnByValue: true, awaitPromise: true };
+    const reply = await send("Runtime.evaluate", { expression, ...options });
     const { result, exceptionDetails } = reply;
     if (exceptionDetails) throw new Error(`${expression} threw ${result.description}`);
     return result.value;

@@ -46,15 +46,21 @@ fn runs_in_row(mask: Mask, row: Line) -> List<Run> {
 }
 
 // Along the top, down one cell, back along the bottom, and up.
-spec fn Run.outline(self) -> [u8] { "M{@from} {@row}H{@to}v1H{@from}z".bytes }
+spec fn Run.outline(self, overlaps: Bool) -> [u8] {
+  "M{@from} {@row}H{@to}v{if overlaps { "1.05" } else { "1" }}H{@from}z".bytes
+}
 
 // An SVG path that fills the cells of one shade. A cell is one unit, from the grid's top left.
-pub fn fill_path(all: [Run], shade: Shade) -> Text {
-  claim result == all.flat_map(run => if run.shade == shade { run.outline() } else { [] })
+// With `overlaps`, each row laps a twentieth of a cell over the next.
+pub fn fill_path(all: [Run], shade: Shade, overlaps: Bool = false) -> Text {
+  claim result == all.flat_map(run => if run.shade == shade { run.outline(overlaps) } else { [] })
 
+  height = if overlaps { "1.05" } else { "1" }
   var path = ""
   for run in all {
-    if run.shade == shade { path.add("M{run.from} {run.row}H{run.to}v1H{run.from}z") }
+    if run.shade == shade {
+      path.add("M{run.from} {run.row}H{run.to}v{height}H{run.from}z")
+    }
   }
 
   path

@@ -3,14 +3,15 @@ import ../rules/mask { Mask, Shade }
 import ../rules/runs { fill_path, runs }
 import ../rules/setup { Telescope }
 
-// The card is drawn first, and stands for the blocked cells.
-pub view Cells(mask: Mask) {
+// The card is drawn first, and stands for the blocked cells. A browser rounds each turned row to
+// pixels by itself, so the card shows between them in specks unless each `overlaps` the next.
+pub view Cells(mask: Mask, overlaps: Bool = false) {
   live rectangles = runs(mask)
 
   <circle class="shade-blocked" r="68"/>
   <g transform="translate(-64 -64)">
     for shade in Shade.all if shade != :blocked {
-      <path class="shade-{shade.name}" d={fill_path(@rectangles, shade)}/>
+      <path class="shade-{shade.name}" d={fill_path(@rectangles, shade, overlaps: overlaps)}/>
     }
   </g>
 }

@@ -82,7 +82,7 @@ pub view Painter() {
   >
     <Dial/>
     <g class="turned" transform="rotate({-bench.setup.rotation})">
-      <Cells mask={bench.mask}/>
+      <Cells mask={bench.mask} overlaps={true}/>
       <path class="index" d="M0 -70.5l2.6 5h-5.2z"/>
       <Guides/>
       if @cursor is some(point) {
