@@ -162,6 +162,9 @@ await withTab(process.env.SITE, 180, async (tab) => {
 
     // The advice makes the heading taller.
     await tab.until(`document.querySelector(".sheet p")?.textContent.includes("Point the arrow")`);
+
+    // While the dialog fades in, Chromium prints it as a group, which `readPages` can't see into.
+    await tab.until(`document.getAnimations().length === 0`);
     let inks;
     for (const [name, paper] of Object.entries(papers)) {
       console.log(`${diameter} mm on ${name}`);
