@@ -70,18 +70,25 @@ function checkCard(marks, inks, diameter, part) {
 
   const inkAt = (x, y) => colorAt(marks, left + x, top + y);
   const onCard = (cellsIn) => 10 + (cellsIn * diameter) / 128;
+  const underTicks = marks.filter((it) => it.boxes.length !== 360 || it.color !== black);
   for (const [column, row] of cells) {
     const [x, y] = [onCard(column + 0.5), onCard(row + 0.5)];
     if (!isInBox(shown, x, y)) continue;
-    assert.equal(inkAt(x, y), inks[shadeAt(column, row)], `the cell at ${column}, ${row}`);
+
+    // The ticks cross the grid's corners, well outside the rim.
+    const isFarOut = Math.hypot(x - size / 2, y - size / 2) > diameter / 2 + 6;
+    const ink = colorAt(isFarOut ? underTicks : marks, left + x, top + y);
+    assert.equal(ink, inks[shadeAt(column, row)], `the cell at ${column}, ${row}`);
   }
 
   // The arrow is at the middle of the top edge. It's narrow at its top, so it points outward.
-  for (const [aside, y, ink] of [[0.3, 2.5, black], [2.5, 2.5, inks[0]], [2.5, 7.5, black]]) {
+  for (const [aside, y, ink] of [[0.3, 3.8, black], [1.8, 3.8, inks[0]], [1.8, 6.1, black]]) {
     for (const x of [size / 2 - aside, size / 2 + aside]) {
       if (isInBox(part, x, y)) assert.equal(inkAt(x, y), ink, `the arrow at ${x}, ${y}`);
     }
   }
+
+  checkTicks(inkAt, inks[0], size / 2, shown);
 
   const frame = String(card.clip);
   const cuts = marks.find((it) => !it.isFill && String(it.clip) === frame);
@@ -92,6 +99,18 @@ function checkCard(marks, inks, diameter, part) {
   const inCells = (it, side) => ((it - (side % 2 === 0 ? left : top) - 10) * 128) / diameter;
   checkCuts(cuts.boxes.map((box) => box.map(inCells)));
   return card;
+}
+
+// Each degree has a tick, with card on either side of it, and only every fifth reaches farther in.
+function checkTicks(inkAt, cardInk, middle, shown) {
+  for (let degrees = 0; degrees < 360; degrees++) {
+    const inner = degrees % 5 === 0 ? black : cardInk;
+    for (const [past, inward, ink] of [[0, 1, black], [0.5, 1, cardInk], [0, 2.5, inner]]) {
+      const angle = ((degrees + past) * Math.PI) / 180;
+      const [x, y] = [Math.sin(angle), Math.cos(angle)].map((it) => middle - (middle - inward) * it);
+      if (isInBox(shown, x, y)) assert.equal(inkAt(x, y), ink, `the dial at ${degrees + past}°`);
+    }
+  }
 }
 
 // A cell's left or top side is cut just where the shade changes. The lines are boxes, in cells.

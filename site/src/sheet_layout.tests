@@ -54,7 +54,7 @@ fn expect_edges(found: [F64], wanted: [F64]) {
   for side, edge in found { expect edge.is_near(wanted[side], 0.05) }
 }
 
-// Checks the cells, the cut lines and the arrow of the card that's drawn in `drawing`.
+// Checks the cells, the cut lines, the arrow and the ticks of the card that's drawn in `drawing`.
 fn expect_card(tab: BrowserTab, drawing: Str, diameter: Int, scale: F64) {
   card = tab.bounding_box(css("{drawing} .card-stock"))
   size = F64(diameter + 20)
@@ -72,7 +72,9 @@ fn expect_card(tab: BrowserTab, drawing: Str, diameter: Int, scale: F64) {
   )
 
   arrow = tab.bounding_box(css("{drawing} .arrow"))
-  expect_edges(edges(arrow, card, scale), [size / 2.0 - 3.5, 1.0, size / 2.0 + 3.5, 8.0])
+  expect_edges(edges(arrow, card, scale), [size / 2.0 - 2.5, 3.0, size / 2.0 + 2.5, 6.4])
+  ticks = tab.bounding_box(css("{drawing} .ticks"))
+  expect_edges(edges(ticks, card, scale), [0.4, 0.4, size - 0.4, size - 0.4])
 }
 
 test "each sheet shows the part of the card that its heading names, at full size" {

@@ -312,3 +312,17 @@ pub fn cells_in_file(svg: Str) -> List<Shade> {
 
   cells
 }
+
+// Right and down.
+pub type Corner = (F64, F64)
+
+// Reads back the straight-sided shapes in a path, such as the dial's ticks.
+pub fn shapes_in(path: Str) -> List<List<Corner>> {
+  path.split('z').list().filter(it => not it.is_empty()).map(shape => {
+    shape.replace("M", "").split('L').list().map(corner => {
+      [right, down] = corner.split(' ').list().filter_map(it => it.to_float())
+        else panic("{corner} isn't a corner")
+      (right, down)
+    })
+  })
+}

@@ -1,5 +1,6 @@
 // The template to cut a mask from. It's drawn in millimeters, from the card's top left corner.
 import ./cuts { cut_path }
+import ./dial { Dial, number_font, number_size }
 import ./mask { Mask, Shade, side }
 import ./runs { fill_path, runs }
 import ./sheets { border, card_size }
@@ -15,14 +16,16 @@ pub table ink(shade: Shade) -> Literal {
 }
 
 // `fills` and `cuts` are paths in cells, and `placement` is the transform that sizes and centers
-// them. The card behind them stands for the blocked cells. `arrow` marks the mask's top.
+// them. The card behind them stands for the blocked cells. The dial is drawn about the card's
+// `middle`, and its arrow marks the mask's top.
 pub data Template {
   size: Int,
   placement: Text,
   fills: List<(Shade, Text)>,
   cuts: Text,
   cut_width: F64,
-  arrow: Text,
+  middle: F64,
+  dial: Dial,
 }
 
 pub fn Template.of(mask: Mask, diameter: Diameter) -> Template {
@@ -45,7 +48,8 @@ pub fn Template.of(mask: Mask, diameter: Diameter) -> Template {
       .map(shade => (shade, fill_path(rectangles, shade))),
     cuts: cut_path(mask),
     cut_width: (0.15 / cell).round_to(3),
-    arrow: "M{F64(size) / 2.0} 1l3.5 7h-7z",
+    middle: F64(size) / 2.0,
+    dial: Dial.of(diameter),
   }
 }
 
@@ -54,6 +58,8 @@ pub fn Template.of(mask: Mask, diameter: Diameter) -> Template {
 pub fn Template.svg(self) -> Text {
   fills =
     @fills.map(((shade, path)) => "<path id=\"{shade.name}\" fill=\"{ink(shade)}\" d=\"{path}\"/>")
+  numbers =
+    @dial.numbers.map(it => "<text y=\"{@dial.number_y}\" transform=\"rotate({-it})\">{it}</text>")
   """
     <svg xmlns="http://www.w3.org/2000/svg" width="{@size}mm" height="{@size}mm" viewBox="0 0 {@size} {@size}">
     <desc>A telescope mask. Cut out what's white. This side faces into the telescope.</desc>
@@ -64,7 +70,11 @@ pub fn Template.svg(self) -> Text {
     </g>
     <path id="cuts" fill="none" stroke="#000000" stroke-width="{@cut_width}" d="{@cuts}"/>
     </g>
-    <path id="arrow" d="{@arrow}"/>
+    <g id="dial" transform="translate({@middle} {@middle})" font-family="{number_font}" font-size="{number_size}" font-weight="bold" text-anchor="middle">
+    <path id="ticks" d="{@dial.ticks}"/>
+    <path id="arrow" d="{@dial.arrow}"/>
+    {numbers.join("\n")}
+    </g>
     </svg>
     """
 }

@@ -13,5 +13,6 @@ test "the file is in millimeters, and its 128 cells span the telescope's diamete
   svg = Template.of(Mask.filled(:clear), 203).svg()
   expect svg.contains(`width="223mm" height="223mm" viewBox="0 0 223 223"`)
   expect svg.contains(`transform="translate(10 10) scale(1.5859375)"`)
-  expect svg.contains(`d="M111.5 1l3.5 7h-7z"`)
+  expect svg.contains(`id="dial" transform="translate(111.5 111.5)"`)
+  expect svg.contains(`id="arrow" d="M0.000 -108.500L2.500 -105.100L-2.500 -105.100z"`)
 }

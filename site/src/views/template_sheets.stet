@@ -1,4 +1,5 @@
 // The template as it's printed.
+import ../rules/dial { number_font, number_size }
 import ../rules/mask { Shade }
 import ../rules/sheets { Sheet, sheets }
 import ../rules/template { Template, ink }
@@ -19,7 +20,21 @@ pub view Card(template: Template) {
       d={template.cuts}
     />
   </g>
-  <path class="arrow" fill="black" d={template.arrow}/>
+  <g
+    class="dial"
+    transform="translate({template.middle} {template.middle})"
+    fill="black"
+    font-family={number_font}
+    font-size={number_size}
+    font-weight="bold"
+    text-anchor="middle"
+  >
+    <path class="ticks" d={template.dial.ticks}/>
+    <path class="arrow" d={template.dial.arrow}/>
+    for number in template.dial.numbers {
+      <text y={template.dial.number_y} transform="rotate({-number})">"{number}"</text>
+    }
+  </g>
 }
 
 pub view InkKey(template: Template) {

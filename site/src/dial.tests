@@ -1,0 +1,101 @@
+// The dial, as the browser lays it out. Places are in millimeters from the card's top left corner.
+import test_tabs { BrowserTab, css, open_tab }
+import ./helpers { enter }
+import ./rules/models { Corner }
+
+with test_tabs
+
+const pixels_per_millimeter = 96.0 / 25.4
+
+fn open_template(diameter: Int) -> BrowserTab {
+  tab = open_tab("/")
+  enter(tab, "Telescope", "{diameter}")
+  tab.click("Print template")
+  tab
+}
+
+fn distance(a: Corner, b: Corner) -> F64 { (a.0 - b.0).hypot(a.1 - b.1) }
+
+// The middle of each number on the card that's in `drawing`.
+fn number_places(tab: BrowserTab, drawing: Str, size: F64) -> List<Corner> {
+  card = tab.bounding_box(css("{drawing} .card-stock"))
+  tab.bounding_boxes(css("{drawing} .dial text")).map(
+    box => (
+      (box.x + box.width / 2.0 - card.x) * size / card.width,
+      (box.y + box.height / 2.0 - card.y) * size / card.height,
+    )
+  )
+}
+
+// With north at a number, this is how far the arrow is from north through east. The card is seen
+// from the sky, so east is a quarter turn clockwise from north.
+fn arrow_bearing(number: Corner, middle: F64) -> F64 {
+  north = (number.0 - middle, number.1 - middle)
+  east = (-north.1, north.0)
+
+  // The arrow points straight up the card.
+  (-east.1).atan2(-north.1).to_degrees().floor_mod(360.0)
+}
+
+test "with any number toward north, the arrow points that far from north through east" {
+  set_time_limit(120s)
+  (diameter, step) = each((50, 30), (99, 30), (100, 10), (200, 10), (600, 10))
+  tab = open_template(diameter)
+  (numbers, size) = (List.filled_by(360 / step - 1, at => step * (at + 1)), F64(diameter + 20))
+  for drawing in ["#card", ".sheet:first-of-type", ".sheet:last-of-type"] {
+    tab.set_printing(drawing != "#card")
+    expect tab.texts(css("{drawing} .dial text")) == numbers.map(it => "{it}")
+    for at, place in number_places(tab, drawing, size) {
+      expect arrow_bearing(place, size / 2.0).is_near(F64(numbers[at]), 0.2)
+    }
+  }
+}
+
+test "90 is at the left, 180 at the bottom and 270 at the right" {
+  tab = open_template(200)
+  tab.set_printing(true)
+  places = number_places(tab, ".sheet:first-of-type", 220.0)
+  for (number, place) in [(90, (5.0, 110.0)), (180, (110.0, 215.0)), (270, (215.0, 110.0))] {
+    expect distance(places[number / 10 - 1], place) < 0.3
+  }
+}
+
+test "the numbers are large and black, and none touches another or the arrow" {
+  diameter = each(50, 100)
+  tab = open_template(diameter)
+  tab.set_printing(true)
+  expect tab.count(css(".sheet")) == 1 and tab.attribute(css(".sheet .dial"), "fill") == "black"
+
+  // No number is wider than this one, which is level. None can reach farther than its corners do.
+  level = tab.bounding_box(css(".sheet .dial text", text: "180"))
+  expect level.width / pixels_per_millimeter > 6.0
+  reach = level.width.hypot(level.height) / pixels_per_millimeter
+  size = F64(diameter + 20)
+  places = number_places(tab, ".sheet", size) + [(size / 2.0, 4.7)]
+  for later, place in places {
+    expect places[..later].all(earlier => distance(earlier, place) > reach)
+  }
+}
+
+test "the download is the same size as ever, and has the sheets' dial" {
+  tab = open_template(200)
+  tab.click("Download SVG")
+  file = tab.downloads()[0].text()
+  expect file.contains(`width="220mm" height="220mm" viewBox="0 0 220 220"`)
+  tab.set_printing(true)
+  dial = ".sheet:first-of-type .dial"
+  for name in ["transform", "font-family", "font-size", "font-weight", "text-anchor"] {
+    expect file.contains(" {name}=\"{tab.attribute(css(dial), name) else "missing"}\"")
+  }
+
+  for part in ["ticks", "arrow"] {
+    expect file.contains("id=\"{part}\" d=\"{tab.attribute(css("{dial} .{part}"), "d") else ""}\"")
+  }
+
+  expect file.lines().filter(it => it.starts_with("<text")).map(it => copy it)
+    == List<Text>.filled_by(35, at => {
+      number = css("{dial} text:nth-of-type({at + 1})")
+      (y, turn) = (tab.attribute(number, "y") else "", tab.attribute(number, "transform") else "")
+      "<text y=\"{y}\" transform=\"{turn}\">{10 * at + 10}</text>"
+    })
+}
