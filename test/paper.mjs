@@ -23,7 +23,7 @@ const layouts = [
 
 const cells = Array.from({ length: 128 * 128 }, (_, cell) => [cell % 128, Math.floor(cell / 128)]);
 
-// Quarters of the light, in a patchwork that has every shade and no symmetry.
+// Quarters of the light as they're printed, in a patchwork that has every shade and no symmetry.
 function shadeAt(column, row) {
   if (Math.hypot(column - 63.5, row - 63.5) > 64) return 0;
   return (Math.floor(column / 5) + Math.floor((column * row) / 90)) % 5;
@@ -175,12 +175,14 @@ function click(tab, label) {
 await withTab(process.env.SITE, 180, async (tab) => {
   for (const layout of layouts) {
     const { diameter, obstruction } = layout;
-    const mask = cells.map(([column, row]) => shadeAt(column, row)).join("");
+
+    // It's painted from inside the telescope, where left and right are the other way round.
+    const mask = cells.map(([column, row]) => shadeAt(127 - column, row)).join("");
     await tab.open({ mask, setup: { diameter, obstruction, rotation: 40 } });
     await click(tab, "Print template");
 
     // The advice makes the heading taller.
-    await tab.until(`document.querySelector(".sheet p")?.textContent.includes("Point the arrow")`);
+    await tab.until(`document.querySelector(".sheet p")?.textContent.includes("on the dial")`);
 
     // While the dialog fades in, Chromium prints it as a group, which `readPages` can't see into.
     await tab.until(`document.getAnimations().length === 0`);

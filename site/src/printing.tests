@@ -1,6 +1,6 @@
 import test_tabs { BrowserTab, css, open_tab, wait }
 import ./helpers { drag_on_opening, drawn_cells, enter, enter_newtonian, open_with }
-import ./rules/models { cells_in_file }
+import ./rules/models { cells_in_file, from_behind }
 import ./rules/mask { Mask, Shade }
 
 with test_tabs
@@ -21,18 +21,18 @@ fn open_painted() -> BrowserTab {
   tab
 }
 
-test "the preview, each sheet and the download all have exactly the painted cells" {
+test "the preview, each sheet and the download all have exactly the painted cells, from the sky" {
   tab = open_painted()
   painted = drawn_cells(tab)
   tab.click("Print template")
-  expect drawn_cells(tab, "#card .ink") == painted
+  expect from_behind(drawn_cells(tab, "#card .ink")) == painted
   tab.click("Download SVG")
   [file] = tab.downloads() else panic("one file should be downloaded")
-  expect file.name == "mask-200mm.svg" and cells_in_file(file.text()) == painted
+  expect file.name == "mask-200mm.svg" and from_behind(cells_in_file(file.text())) == painted
 
   tab.set_printing(true)
-  expect drawn_cells(tab, ".sheet:first-of-type .ink") == painted
-  expect drawn_cells(tab, ".sheet:last-of-type .ink") == painted
+  expect from_behind(drawn_cells(tab, ".sheet:first-of-type .ink")) == painted
+  expect from_behind(drawn_cells(tab, ".sheet:last-of-type .ink")) == painted
   expect tab.texts(css(".sheet:last-of-type .key li"))
     == ["Card", "Film, 25% light", "Film, 50% light", "Film, 75% light", "Cut out"]
 }
@@ -106,11 +106,10 @@ test "the template is the card alone, and each sheet names the telescope after i
     ("Secondary", "0", condition),
   ] {
     enter(tab, field, entry)
-    best = tab.texts(css(".entry:nth-of-type(2) dd"))[0]
-    advice =
-      "The printed side faces into the telescope. Point the arrow to {best} on the sky, from "
-        + "north through east, for the least glare on a companion that's 6\u{2033} away toward 60°. "
-        + sentence
+    best = tab.texts(css(".entry:nth-of-type(2) dd"))[0].replace("°", "")
+    advice = "The printed side faces the sky. Turn {best} on the dial to the north, "
+      + "for the least glare on a companion that's 6\u{2033} away toward 60°. "
+      + sentence
     tab.click("Print template")
     tab.click("Download SVG")
     expect tab.texts(css("dialog ol li:last-of-type")) == [advice]
@@ -151,32 +150,31 @@ test "a template that's opened at once never gives the last telescope's rotation
   tab.type(field, entry)
   tab.press("enter")
   tab.click("Print template")
-  expect not tab.has_text(css("dialog"), "Point the arrow")
+  expect not tab.has_text(css("dialog"), "on the dial")
   expect not tab.has_text(css("dialog"), "sacrifices")
   wait(100ms)
-  expect tab.has_text(css("dialog"), "Point the arrow")
-    and tab.has_text(css("dialog"), "sacrifices")
+  expect tab.has_text(css("dialog"), "on the dial") and tab.has_text(css("dialog"), "sacrifices")
 }
 
 test "the template names the recommended rotation, if there is one" {
   tab = open_tab("/")
   wait(100ms)
   tab.press("ctrl+p")
-  expect tab.has_text(css("dialog ol"), "Point the arrow to 145° on the sky")
+  expect tab.has_text(css("dialog ol"), "Turn 145 on the dial to the north")
   expect tab.has_text(css(".facts"), "each cell is 1.6 mm. The mask sacrifices 18.7% of the light.")
   tab.click("Close")
   enter(tab, "Separation", "50")
   tab.click("Print template")
-  expect not tab.has_text(css("dialog ol"), "Point the arrow")
+  expect not tab.has_text(css("dialog ol"), "on the dial")
 }
 
 test "the dialog and every sheet follow a rotation with its condition" {
   tab = open_tab("/")
-  (diameter, count, best) = each(("200", 2, 145), ("600", 12, 137))
+  (diameter, count, best) = each(("50", 1, 29), ("200", 2, 145), ("600", 12, 137))
   enter(tab, "Telescope", diameter)
   tab.click("Print template")
-  advice = "The printed side faces into the telescope. Point the arrow to {best}° on the sky, from "
-    + "north through east, for the least glare on a companion that's 6\u{2033} away toward 60°. "
+  advice = "The printed side faces the sky. Turn {best} on the dial to the north, "
+    + "for the least glare on a companion that's 6\u{2033} away toward 60°. "
     + condition
   expect tab.texts(css("dialog ol li:last-of-type")) == [advice]
   tab.set_printing(true)
@@ -188,7 +186,7 @@ test "where no rotation is named, its condition is left out" {
   tab.click("Solid card")
   wait(100ms)
   tab.click("Print template")
-  advice = "The printed side faces into the telescope."
+  advice = "The printed side faces the sky."
   expect tab.texts(css("dialog ol li:last-of-type")) == [advice]
   tab.set_printing(true)
   expect tab.texts(css(".sheet p")) == [advice, advice]
@@ -212,9 +210,9 @@ test "a template that's opened at once never names the last mask's rotation" {
   wait(100ms)
   tab.click("Cat's eye")
   tab.click("Print template")
-  expect not tab.has_text(css("dialog ol"), "145°")
+  expect not tab.has_text(css("dialog ol"), "145")
   wait(100ms)
-  expect tab.has_text(css("dialog ol"), "Point the arrow to 148°")
+  expect tab.has_text(css("dialog ol"), "Turn 148 on the dial")
 }
 
 test "a template that's opened at once never names the last companion's rotation" {
@@ -223,11 +221,11 @@ test "a template that's opened at once never names the last companion's rotation
   tab.type("Direction", "70")
   tab.press("enter")
   tab.click("Print template")
-  expect not tab.has_text(css("dialog ol"), "145°")
+  expect not tab.has_text(css("dialog ol"), "145")
   wait(100ms)
   expect tab.texts(css("dialog ol li:last-of-type")) == [
-    "The printed side faces into the telescope. Point the arrow to 155° on the sky, from north "
-      + "through east, for the least glare on a companion that's 6\u{2033} away toward 70°. "
+    "The printed side faces the sky. Turn 155 on the dial to the north, "
+      + "for the least glare on a companion that's 6\u{2033} away toward 70°. "
       + condition,
   ]
 }
@@ -237,7 +235,7 @@ test "the template keeps its advice while the mask is gliding" {
   wait(100ms)
   tab.click("Turn to 145°")
   tab.click("Print template")
-  always(() => tab.has_text(css("dialog ol"), "Point the arrow to 145°"), () => wait(100ms))
+  always(() => tab.has_text(css("dialog ol"), "Turn 145 on the dial"), () => wait(100ms))
 }
 
 test "a sheet has the file's cut lines and inks, which match its key, and the mounting advice" {

@@ -55,20 +55,21 @@ fn expect_edges(found: [F64], wanted: [F64]) {
 }
 
 // Checks the cells, the cut lines, the arrow and the ticks of the card that's drawn in `drawing`.
+// It's seen from the sky, so what was painted on the left is on the right.
 fn expect_card(tab: BrowserTab, drawing: Str, diameter: Int, scale: F64) {
   card = tab.bounding_box(css("{drawing} .card-stock"))
   size = F64(diameter + 20)
   expect_edges(edges(card, card, scale), [0.0, 0.0, size, size])
   for block in blocks {
     ink = tab.bounding_box(css("{drawing} .ink-{block.shade.name}"))
-    lines = [block.left, block.top, block.right, block.bottom]
+    lines = [128 - block.right, block.top, 128 - block.left, block.bottom]
     expect_edges(edges(ink, card, scale), lines.map(it => 10.0 + F64(it * diameter) / 128.0))
   }
 
   cuts = tab.bounding_box(css("{drawing} .cuts"))
   expect_edges(
     edges(cuts, card, scale),
-    [15, 19, 108, 109].map(it => 10.0 + F64(it * diameter) / 128.0),
+    [20, 19, 113, 109].map(it => 10.0 + F64(it * diameter) / 128.0),
   )
 
   arrow = tab.bounding_box(css("{drawing} .arrow"))

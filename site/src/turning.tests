@@ -110,9 +110,9 @@ test "an all-clear mask is studied at 0° wherever the slider is, and no rotatio
   expect tab.texts(css(".entry dt")) == ["Glare", "Companion ÷ glare", "Light sacrificed"]
   expect tab.texts(css(".entry dd"))[1..] == ["2.5×", "0.0%"]
   tab.click("Print template")
-  expect not tab.has_text(css("dialog"), "Point the arrow")
+  expect not tab.has_text(css("dialog"), "on the dial")
   tab.set_printing(true)
-  expect tab.texts(css(".sheet p")) == List.filled(2, "The printed side faces into the telescope.")
+  expect tab.texts(css(".sheet p")) == List.filled(2, "The printed side faces the sky.")
 }
 
 test "the light in the image is what's let through, and the rest is sacrificed" {

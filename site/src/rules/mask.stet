@@ -56,6 +56,17 @@ pub fn Mask.filled(shade: Shade) -> Mask { Mask.drawn(_ => shade) }
 
 pub fn Mask.at(self, column: Line, row: Line) -> Shade { @cells[row * side + column] }
 
+// The same card, seen from its other side with its top still up.
+pub fn Mask.flipped(self) -> Mask {
+  claim every row in 0..side {
+    every column in 0..side {
+      result.cells[row * side + column] == @cells[row * side + (side - 1 - column)]
+    }
+  }
+
+  Mask.drawn(cell => @at(side - 1 - cell % side, cell / side))
+}
+
 // Whether this is no mask at all.
 pub fn Mask.is_all_clear(self) -> Bool {
   claim result == every cell in 0..cell_count { not is_in_aperture(cell) or @cells[cell] == :clear }

@@ -301,6 +301,11 @@ pub fn patchwork(first: Shade, rest: [Shade]) -> Mask {
   Mask.drawn(cell => shades[(cell % 128 / 5 + cell / 128 * (cell % 128) / 90) % shades.size])
 }
 
+// The cells of a printed card, as they're seen from behind it, inside the telescope.
+pub fn from_behind(printed: [Shade]) -> List<Shade> {
+  printed.chunks(128).list().flat_map(row => row.reversed())
+}
+
 // Reads back the cells that a template's SVG file fills.
 pub fn cells_in_file(svg: Str) -> List<Shade> {
   var cells = List.filled(128 * 128, Shade.blocked)

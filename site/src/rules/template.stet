@@ -1,4 +1,7 @@
 // The template to cut a mask from. It's drawn in millimeters, from the card's top left corner.
+//
+// A mask is painted as it's seen from inside the telescope, and the print faces the sky, so the
+// template shows it flipped. Otherwise a lopsided card would throw its spikes the wrong way.
 import ./cuts { cut_path }
 import ./dial { Dial, number_font, number_size }
 import ./mask { Mask, Shade, side }
@@ -29,13 +32,14 @@ pub data Template {
 }
 
 pub fn Template.of(mask: Mask, diameter: Diameter) -> Template {
-  claim result.size == diameter + 20 and result.cuts == cut_path(mask)
+  claim result.size == diameter + 20 and result.cuts == cut_path(mask.flipped())
 
   // Each shade that lets light through is filled with its own cells, and no other shade is filled.
   claim result.fills.map(it => it.0) == [Shade.dark, Shade.half, Shade.pale, Shade.clear]
-  claim every (shade, path) in result.fills { path == fill_path(runs(mask), shade) }
+  claim every (shade, path) in result.fills { path == fill_path(runs(mask.flipped()), shade) }
 
-  rectangles = runs(mask)
+  from_sky = mask.flipped()
+  rectangles = runs(from_sky)
   size = card_size(diameter)
 
   // This is exact, since `side` is a power of two.
@@ -46,7 +50,7 @@ pub fn Template.of(mask: Mask, diameter: Diameter) -> Template {
     fills: Shade.all
       .filter(it => it != :blocked)
       .map(shade => (shade, fill_path(rectangles, shade))),
-    cuts: cut_path(mask),
+    cuts: cut_path(from_sky),
     cut_width: (0.15 / cell).round_to(3),
     middle: F64(size) / 2.0,
     dial: Dial.of(diameter),
@@ -62,7 +66,7 @@ pub fn Template.svg(self) -> Text {
     @dial.numbers.map(it => "<text y=\"{@dial.number_y}\" transform=\"rotate({-it})\">{it}</text>")
   """
     <svg xmlns="http://www.w3.org/2000/svg" width="{@size}mm" height="{@size}mm" viewBox="0 0 {@size} {@size}">
-    <desc>A telescope mask. Cut out what's white. This side faces into the telescope.</desc>
+    <desc>A telescope mask. Cut out what's white. This side faces the sky.</desc>
     <rect id="blocked" width="{@size}" height="{@size}" fill="{ink(:blocked)}"/>
     <g transform="{@placement}">
     <g shape-rendering="crispEdges">

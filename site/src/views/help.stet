@@ -29,6 +29,9 @@ pub view HelpDialog(on.close) {
       <li>
         "The mask is drawn as you'd see it from inside the telescope, with north up and east to the left."
       </li>
+      <li>
+        "The template's printed side faces the sky, so it's the mirror image of that drawing. Turn the recommended number on its dial to the north. The arrow stands for 0."
+      </li>
     </ul>
     <h3>"What's left out"</h3>
     <ul>

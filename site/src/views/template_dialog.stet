@@ -13,10 +13,10 @@ import ./words { arcsecond_mark, condition, millimeters, percent }
 // How to mount the mask. It only names a rotation that was worked out for this mask, telescope and
 // companion.
 fn mounting() -> Text {
-  facing = "The printed side faces into the telescope."
+  facing = "The printed side faces the sky."
   best = results.best else return facing
   companion = bench.setup.companion
-  "{facing} Point the arrow to {best}° on the sky, from north through east, for the least glare on a companion that's {companion.separation}{arcsecond_mark} away toward {companion.bearing}°. {condition(bench.setup.obstruction)}"
+  "{facing} Turn {best} on the dial to the north, for the least glare on a companion that's {companion.separation}{arcsecond_mark} away toward {companion.bearing}°. {condition(bench.setup.obstruction)}"
 }
 
 pub view TemplateDialog(on.close) {
@@ -39,6 +39,7 @@ pub view TemplateDialog(on.close) {
             " The mask sacrifices {percent(1.0 - light)} of the light."
           }
         </p>
+        <p class="muted">"It's the mirror image of what you painted, since you'll see its other side."</p>
         <LooseWarning/>
         <InkKey template={@template}/>
         <ol>
