@@ -1,7 +1,9 @@
 // The dial, as the browser lays it out. Places are in millimeters from the card's top left corner.
 import test_tabs { BrowserTab, css, open_tab }
-import ./helpers { enter }
-import ./rules/models { Corner }
+import ./helpers { enter, open_with }
+import ./rules/mask { Mask }
+import ./rules/models { Corner, shapes_in }
+import ./rules/patterns { Pattern }
 
 with test_tabs
 
@@ -98,4 +100,93 @@ test "the download is the same size as ever, and has the sheets' dial" {
       (y, turn) = (tab.attribute(number, "y") else "", tab.attribute(number, "transform") else "")
       "<text y=\"{y}\" transform=\"{turn}\">{10 * at + 10}</text>"
     })
+}
+
+// Checks that the sheets name a number, and that its tick is wholly on one of them, on the line
+// from the card's middle to `toward`. Returns the tick's length.
+fn named_tick(tab: BrowserTab, number: Int, sheet: Int, middle: F64, toward: Corner) -> F64 {
+  tab.set_printing(true)
+  expect tab.texts(css(".sheet p")).all(it => it.contains("Turn {number} on the dial to the north"))
+
+  tile = ".sheet:nth-of-type({sheet}) .tile"
+  expect tab.attribute(css("{tile} .dial"), "transform") == "translate({middle} {middle})"
+  shown = tab.attribute(css(tile), "viewBox") else ""
+  [left, top, width, height] =
+    shown.split(' ').list().filter_map(it => it.to_float()) else panic("{shown} isn't a box")
+  corners = shapes_in(tab.attribute(css("{tile} .ticks"), "d") else "")[number]
+  for (right, down) in corners {
+    expect left < middle + right < left + width and top < middle + down < top + height
+    share = right.hypot(down) / distance((middle, middle), toward)
+    expect distance((middle + right / share, middle + down / share), toward) < 0.2
+  }
+
+  distance(corners[0], corners[1])
+}
+
+test "the tick that the sheets name for the hexagon is where it should be" {
+  expect named_tick(open_template(200), 145, 1, 110.0, (46.9, 200.1)).is_near(2.6, 0.01)
+  large = open_template(600)
+  expect named_tick(large, 137, 9, 310.0, (98.6, 536.7)).is_near(1.4, 0.01)
+  expect large.texts(css(".sheet header span"))[8] == "Sheet 9 of 12: row 3, column 1"
+}
+
+test "behind three struts, the sheets name a number on the dial's second half" {
+  set_time_limit(120s)
+  eye = Pattern.cats_eye.mask()
+  tab = open_with(Mask.drawn(cell => if cell / 128 < 64 { eye.cells[cell] } else { :blocked }))
+  for (field, entry) in [
+    ("Secondary", "25"),
+    ("Struts", "3"),
+    ("Strut thickness", "2"),
+    ("Strut direction", "20"),
+    ("Direction", "110"),
+  ] {
+    enter(tab, field, entry)
+  }
+
+  tab.click("Print template")
+  expect named_tick(tab, 200, 2, 110.0, (147.6, 213.4)).is_near(2.6, 0.01)
+  advice = "The printed side faces the sky. Turn 200 on the dial to the north, for the least glare "
+    + "on a companion that's 6\u{2033} away toward 110°. This holds with a 25% secondary and "
+    + "3 struts, 2 mm thick, one toward 20°. Turn only the card."
+  expect tab.texts(css(".sheet p")) == [advice, advice]
+
+  // This is the height between Letter's margins, and A4 has more.
+  expect tab.bounding_boxes(css(".sheet")).all(it => it.height / pixels_per_millimeter < 259.0)
+}
+
+test "with the companion out of reach no number is named, and the dial is the same" {
+  tab = open_template(200)
+  tab.click("Download SVG")
+  tab.set_printing(true)
+  sheet = ".sheet:first-of-type"
+  (ticks, places) = (tab.attribute(css("{sheet} .ticks"), "d"), number_places(tab, sheet, 220.0))
+  tab.set_printing(false)
+  tab.click("Close")
+  enter(tab, "Separation", "50")
+  tab.click("Print template")
+  tab.click("Download SVG")
+  expect tab.downloads()[1].text() == tab.downloads()[0].text()
+  advice = "The printed side faces the sky."
+  expect tab.texts(css("dialog ol li:last-of-type")) == [advice]
+  tab.set_printing(true)
+  expect tab.texts(css(".sheet p")) == [advice, advice]
+  expect tab.attribute(css("{sheet} .ticks"), "d") == ticks
+  found = number_places(tab, sheet, 220.0)
+  expect found.size == 35
+  for at, place in found { expect distance(place, places[at]) < 0.01 }
+}
+
+test "the dialog, the sheets, the file and the help all say that the print faces the sky" {
+  tab = open_template(200)
+  tab.click("Download SVG")
+  var texts: List<Text> = [tab.downloads()[0].text(), tab.screen()]
+  tab.set_printing(true)
+  texts.push(tab.screen())
+  tab.set_printing(false)
+  tab.click("Close")
+  tab.click("How it works")
+  for text in texts + [tab.screen()] {
+    expect text.contains("side faces the sky") and not text.contains("into the telescope")
+  }
 }
