@@ -11,14 +11,15 @@ opening forms round a star, and whether a faint companion could be seen among th
 3. **Place the companion** by dragging it, or type its separation, direction and faintness.
 4. **Turn the mask** to the rotation with the least glare, and see how much light it sacrifices.
 5. **Keep** up to eight masks to compare, and **print** a full-size template on A4 or Letter, or
-   download it as SVG. The page warns of pieces that would fall out.
+   download it as SVG. The page warns of pieces that would fall out. The printed side faces the sky,
+   and has a dial: turn the recommended number to the north.
 
 It has no server, and saves your masks in the browser. It's written in Stet, whose pages are
 experimental, and it has only been tried in Chromium.
 
     stet run --watch      # serves it at http://127.0.0.1:8080, with Node 22.15 or later
     stet test             # runs the tests, many of which need Chromium
-    stet test --scripts   # also checks the built site's printing, focus, history and heaviest work
+    stet test --scripts   # also checks the built site's print, pixels, focus, history and load
     stet prove            # proves the claims
     stet release          # writes the site to site/dist
 
@@ -62,6 +63,7 @@ are below.
 
 **The template reproduces the painted cells exactly.** It's proved that:
 
+- It's made from the painted cells, flipped left for right and otherwise unchanged.
 - Its rectangles cover every cell, each only in the cell's own shade, and each shade's path lists
   just that shade's rectangles.
 - There's a cut wherever two shades meet, and nowhere else.
@@ -71,10 +73,15 @@ are below.
 
 The rest is only tested: writing the cuts and the file as SVG, the inks, the arrow, the size, and
 where it all lands on paper. For that, test/paper.mjs prints the built site to PDF on A4 and Letter,
-for five telescopes, and reads back every cell and cut, the arrow, the trim lines and how strongly
-they're inked. It reads the downloaded file in the same way. Chromium rounds a sheet's edges to a
-quarter of a millimeter, and a printer can still shrink a page, so each sheet has a 100 mm bar to
-measure.
+for five telescopes, and reads back every cell, cut and tick, the arrow, the trim lines and how
+strongly they're inked. It reads the downloaded file in the same way. Chromium rounds a sheet's
+edges to a quarter of a millimeter, and a printer can still shrink a page, so each sheet has a
+100 mm bar to measure.
+
+**With any number on the dial toward north, the arrow points that many degrees from north through
+east.** This is only tested, by reading back where each number and tick is drawn, and by following a
+hole in the print onto the sky at all 360 rotations. It's proved that the dial has just the numbers
+that it should. That they don't touch, and that no cut reaches them, is only tested.
 
 **While the browser has room, each of the last 100 changes to the mask can be undone,** cell for
 cell and in order, whatever reloads or other tabs came between. It's proved that:
@@ -98,7 +105,7 @@ glare, and otherwise clear just when it's at least three times its glare. The st
 key takes never moves the companion in or out unless it's asked to.
 
 Everything else is only tested, including the painting tools and their symmetry, loose pieces,
-the number fields and saving in the browser.
+specks on a turned card, the number fields and saving in the browser.
 
 ## The telescope's secondary and struts
 
@@ -136,8 +143,8 @@ The pictures are rougher far out, where a thin strut's spike may be drawn a quar
 
 ## The dial, and which way the card faces
 
-- The printed side faces the sky. With any number on the dial toward north, the arrow points that
-  many degrees from north through east.
+- The printed side faces the sky, and the instruction names the number to turn to the north. With no
+  rotation to recommend, it says only which way the print faces.
 - **The template is the mirror image of the opening,** left for right. The opening is painted as
   it's seen from inside the telescope, and the print is on the card's other side. So the card that's
   mounted has each cell just where it was painted, and where the glare was worked out for.
@@ -146,7 +153,8 @@ The pictures are rougher far out, where a thin strut's spike may be drawn a quar
   and a number at every tenth, or every thirtieth for a telescope under 100 mm.
 - The arrow stands for 0, and the numbers rise counterclockwise as printed. Each is upright when
   it's at the top. They're black on the card's gray, since white means a hole.
-- No cut ever reaches the dial, and each sheet fits its page at full size.
+- No cut ever reaches the dial, and each sheet fits its page at full size. Where sheets meet, a
+  number or the arrow may be split between them.
 
 ## Other rules
 

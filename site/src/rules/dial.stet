@@ -18,8 +18,8 @@ pub const number_size = 4
 pub const number_font = "Arial, Helvetica, sans-serif"
 
 // `ticks` and `arrow` are paths to fill, so the cuts are still the only lines that a cutting
-// machine is given. Each number stands at `number_y`, and is then turned counterclockwise by
-// itself.
+// machine is given. Each number stands at `number_y`, and is then turned counterclockwise by that
+// many degrees.
 pub data Dial { ticks: Text, arrow: Text, numbers: List<Int>, number_y: F64 }
 
 pub fn Dial.of(diameter: Diameter) -> Dial {

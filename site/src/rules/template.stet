@@ -33,6 +33,7 @@ pub data Template {
 
 pub fn Template.of(mask: Mask, diameter: Diameter) -> Template {
   claim result.size == diameter + 20 and result.cuts == cut_path(mask.flipped())
+  claim result.dial.numbers == Dial.of(diameter).numbers
 
   // Each shade that lets light through is filled with its own cells, and no other shade is filled.
   claim result.fills.map(it => it.0) == [Shade.dark, Shade.half, Shade.pale, Shade.clear]

@@ -39,7 +39,9 @@ pub view TemplateDialog(on.close) {
             " The mask sacrifices {percent(1.0 - light)} of the light."
           }
         </p>
-        <p class="muted">"It's the mirror image of what you painted, since you'll see its other side."</p>
+        <p class="muted">
+          "It's the mirror image of what you painted, since you'll see its other side."
+        </p>
         <LooseWarning/>
         <InkKey template={@template}/>
         <ol>
