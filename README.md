@@ -25,13 +25,14 @@ experimental, and it has only been tried in Chromium.
 
 ## The rules, and how they're checked
 
-The proofs reach as far as the figures, pixels and paths that `rules/` hands to the page, for calls
-that return. What the page then draws is only tested, by reading it back.
+The proofs are about what the page works out, whenever that work finishes. Three things are only
+tested, for every rule below: that what you enter reaches that work, that the optics are right, and
+that the answers are shown and printed as they were worked out.
 
-It's proved that a mask that's saved or sent to be studied reads back cell for cell, and that each
-mask gets its own figures and picture on the telescope that was entered, even when earlier work is
-reused. That the template never names a rotation for an earlier mask, telescope or companion is only
-tested.
+**Each mask gets its own figures and picture.** It's proved that a mask that's written out to be
+saved or studied reads back cell for cell, and that reusing earlier work never changes a figure or a
+picture. That they're for the telescope that you entered is only tested. So is that the template
+never names a rotation for an earlier mask, telescope or companion.
 
 **The secondary and struts never turn with the card, and never get into the mask.** This is only
 tested: against a slow sum over the true shapes with the card turned on the sky, and by reading back
@@ -47,19 +48,28 @@ worked out from the areas that they cover, and counted in it.
 
 **Compared masks share one brightness scale.** It's proved that a picture's scale depends on the
 exposure alone, and that in any two pictures with the same exposure, the pixel with more red, green
-or blue light is never drawn darker in that color. A pixel's light, and which level it earns, are
-only tested. So is that the page gives the comparison, its legend and the large picture the same
-exposure.
+or blue light is never drawn darker in that color. How much light a pixel has is only tested, and
+that includes counting every mask's light against the same unmasked star. So is how bright that
+light is drawn, and that the comparison, its legend and the large picture get the same exposure.
 
-**The recommended rotation has the least glare of those that pass light.** It's proved that for a
-companion that's in reach, every whole degree from 0 to 179 is measured, or to 359 with 1 or 3
-struts. One is recommended if any is found to pass light. That one passes light, none that does
-measures less, and a tie goes to the smallest turn. It's also proved that a mask that's asked for at
-its best is pictured at that rotation, and that an all-clear mask is measured and pictured at 0°,
-with no recommendation. The measurements of light and glare, and turning arcseconds into a place
-that's in reach, are only tested. With no secondary and no struts, glare is within 1% of a slow sum
-of waves through the turned card in the cases tried, over the whole spectrum. The errors with them
-are below.
+**The recommended rotation has the least glare of those that pass light.** For a companion that
+isn't too far out, it's proved that:
+
+- Every whole degree from 0 to 179 is measured, or to 359 with 1 or 3 struts.
+- If any of them passes light, the one of those that measures the least glare is recommended. A tie
+  goes to the smallest turn.
+- A mask that's shown at its best is pictured at that rotation.
+- An all-clear mask is the exception. It's measured and pictured at 0°, with no recommendation.
+
+The measurements themselves are only tested, and so is whether a companion is too far out. With no
+secondary and no struts, glare is within 1% of a slow sum of waves in the cases tried. The errors
+with them are below. Those sums share the page's stepped rim, and the first also takes each cell as
+a point. So far from the star, a real telescope's glare can differ by much more than they show: see
+"What the model takes for granted", and REVIEWS.md.
+
+**The verdict follows from those measurements.** Where light gets through, it's proved that a
+companion is called lost just when it measures fainter than its glare, or measures nothing at all.
+Otherwise it's called clear just when it measures at least three times its glare.
 
 **The template reproduces the painted cells exactly.** It's proved that:
 
@@ -80,17 +90,18 @@ edges to a quarter of a millimeter, and a printer can still shrink a page, so ea
 
 **With any number on the dial toward north, the arrow points that many degrees from north through
 east.** This is only tested, by reading back where each number and tick is drawn, and by following a
-hole in the print onto the sky at all 360 rotations. It's proved that the dial has just the numbers
-that it should. That they don't touch, and that no cut reaches them, is only tested.
+hole in the print onto the sky at all 360 rotations. It's proved that the dial's numbers are 10, 20
+and so on to 350, or 30, 60 and so on to 330 for a telescope under 100 mm. That they don't touch,
+and that no cut reaches them, is only tested.
 
 **While the browser has room, each of the last 100 changes to the mask can be undone,** cell for
-cell and in order, whatever reloads or other tabs came between. It's proved that:
+cell and in order, across reloads and tabs. "Other rules" has the few exceptions. It's proved that:
 
 - A mask that's put in the history comes out cell for cell.
 - A change loses no earlier step until that's more than 100 back, and leaves nothing to redo. Undo
   and Redo each go one step, and lose none.
-- When a tab catches up, it's left with a history that has reached the mask on the opening, and with
-  every step of one that was saved for that mask.
+- When a tab catches up with the others, Undo starts from the mask that's on the opening. If the
+  saved history is at that mask too, the tab gets all of its steps.
 - When a history is cut short, just its farthest steps go.
 
 The rest is only tested: that a tab catches up before each step, writing the history and reading it
@@ -99,10 +110,9 @@ back, noticing damage, and finding how much of it fits.
 **Saving the history never costs the mask, the observation or a kept mask its own save.** This is
 only tested, in a browser whose storage is really full.
 
-It's also proved that no cell that's wholly outside the telescope's rim is ever open. And where
-light gets through, a companion is called lost just when its measured light is zero or less than its
-glare, and otherwise clear just when it's at least three times its glare. The step that an arrow
-key takes never moves the companion in or out unless it's asked to.
+It's also proved that no cell that's wholly outside the telescope's rim is ever open. And stepping
+the companion round the star never changes its separation, nor does a step in or out ever go the
+other way. Which arrow key takes which step is only tested.
 
 Everything else is only tested, including the painting tools and their symmetry, loose pieces,
 specks on a turned card, the number fields and saving in the browser.
