@@ -1,5 +1,74 @@
 # Reviews
 
+## 2027-01-09, at 7f8ec03
+
+This looked where the review below didn't, and found one more bug. That review's bug and questions
+are still open. Everything here was seen on the built site, in Chromium.
+
+### Bug: through a small hole, a companion that's lost is called clear
+
+**Input.** Start with nothing saved, at 200 mm. Enter a companion 2.4″ away and 3.2 magnitudes
+fainter. Choose Solid card, Disc and Clear, and drag 19 cells out from the middle. That's a round
+hole of 59 mm, which lets 8.7% of the light through.
+
+**The right answer.** "Lost in the glare", at about 0.8×. A 59 mm hole is the same opening as a
+59 mm telescope, and forms the same image. "How it works" says that glare is the star's light "on a
+spot as wide as the companion's own image", which here is 1.9″. Airy's formula over such a spot, and
+the README's spectrum, gives 0.88× for 60 mm, as the page does for a 60 mm telescope.
+
+**What it did.** One opening gets opposite verdicts, by the size of the tube that's behind the card.
+
+| Telescope | Mask | Verdict | Companion ÷ glare |
+|-|-|-|-|
+| 59 mm | No mask | Lost in the glare | 0.80× |
+| 200 mm | The 59 mm hole, at its best | Clear of the glare | 5.7× |
+| 200 mm, a 25% secondary and 4 struts | That hole, between two struts, at its best | Clear of the glare | 5.8× |
+| 60 mm | No mask | Lost in the glare | 0.88× |
+| 600 mm | A 60 mm hole | Clear of the glare | 8.2× |
+
+The comparison also puts holes in the wrong order. At 200 mm it ranks the 59 mm hole, at 5.7×, above
+an 81 mm one, at 4.6×. As telescopes of their own they get 0.80× and 3.6×, so she'd cut the one that
+loses the companion. It happens farther out too: at 4.2″ and 4.5 magnitudes, 60 mm is "On the edge"
+at 2.0× as a telescope, and "Clear" at 4.9× as a hole.
+
+The figures do fit README.md's "a spot one λ/D wide", if D is the unmasked telescope's. It's counted
+as a bug since the page tells her otherwise, nothing warns her, and a hole between the struts is a
+common mask.
+
+### For the owner to decide
+
+1. **Should film count as holding a piece of card?** Choose Four struts, and paint a 50% ring round
+   the rim. The template cuts through all four struts, so their cross and its disc come away from
+   the card, with only the film's edge to meet them. Nothing warns that a piece would fall out.
+2. **Should Mirror widen a strut that's drawn from the middle?** Straight up, one whose Width says
+   1.6 mm comes out 3.1 mm, and 4.7 mm comes out 6.3 mm. With a repeat of 2 or 4 instead, opposite
+   struts are a cell out of line. Even widths, such as the default, are exact.
+3. **Is a factor of nearly two a "little difference"?** At 150 mm, with a 25% secondary and 4 struts
+   of 3 mm, cut a 28 mm hole 52 mm above the middle. For a companion 9.4″ away toward 46° and 4
+   magnitudes fainter, the page says "Turning this mask makes little difference", while the chart
+   runs from 6× to 11×. That was the widest gap in 314 tries with such holes.
+
+### What was tried, and held
+
+- **Painting.** Every tool, mirrored and repeated 2, 4, 6 and 8 times on a card turned to 37°, is
+  symmetric cell for cell under the flips and quarter or half turns that apply.
+- **Windows.** At nine sizes from 320 to 2560 wide, a press on the chart gives the rotation under
+  it, the opening and the sky stay square, and nothing scrolls sideways.
+- **Kept masks.** A double click on Keep, though Remove takes its place. Names with quotes, markup,
+  emoji and direction marks, across a reload. Remove and Put back in the middle of a rename.
+- **Typing.** Shortcut keys and Ctrl+Z in a name, typing during a glide, a click on the sky with a
+  separation half typed, and entries that round to the value that's there.
+- **Coming back.** A tab that was frozen, or left and reached by Back, takes up another tab's mask,
+  telescope and shelf. After Back, its next changes overwrite none of them.
+- **Full storage.** A stroke is still saved. A Keep that doesn't fit is lost on a reload, but the
+  page has said that it couldn't be saved.
+- **Printing** in dark mode, in high contrast, and with backgrounds or headers on, still takes one
+  page a sheet, in black on white. Landscape takes three pages a sheet.
+- **A long sitting.** Over 1,500 random strokes and moves of the companion on a Newtonian, and
+  nearly as many without one, nothing stalled. With garbage collected every 45 s, memory was level.
+
+Not tried: real paper, a cutting machine, a screen reader, or any browser but Chromium.
+
 ## 2027-01-09, at ba995f8
 
 One bug was found. Everything below was seen on the built site, in Chromium.
