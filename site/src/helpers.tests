@@ -90,3 +90,10 @@ pub fn open_with(mask: Mask) -> BrowserTab {
   tab.visit("/")
   tab
 }
+
+pub fn text_of(tab: BrowserTab, selector: Str) -> Text { tab.texts(css(selector)).join("") }
+
+// The number that comes just before a mark, such as "×" or "%".
+pub fn number_before(text: Str, mark: Str) -> F64 {
+  text.cut_text(mark).0.split(' ').list().last()?.to_float() else panic("{text} has no {mark}")
+}

@@ -1,7 +1,7 @@
 // The telescope's own secondary and struts. The figures here are from a sum over the true shapes.
 import test_tabs { BrowserTab, css, open_blank_tab, open_tab, wait }
 import ./helpers {
-  chart_heights, drag_on_opening, drawn_cells, enter, enter_newtonian, open_with, sky_color,
+  chart_heights, drag_on_opening, drawn_cells, enter, enter_newtonian, number_before, open_with, sky_color, text_of,
 }
 import ./rules/mask { Mask, Shade }
 import ./rules/painting { center_of, painted }
@@ -16,13 +16,6 @@ fn open_newtonian() -> BrowserTab {
   tab = open_tab("/")
   enter_newtonian(tab)
   tab
-}
-
-fn text_of(tab: BrowserTab, selector: Str) -> Text { tab.texts(css(selector)).join("") }
-
-// The number that comes just before a mark, such as "×" or "%".
-fn number_before(text: Str, mark: Str) -> F64 {
-  text.cut_text(mark).0.split(' ').list().last()?.to_float() else panic("{text} has no {mark}")
 }
 
 fn factor_now(tab: BrowserTab) -> F64 { number_before(text_of(tab, ".verdict p"), "×") }
