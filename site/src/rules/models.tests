@@ -1,5 +1,5 @@
 // Slow, plain models for the tests, which share no arithmetic with the code that they check.
-import math { tau }
+import math { pi, tau }
 import ./mask { Mask, Shade }
 import ./obstruction { Obstruction }
 import ./sky { Companion, Place }
@@ -88,6 +88,38 @@ pub fn glare_at_telescope(mask: Mask, diameter: Int, arrow: Int, companion: Comp
 
   total / 7.0
 }
+
+// The glare `distance` λ/D from the star by Airy's formula, for a round telescope whose secondary
+// is `percent` of its diameter.
+pub fn airy_glare(percent: Int, distance: F64) -> F64 {
+  inner = F64(percent) / 100.0
+  var total = 0.0
+  for index in 0..7 {
+    (step, toward) = (if index == 6 { 0.0 } else { 0.5 }, F64(index) * tau / 6.0)
+    total += in_white_light(nanometers => {
+      angle = (distance + step * toward.cos()).hypot(step * toward.sin()) * 550.0 / nanometers
+      wave = wave_of_disc(angle) - inner * inner * wave_of_disc(inner * angle)
+      (wave / (1.0 - inner * inner)).powi(2)
+    })
+  }
+
+  total / 7.0
+}
+
+// This is 2 J₁(πx) / πx, by Poisson's integral.
+fn wave_of_disc(angle: F64) -> F64 {
+  var total = 0.0
+  for step in 0..128 {
+    round = pi * (F64(step) + 0.5) / 128.0
+    total += (pi * angle * round.cos()).cos() * round.sin().powi(2)
+  }
+
+  total / 64.0
+}
+
+// These are the textbook's first dark ring and first bright one, and the ticket's far glare.
+expect wave_of_disc(1.2197).abs() < 1e-4 and wave_of_disc(1.635).powi(2).is_near(0.0175, 1e-4)
+expect airy_glare(10, 19.3 / 0.56723).is_near(1.14e-6, 0.01e-6)
 
 // Whether the secondary or a strut is in the way, so many cells east and north of the middle.
 pub fn is_obstructed(obstruction: Obstruction, diameter: Int, east: F64, north: F64) -> Bool {

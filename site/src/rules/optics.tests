@@ -1,0 +1,54 @@
+// Round openings against Airy's formula, which knows nothing of cells.
+import ./mask { Shade }
+import ./models { airy_glare, patchwork }
+import ./obstruction { Obstruction, Secondary }
+import ./painting { center_of }
+import ./point { Point }
+import ./sky { Bearing, Diameter }
+
+fn mount(mask: Mask, obstruction: Obstruction, diameter: Diameter = 200) -> Optics {
+  if obstruction.is_absent() { return Optics(mask, none) }
+  Optics(mask, Frozen.of(Shadow(obstruction, diameter)))
+}
+
+// Has `paint`'s shades wherever the secondary hides a whole cell, and is clear everywhere else.
+fn hidden_behind(secondary: Secondary, paint: Mask) -> Mask {
+  Mask.drawn(cell => {
+    at = center_of(cell)
+    far_corner = Point { x: at.x.abs() + 0.5, y: at.y.abs() + 0.5 }
+    if far_corner.length() < 0.64 * F64(secondary) { paint.cells[cell] } else { :clear }
+  })
+}
+
+// The ticket allows 15%.
+fn expect_airy(optics: Optics, secondary: Secondary, place: Place, rotations: [Rotation]) {
+  (on_star, on_companion) = (airy_glare(secondary, 0.0), airy_glare(secondary, place.distance))
+  for rotation in rotations {
+    found = optics.measure(place, 1.0, rotation)
+    expect (to_share(found.glare) / on_companion).is_near(1.0, 0.03)
+    expect (to_share(found.signal) / on_star).is_near(1.0, 0.005)
+  }
+}
+
+test "an opening that the card leaves unchanged has Airy's glare" (
+  secondary: Secondary,
+  first: Shade,
+  rest: List<Shade>,
+  tenths: u16,
+  bearing: Bearing,
+  rotation: Rotation,
+) {
+  set_time_limit(120s)
+  optics = mount(hidden_behind(secondary, patchwork(first, rest)), Obstruction { secondary })
+  expect_airy(optics, secondary, Place { distance: F64(tenths % 401) / 10.0, bearing }, [rotation])
+}
+
+// The cells are the same after a flip or a quarter turn, so 46 rotations stand for them all.
+test "it has Airy's glare at every rotation, and throughout the reach" {
+  set_time_limit(120s)
+  secondary = each(0, 1, 10, 33, 50)
+  optics = mount(hidden_behind(secondary, Mask.filled(:blocked)), Obstruction { secondary })
+  for distance in [0.3, 1.2, 2.2, 7.0, 13.5, 22.0, 28.5, 34.0, 37.5, 40.0] {
+    expect_airy(optics, secondary, Place { distance, bearing: 0 }, List.filled_by(46, it => it))
+  }
+}
