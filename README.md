@@ -63,9 +63,10 @@ isn't too far out, it's proved that:
 
 The measurements themselves are only tested, and so is whether a companion is too far out. With no
 secondary and no struts, glare is within 1% of a slow sum of waves in the cases tried. The errors
-with them are below. Those sums share the page's stepped rim, and the first also takes each cell as
-a point. So far from the star, a real telescope's glare can differ by much more than they show: see
-"What the model takes for granted", and REVIEWS.md.
+with them are below.
+
+**With no struts, an opening that the card leaves unchanged has Airy's glare,** at every rotation
+and throughout the reach. This is only tested, to within 3% of his formula.
 
 **The verdict follows from those measurements.** Where light gets through, it's proved that a
 companion is called lost just when it measures fainter than its glare, or measures nothing at all.
@@ -200,20 +201,19 @@ The pictures are rougher far out, where a thin strut's spike may be drawn a quar
   name a rotation. If none are entered, a rotation holds if the telescope has no struts, or if
   they're painted on the mask and the tube turns with it.
 - The secondary is round and centered, and it and the struts are flat, in the card's own plane.
-- The opening is 128 cells across, and its rim is the staircase that those cells make, which turns
-  with the card. So from 24 λ/D out, a mask that's open to the rim can have up to 21% less glare at
-  some rotations than a round rim would give. A share of the light is counted against no mask with
-  the same staircase, so it's never over 100%.
+- The opening is 128 cells across. Wherever the mask is open out to the rim, glare goes by the
+  telescope's round rim, and the last cell's shade goes on to meet it. The template keeps its cells,
+  and **steps left on the card's rim can change far glare by a quarter or more.** Cut just outside
+  them to avoid that.
+- Shares of the light and the pictures go by the cells, staircase and all. A share is counted
+  against no mask with the same staircase, so it's never over 100%.
 - A shaded cell dims light without bending it, as a good filter does.
-- White light is an even mix from 445 to 655 nm. Glare is its mean over a spot one λ/D wide, a
-  nanometer at a time, or five with a secondary or struts. A companion is clear at three times its
-  glare, and lost below one. The pictures use only seven colors, so far out they show beads where
-  the sky has a smooth streak.
-- With no secondary and no struts, the transform takes each cell as a point, which overstates a cut
-  edge's glare far from the star, by up to 45% at 40 λ/D. So the companion can be no farther out
-  than that. The error is toward "lost", and in the patterns it costs the recommended rotation at
-  most 5% more glare. With either, each cell is four points, so far out even a tiny secondary seems
-  to lower the glare.
+- White light is an even mix from 445 to 655 nm. Glare is its mean over a spot one λ/D wide, five
+  nanometers at a time. A companion is clear at three times its glare, and lost below one. The
+  pictures use only seven colors, so far out they show beads where the sky has a smooth streak.
+- The companion can be no farther out than 40 λ/D. For glare each cell is a square. The pictures
+  take it as a point, or as four with a secondary or struts, so there they draw a cut edge's light
+  up to 45% too bright.
 - In the panels and the comparison, north is up and east is left, and the mask is seen from inside
   the telescope. The template shows the side that faces the sky. A half turn gives the same star
   image, so rotations stop at 179° unless there are 1 or 3 struts.
@@ -222,10 +222,10 @@ The pictures are rougher far out, where a thin strut's spike may be drawn a quar
 
 In site/src, `rules/` has the optics, the painting, the history and the template as plain functions,
 with their claims. `state/` has what the page remembers, and runs `rules/darkroom` as Wasm in
-workers. `rules/shadow` finds what the secondary and struts cover of the card, and
-`rules/obstructed` takes their waves away. `views/` draws it. The page tests are beside app.stet.
-The scripts in test/ run on Node, and start Chromium themselves, without its sandbox if they're run
-as root.
+workers. `rules/shadow` finds what the rim, the secondary and the struts cover of the card, and
+`rules/opening` takes their waves away to measure the glare. `views/` draws it. The page tests are
+beside app.stet. The scripts in test/ run on Node, and start Chromium themselves, without its
+sandbox if they're run as root.
 
 It uses Stet's look, icons, dialog, toasts, tooltips and shortcuts. Three parts that might have
 fitted were left:

@@ -1,7 +1,8 @@
 // The telescope's own secondary and struts. The figures here are from a sum over the true shapes.
 import test_tabs { BrowserTab, css, open_blank_tab, open_tab, wait }
 import ./helpers {
-  chart_heights, drag_on_opening, drawn_cells, enter, enter_newtonian, number_before, open_with, sky_color, text_of,
+  chart_heights, drag_on_opening, drawn_cells, enter, enter_newtonian, number_before, open_with,
+  sky_color, text_of,
 }
 import ./rules/mask { Mask, Shade }
 import ./rules/painting { center_of, painted }
@@ -255,6 +256,6 @@ test "what an earlier build saved opens with no secondary and no struts" {
   tab.visit("/")
   wait(100ms)
   expect fields.map(field => tab.value(field)) == ["0", "0", "1", "0"]
-  expect tab.has_text(css(".verdict p"), "At 145°, the companion is 15× as bright")
+  expect tab.has_text(css(".verdict p"), "At 145°, the companion is 16× as bright")
   expect tab.is_disabled("At its best") and text_of(tab, ".sacrificed") == "18.7%"
 }

@@ -30,13 +30,13 @@ test "the companion starts behind a spike, and the recommended turn brings it ou
   tab = open_page()
   expect verdict(tab) == "Lost in the glare"
   expect tab.texts(css(".recommendation b")) == ["The least glare is at 145°."]
-  expect tab.has_text(css(".recommendation"), "The companion would be 15× the glare.")
+  expect tab.has_text(css(".recommendation"), "The companion would be 16× the glare.")
   expect number(tab, "circle.now", "cx") == 0.0
   tab.click("Turn to 145°")
   wait(1s)
   expect number(tab, "circle.now", "cx") == 290.0
   expect verdict(tab) == "Clear of the glare" and tab.is_disabled("At its best")
-  expect tab.has_text(css(".verdict p"), "At 145°, the companion is 15× as bright")
+  expect tab.has_text(css(".verdict p"), "At 145°, the companion is 16× as bright")
   expect tab.texts(css(".budget dd")).last() == "18.7%"
   expect tab.value("Rotation") == "145"
   expect tab.attribute(css("#opening .turned"), "transform") == "rotate(-145)"
@@ -88,7 +88,6 @@ test "a round mask is said to gain little from turning" {
   expect not tab.has_text(css(".recommendation"), "little difference")
 }
 
-// Here the staircase of the rim's cells has least glare at 45°, where the companion would be clear.
 test "an all-clear mask is studied at 0° wherever the slider is, and no rotation is recommended" {
   tab = open_page()
   tab.click("No mask")
@@ -99,7 +98,7 @@ test "an all-clear mask is studied at 0° wherever the slider is, and no rotatio
     tab.type("Rotation", rotation)
     wait(100ms)
     expect verdict(tab) == "On the edge of being seen"
-    expect tab.has_text(css(".verdict p"), "With no mask, the companion is 2.5× as bright")
+    expect tab.has_text(css(".verdict p"), "With no mask, the companion is 2.9× as bright")
     expect [0, 33, 60, 105].map(degrees => sky_color(tab, 0.8, degrees)) == picture
   }
 
@@ -108,7 +107,7 @@ test "an all-clear mask is studied at 0° wherever the slider is, and no rotatio
   expect tab.attribute(css("#chart"), "aria-label") == "The glare at each rotation"
   expect tab.texts(css(".entry strong")) == ["On the edge of being seen"]
   expect tab.texts(css(".entry dt")) == ["Glare", "Companion ÷ glare", "Light sacrificed"]
-  expect tab.texts(css(".entry dd"))[1..] == ["2.5×", "0.0%"]
+  expect tab.texts(css(".entry dd"))[1..] == ["2.9×", "0.0%"]
   tab.click("Print template")
   expect not tab.has_text(css("dialog"), "on the dial")
   tab.set_printing(true)

@@ -79,7 +79,7 @@ test "behind any number of struts, the advice holds round the whole turn" {
   advised = Mounted(mask, obstruction, 150, found.rotation)
   least = advised.glare(place)
   expect found.recommended() == found.rotation and found.light == found.advised_light
-  expect found.light.is_near(advised.light(), 0.001)
+  expect found.light.is_near(advised.light, 0.001)
   for arrow in [found.rotation, 7, 95, 187, 275] {
     slow = Mounted(mask, obstruction, 150, arrow)
     (reading, there) = (advice.reading(arrow), slow.glare(place))
@@ -127,6 +127,7 @@ test "a far companion that has a grating's spectrum on it isn't called clear" {
   found = study_of(Pattern.segments.mask(), Setup { companion })
   advice = found.advice else panic("the companion is in reach")
   expect advice.reading(137).verdict == :marginal
-  expect to_share(advice.reading(137).glare).is_near(1.93e-7, 0.02e-7)
+  slow = glare_at_telescope(Pattern.segments.mask(), 200, 137, companion)
+  expect (to_share(advice.reading(137).glare) / slow).is_near(1.0, 0.01)
   expect 3 * advice.reading(found.rotation).glare < 2 * advice.reading(137).glare
 }

@@ -12,15 +12,16 @@ import ./waves { Wave }
 // place, that's two bands to each ring.
 pub const bands = List.filled_by(42, band => Color.green.nanometers / (447.5 + 5.0 * F64(band)))
 
-// A source's `center` is in cells from the card's middle.
-pub data Source { amplitude: F64, center: Point }
+// A source's `center` is in cells from the card's middle. It's taken to be a square, whose `area`
+// is no more than a quarter of a cell.
+pub data Source { amplitude: F64, center: Point, area: F64 = 0.0 }
 
 // Bins to each cycle of green light.
 const bins_in_cycle = 12.0
 
 // The bins go this far to each side of no delay, which is enough for a source that's on the rim.
 fn bins_needed(distance: F64) -> Int {
-  (65.0 * distance / F64(side) * bins_in_cycle).ceil().to_int_clamped() + 2
+  (65.0 * distance / F64(side) * bins_in_cycle).ceil().to_int_clamped() + 3
 }
 
 const middle_bin = bins_needed(41.0)
@@ -51,6 +52,7 @@ pub fn Delays.waves(self, sources: [Source], offset: Point) -> List<Wave> {
   reach = bins_needed(offset.length())
   per_cell = offset.times(bins_in_cycle / F64(side))
   var bins = List.filled(2 * reach + 1, 0.0)
+  blur = per_cell.dot(per_cell) / 24.0
   for source in sources {
     // A smooth spread, by a quadratic B-spline, keeps the bins from acting as a grating.
     position = source.center.dot(per_cell) + F64(reach) + 0.5
@@ -58,9 +60,15 @@ pub fn Delays.waves(self, sources: [Source], offset: Point) -> List<Wave> {
     past = position - F64(bin)
     half = source.amplitude / 2.0
     (before, after) = (half * (1.0 - past) * (1.0 - past), half * past * past)
-    bins[bin - 1] += before
-    bins[bin] += source.amplitude - before - after
-    bins[bin + 1] += after
+    within = source.amplitude - before - after
+
+    // A square's own delays vary too. Passing this share to each side makes them vary as much.
+    share = blur * source.area
+    bins[bin - 2] += share * before
+    bins[bin - 1] += before + share * (within - 2.0 * before)
+    bins[bin] += within + share * (before + after - 2.0 * within)
+    bins[bin + 1] += after + share * (within - 2.0 * after)
+    bins[bin + 2] += share * after
   }
 
   List.filled_by(bands.size, band => {
@@ -89,5 +97,15 @@ test "the binned waves are the sum of the sources' own" (
     }
 
     expect found.minus(wanted).light().sqrt() <= 0.003 * sources.sum(it => it.amplitude.abs())
+  }
+}
+
+test "a square's wave is weaker than a point's, by as much as its own waves cancel" {
+  offset = Point.polar(40.0, each(0, 20, 45))
+  for band, found in Delays()
+      .waves([Source { amplitude: 1.0, center: Point {}, area: 0.25 }], offset) {
+    [across, down] = [offset.x, offset.y].map(it => max(1e-9, pi * it.abs() * bands[band] / 256.0))
+      else panic("there are two")
+    expect found.re.is_near(across.sin() / across * down.sin() / down, 0.005)
   }
 }

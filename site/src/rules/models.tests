@@ -47,42 +47,26 @@ fn in_white_light(light_at: fn(F64) -> F64) -> F64 {
 }
 
 // The glare `distance` λ/D from the star, toward a position angle that's counted from the mask's
-// top. It's the mean in white light, at that place and at six more that are half a λ/D from it.
+// top, with no secondary and no struts.
 pub fn summed_glare(mask: Mask, distance: F64, degrees: Int) -> F64 {
-  angle = F64(degrees).to_radians()
-  var total = 0.0
-  for index in 0..7 {
-    step = if index == 6 { 0.0 } else { 0.5 }
-    toward = angle + F64(index) * tau / 6.0
-    east = distance * angle.sin() + step * toward.sin()
-    north = distance * angle.cos() + step * toward.cos()
-    total += in_white_light(nanometers => {
-      scale = 550.0 / nanometers
-      summed_brightness(mask, -east * scale, -north * scale)
-    })
-  }
-
-  total / 7.0
+  Mounted(mask, Obstruction {}, 200, 0).glare(Place { distance, bearing: degrees.floor_mod(360) })
 }
 
 // The same glare, worked out as it would be at the telescope. Each cell is carried round until the
 // card's top points to `arrow` on the sky, and the companion stays where it is. Lengths are real.
 pub fn glare_at_telescope(mask: Mask, diameter: Int, arrow: Int, companion: Companion) -> F64 {
-  (top, bearing) = (F64(arrow).to_radians(), F64(companion.bearing).to_radians())
-  (cell_meters, separation) = (F64(diameter) / 128_000.0, companion.separation / 206_264.8)
+  mounted = Mounted(mask, Obstruction {}, diameter, arrow)
+  (meters, bearing) = (F64(diameter) / 1000.0, F64(companion.bearing).to_radians())
+  separation = companion.separation / 206_264.8
   var total = 0.0
   for index in 0..7 {
-    step = if index == 6 { 0.0 } else { 0.5 * 550e-9 / (128.0 * cell_meters) }
+    step = if index == 6 { 0.0 } else { 0.5 * 550e-9 / meters }
     toward = bearing + F64(index) * tau / 6.0
     east = separation * bearing.sin() + step * toward.sin()
     north = separation * bearing.cos() + step * toward.cos()
-
-    // The card's right is a quarter turn short of its top, since east is to the left.
-    per_cell_up = cell_meters * (east * top.sin() + north * top.cos())
-    per_cell_right = cell_meters * (north * top.sin() - east * top.cos())
     total += in_white_light(nanometers => {
-      waves = 128.0 / (nanometers * 1e-9)
-      summed_brightness(mask, per_cell_right * waves, -per_cell_up * waves)
+      waves = meters / (nanometers * 1e-9)
+      mounted.brightness(east * waves, north * waves)
     })
   }
 
@@ -149,7 +133,7 @@ fn is_under_strut(
   false
 }
 
-// A speck of the secondary or a strut. Its place and its area are in cells.
+// A speck of the secondary, a strut or the rim. Its place and its area are in cells.
 data Speck { east: F64, north: F64, area: F64 }
 
 // The secondary in rings and each strut in lanes, with specks no more than a fifth of a cell apart.
@@ -192,19 +176,60 @@ fn steps_over(length: F64) -> List<(F64, F64)> {
   List.filled_by(count, step => ((F64(step) + 0.5) * length / F64(count), length / F64(count)))
 }
 
-// A card on a telescope, as true shapes: its cells are squares, and its top points to `arrow` on
-// the sky. `specks` each have the quarters of the light that the card lets through to them.
-pub type Mounted { mask: Mask, arrow: F64, specks: List<(Speck, Int)>, bare_area: F64 }
+// A card on a telescope, as true shapes: its cells are squares, its rim is round, and its top
+// points to `arrow` on the sky. `specks` each have the quarters of the light that the card lets
+// through to them. Only `light`, the share of what would get through with no mask, goes by whole
+// cells.
+pub type Mounted {
+  mask: Mask,
+  arrow: F64,
+  specks: List<(Speck, Int)>,
+  bare_area: F64,
+  pub readonly light: F64,
+}
 
 pub fn Mounted.new(mask: Mask, obstruction: Obstruction, diameter: Int, arrow: Int) -> Mounted {
   (top, bare) = (F64(arrow).to_radians(), Mask.filled(:clear))
   specks = specks_of(obstruction, diameter)
+  within_rim = specks.filter(it => it.east.hypot(it.north) < 64.0)
   Mounted {
     mask,
     arrow: top,
-    specks: specks.map(it => (it, quarters_under(mask, top, it))).filter(it => it.1 > 0),
-    bare_area: 12_892.0 - specks.sum(it => it.area * F64(quarters_under(bare, 0.0, it)) / 4.0),
+    specks: (within_rim + specks_of_rim(top))
+      .map(it => (it, quarters_near(mask, top, it)))
+      .filter(it => it.1 > 0),
+    bare_area: pi * 64.0 * 64.0 - within_rim.sum(it => it.area),
+    light: quarters_past(mask, top, specks) / quarters_past(bare, 0.0, specks),
   }
+}
+
+// Each cell near the rim is cut into lanes that run toward it. Specks fill whatever a lane has too
+// much, and ones with a negative area whatever it has too little.
+fn specks_of_rim(top: F64) -> List<Speck> {
+  var specks = List<Speck>()
+  for cell in 0..128 * 128 {
+    (x, y) = (F64(cell % 128) - 63.5, F64(cell / 128) - 63.5)
+    if (x.hypot(y) - 64.0).abs() > 0.71 { continue }
+    is_level = x.abs() > y.abs()
+    (out, aside) = if is_level { (x, y) } else { (y, x) }
+    stair = out.abs() + (if x.hypot(y) <= 64.0 { 0.5 } else { -0.5 })
+    for lane in 0..6 {
+      across = aside + (F64(lane) - 2.5) / 6.0
+      rim = (64.0 * 64.0 - across * across).sqrt().clamp(out.abs() - 0.5, out.abs() + 0.5)
+      if rim == stair { continue }
+      for step in 0..4 {
+        along = (rim + (stair - rim) * (F64(step) + 0.5) / 4.0) * out / out.abs()
+        (right, down) = if is_level { (along, across) } else { (across, along) }
+        specks.push(Speck {
+          east: -right * top.cos() - down * top.sin(),
+          north: right * top.sin() - down * top.cos(),
+          area: (stair - rim) / 24.0,
+        })
+      }
+    }
+  }
+
+  specks
 }
 
 // How far right and down on the card a step east and north goes.
@@ -219,10 +244,23 @@ fn quarters_under(mask: Mask, top: F64, speck: Speck) -> Int {
   mask.cells[row * 128 + column].quarters
 }
 
-// The share of the light that gets through, of what would with no mask.
-pub fn Mounted.light(self) -> F64 {
-  stopped = @specks.sum(((speck, quarters)) => speck.area * F64(quarters))
-  (F64(@mask.cells.sum(it => it.quarters)) - stopped) / 4.0 / @bare_area
+// The mask is open out to the rim wherever its last cell is, going along the row or the column that
+// leads most nearly outward, or along the diagonal.
+fn quarters_near(mask: Mask, top: F64, speck: Speck) -> Int {
+  (right, down) = on_card(top, speck.east, speck.north)
+  var x = right.floor() + 0.5, y = down.floor() + 0.5
+  if x.hypot(y) > 64.0 {
+    (wide, tall) = (x.abs(), y.abs())
+    if wide >= tall { x -= x / wide }
+    if tall >= wide { y -= y / tall }
+  }
+
+  mask.cells[((y + 63.5) * 128.0 + x + 63.5).to_int() else panic("it's a cell")].quarters
+}
+
+fn quarters_past(mask: Mask, top: F64, specks: [Speck]) -> F64 {
+  stopped = specks.sum(it => it.area * F64(quarters_under(mask, top, it)))
+  F64(mask.cells.sum(it => it.quarters)) - stopped
 }
 
 // The waves from every square, less those from every speck, at `east` and `north` λ/D from the
@@ -256,6 +294,7 @@ fn waves_of_squares(angle: F64) -> List<(F64, F64)> {
   })
 }
 
+// The mean in white light, at a place and at six more that are half a λ/D from it.
 pub fn Mounted.glare(self, place: Place) -> F64 {
   bearing = F64(place.bearing).to_radians()
   var total = 0.0

@@ -1,52 +1,34 @@
 // A mask on a telescope that has a secondary or struts. Everything is worked out as the card sees
 // it.
-//
-// The secondary is round, so the card and the secondary are transformed just once. At each
-// rotation, the waves that the struts stop are then taken away.
-import math { pi }
-import ./brightness { Brightness, from_share }
-import ./delays { Delays, Source, bands }
-import ./mask { Mask, Shade, side }
-import ./point { Point }
-import ./shadow { Patch, Shadow, Tile, cell_of, grains_in_cell, grains_in_tile }
-import ./sky { Place, Rotation, on_star, spot_at }
+import ./brightness { Brightness }
+import ./mask { Mask, Shade }
+import ./opening { Opening }
+import ./shadow { Patch, Shadow, Tile, cell_of, grains_in_cell, grains_in_tile, in_cells }
+import ./sky { Place, Rotation }
 import ./star { StarImage, size }
-import ./waves { Wave, Waves }
+import ./waves { Waves }
 
 // Less than a millionth of a cell is only what rounding leaves of a hole that's covered.
 const least_area = grains_in_cell / 1_000_000
 
-// `waves` and `quarters` are what would get through if there were no struts. The latter is in
+// `opening` and `quarters` are what would get through if there were no struts. The latter is in
 // quarters of a grain's light.
-pub type Obstructed {
-  mask: Mask,
-  shadow: Frozen<Shadow>,
-  waves: Waves,
-  quarters: Int,
-  delays: Delays,
-}
+pub type Obstructed { mask: Mask, shadow: Frozen<Shadow>, opening: Opening, quarters: Int }
 
 pub fn Obstructed.new(mask: Mask, shadow: Frozen<Shadow>) -> Obstructed {
   var quarters = 0
   for tile, area in shadow.open { quarters += area * shade_of(mask, tile).quarters }
 
-  waves = waves_through(mask, shadow.open, peak_area(shadow.value))
-  Obstructed { mask, shadow, waves, quarters, delays: Delays() }
+  opening = Opening(mask, shadow.secondary, peak_area(shadow.value))
+  Obstructed { mask, shadow, opening, quarters }
 }
 
 fn shade_of(mask: Mask, tile: Tile) -> Shade { mask.cells[cell_of(tile)] }
-
-fn in_cells(area: Int) -> F64 { F64(area) / F64(grains_in_cell) }
 
 fn in_tiles(area: Int) -> F64 { F64(area) / F64(grains_in_tile) }
 
 // Brightness is counted against the peak from this many clear cells, at every rotation.
 fn peak_area(shadow: Shadow) -> F64 { in_cells(shadow.bare_area(0)) }
-
-// `open` has the area that the telescope leaves of each tile.
-fn waves_through(mask: Mask, open: [Int], peak: F64) -> Waves {
-  Waves.of(peak, tile => shade_of(mask, tile).amplitude() * in_tiles(open[tile]))
-}
 
 // The share of the light that gets through, of what would with no mask.
 pub fn Obstructed.light(self, rotation: Rotation) -> F64 {
@@ -66,38 +48,8 @@ pub fn Obstructed.measure(self, place: Place, rotation: Rotation) -> (F64, Brigh
   light = @light_past(patches, rotation)
   if light == 0.0 { return (light, 0, 0) }
 
-  peak = peak_area(@shadow.value)
-  var stopped = Stopped {}
-  for patch in patches {
-    amplitude = shade_of(@mask, patch.tile).amplitude() * in_cells(patch.area) / peak
-    edit sources = if patch.is_whole_cell() { stopped.cells } else { stopped.tiles }
-    sources.push(Source { amplitude, center: patch.center })
-  }
-
-  // Round the star, each point of the spot is as bright as the one that's opposite it.
-  core = spot_at(on_star, 0)[..4].map(it => @in_white_light(it, stopped))
-  spot = spot_at(place, rotation).map(it => @in_white_light(it, stopped))
-  (light, from_share((core[0] + 2.0 * core[1..].sum()) / 7.0), from_share(spot.sum() / 7.0))
-}
-
-// The waves that the struts stop, from whole cells and from tiles or parts of them.
-data Stopped { cells: List<Source> = [], tiles: List<Source> = [] }
-
-// The star's light at an offset, averaged over the spectrum.
-fn Obstructed.in_white_light(self, offset: Point, stopped: Stopped) -> F64 {
-  from_cells = @delays.waves(stopped.cells, offset)
-  from_tiles = @delays.waves(stopped.tiles, offset)
-  var total = 0.0
-  for band, shrink in bands {
-    there = offset.times(shrink)
-
-    // A cell's four tiles are a quarter of a cell each way from its center.
-    phase = there.times(pi / F64(2 * side))
-    from_whole = from_cells[band].times(Wave { re: phase.x.cos() * phase.y.cos() })
-    total += @waves.at(there).minus(from_whole).minus(from_tiles[band]).light() * shrink * shrink
-  }
-
-  total / F64(bands.size)
+  stopped = @opening.stopped(patches + @shadow.ends(rotation))
+  (light, @opening.core(stopped), @opening.glare(stopped, place, rotation))
 }
 
 // The whole image at one rotation. Here a tile that's partly covered is evenly dimmed instead, and
@@ -116,7 +68,7 @@ pub fn Obstructed.image(self, rotation: Rotation) -> StarImage {
   }
 
   (peak, bare) = (peak_area(@shadow.value), in_cells(@shadow.bare_area(rotation)))
-  waves = waves_through(@mask, open, peak)
+  waves = Waves.of(peak, tile => shade_of(@mask, tile).amplitude() * in_tiles(open[tile]))
   unit = peak * peak / F64(size * size) / bare
   samples = waves.samples.map(wave => wave.light())
   StarImage.holding(light, samples, unit, waves.outer_light * unit + thrown / bare)

@@ -3,7 +3,8 @@ import ./mask { Shade }
 import ./models { Mounted, patchwork }
 import ./obstruction { Obstruction }
 import ./patterns { Pattern }
-import ./sky { Diameter }
+import ./point { Point }
+import ./sky { Diameter, on_star }
 
 const newtonian = Obstruction { secondary: 25, struts: 4 }
 
@@ -33,7 +34,7 @@ test "for the patterns, light and glare are close to a slow sum over the true sh
   for (distance, error) in [(F64(2 + pattern + telescope / 2), 0.03), (F64(40 - pattern), 0.15)] {
     place = Place { distance, bearing }
     (light, _, glare) = found.measure(place, rotation)
-    expect light.is_near(slow.light(), 0.001)
+    expect light.is_near(slow.light, 0.001)
     expect (to_share(glare) / slow.glare(place)).is_near(1.0, error)
   }
 }
@@ -80,7 +81,7 @@ test "any image holds the light that's let through" (
   set_time_limit(120s)
   mask = patchwork(first, rest)
   total = mount(mask, obstruction, diameter).image(rotation).total_light()
-  expect total.is_near(Mounted(mask, obstruction, diameter, rotation).light(), 0.002)
+  expect total.is_near(Mounted(mask, obstruction, diameter, rotation).light, 0.002)
 }
 
 test "a hole that's just covered gives no light at all, and a sliver of it gives its own" {

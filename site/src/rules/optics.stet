@@ -1,16 +1,17 @@
 // A mask on a telescope, with as much worked out as doesn't depend on its rotation.
 import ./brightness { Brightness, from_share, to_share }
-import ./mask { Mask }
+import ./mask { Mask, open_area }
 import ./obstructed { Obstructed }
+import ./opening { Opening }
 import ./shadow { Shadow }
-import ./sky { Place, Rotation, core, glare }
+import ./sky { Place, Rotation }
 import ./star { StarImage }
 
 // With no secondary and no struts, the image just turns with the mask, so one serves every
 // rotation.
-pub type Plain { light: F64, core: Brightness, image: Frozen<StarImage> }
+pub type Plain { light: F64, opening: Opening, core: Brightness, image: Frozen<StarImage> }
   claim (@image.total_light() - @light).abs() <= 1e-9 * @light
-  claim @core == core(@image.value)
+  claim @core == @opening.core(@opening.stopped([]))
 
 pub type Optics = plain(Plain) | obstructed(Obstructed)
 
@@ -21,7 +22,9 @@ pub fn Optics.new(mask: Mask, shadow: Frozen<Shadow>?) -> Optics {
 
   if shadow is some(cast) { return :obstructed(Obstructed(mask, cast)) }
   image = StarImage.of(mask)
-  :plain(Plain { light: mask.light(), core: core(image), image: Frozen.of(image) })
+  opening = Opening(mask, [], F64(open_area))
+  core = opening.core(opening.stopped([]))
+  :plain(Plain { light: mask.light(), opening, core, image: Frozen.of(image) })
 }
 
 // The share of the light that gets through, of what would with no mask.
@@ -49,12 +52,14 @@ pub data Measure { light: F64, signal: Brightness, glare: Brightness }
 pub fn Optics.measure(self, place: Place, contrast: F64, rotation: Rotation) -> Measure {
   claim identical(result.light, @light(rotation))
   claim if self is :plain(plain) {
-    result.glare == glare(plain.image.value, place, rotation)
-      and result.signal == from_share(contrast * to_share(core(plain.image.value)))
+    result.glare == plain.opening.glare(plain.opening.stopped([]), place, rotation)
+      and result.signal
+        == from_share(contrast * to_share(plain.opening.core(plain.opening.stopped([]))))
   }
 
   (light, on_star, on_companion) = match self {
-    :plain(mask) => (mask.light, mask.core, glare(mask.image.value, place, rotation))
+    :plain(mask) =>
+      (mask.light, mask.core, mask.opening.glare(mask.opening.stopped([]), place, rotation))
     :obstructed(mask) => mask.measure(place, rotation)
   }
 

@@ -7,6 +7,7 @@ import ./obstruction { Obstruction }
 import ./painting { center_of }
 import ./point { Point, Turn }
 import ./polygon { Bound, Piece, clipped, pieces }
+import ./rim { slivers }
 import ./sky { Diameter, Rotation }
 
 pub const tiles_across = 2 * side
@@ -19,11 +20,13 @@ pub fn cell_of(tile: Tile) -> Cell { tile / tiles_across / 2 * side + tile % til
 pub const grains_in_tile = 1 << 30
 pub const grains_in_cell = 4 * grains_in_tile
 
-// Part of a tile that a strut covers. Its `center` is in cells from the card's middle. A patch
-// whose area is negative takes back a part that the secondary covers already.
+pub fn in_cells(area: Int) -> F64 { F64(area) / F64(grains_in_cell) }
+
+// Part of a tile that's covered. Its `center` is in cells from the card's middle. A patch whose
+// area is negative takes back a part that's counted as covered already.
 pub data Patch { tile: Tile, area: Int, center: Point }
 
-// Where a thick strut covers all four tiles of a cell, one patch stands for them, which is quicker.
+// Where all four tiles of a cell are covered, one patch stands for them, which is quicker.
 pub fn Patch.is_whole_cell(self) -> Bool { @area == grains_in_cell }
 
 fn tiles_of(cell: Cell) -> [Tile; 4] {
@@ -49,13 +52,19 @@ fn with_whole_cells(patches: [Patch]) -> List<Patch> {
   joined
 }
 
-// One strut's patches, and the sum of their areas.
-type Strut { patches: List<Patch>, area: Int }
+// What makes the staircase of cells into a round rim.
+pub const rim_patches =
+  slivers.flat_map(it => patches_under(it.corners.map(corner => corner.times(2.0)), 0, it.sign))
 
-// `open` is what the rim and the secondary leave of each tile. They're round, so that's the same at
-// every rotation. `struts` has a strut toward each degree of a quarter turn, if there are any.
+// One strut's patches on the staircase of cells, and the sum of their areas. `end` is what makes it
+// stop at the round rim instead.
+type Strut { patches: List<Patch>, area: Int, end: List<Patch> }
+
+// `open` is what the staircase and the secondary leave of each tile, which is the same at every
+// rotation. `struts` has a strut toward each degree of a quarter turn, if there are any.
 pub type Shadow {
   pub readonly open: List<Int>,
+  pub readonly secondary: List<Patch>,
   open_area: Int,
   struts: List<Strut>,
   directions: List<Int>,
@@ -67,9 +76,8 @@ pub fn Shadow.new(obstruction: Obstruction, diameter: Diameter) -> Shadow {
   var open =
     List.filled_by(tile_count, it => if is_in_aperture(cell_of(it)) { grains_in_tile } else { 0 })
 
-  for patch in pieces(secondary).filter_map(it => patch_of(it, 1)) {
-    open[patch.tile] -= patch.area
-  }
+  hidden = patches_under(secondary, 0, 1)
+  for patch in hidden { open[patch.tile] -= patch.area }
 
   var struts = List<Strut>()
   if obstruction.struts > 0 {
@@ -79,11 +87,32 @@ pub fn Shadow.new(obstruction: Obstruction, diameter: Diameter) -> Shadow {
       patches = (patches_under(outline, degrees, 1) + patches_under(overlap, degrees, -1)).filter(
         it => open[it.tile] > 0
       )
-      struts.push(Strut { patches: with_whole_cells(patches), area: patches.sum(it => it.area) })
+      struts.push(Strut {
+        patches: with_whole_cells(patches),
+        area: patches.sum(it => it.area),
+        end: end_of_strut(degrees, obstruction, diameter),
+      })
     }
   }
 
-  Shadow { open, open_area: open.sum(), struts, directions: obstruction.strut_directions() }
+  Shadow {
+    open,
+    secondary: with_whole_cells(hidden),
+    open_area: open.sum(),
+    struts,
+    directions: obstruction.strut_directions(),
+  }
+}
+
+// Takes back the rim's patches that are under a strut.
+fn end_of_strut(degrees: Int, obstruction: Obstruction, diameter: Diameter) -> List<Patch> {
+  (back, toward) = (Turn.by(-degrees), Point.polar(1.0, degrees))
+
+  // Even the thickest strut meets the rim more than 60 cells along.
+  slivers.filter(it => it.corners[0].dot(toward) > 60.0).flat_map(sliver => {
+    corners = sliver.corners.map(corner => corner.times(2.0).turned(back))
+    patches_under(within_strut(corners, obstruction, diameter), degrees, -sliver.sign)
+  })
 }
 
 // A square that holds every cell inside the rim, however it's turned. Outlines are in tiles.
@@ -118,11 +147,20 @@ fn patch_of(piece: Piece, sign: Int) -> Patch? {
 
 // All that the struts cover of a card that's turned by `rotation`.
 pub fn Shadow.patches(self, rotation: Rotation) -> List<Patch> {
+  @of_each_strut(rotation, strut => strut.patches)
+}
+
+// What to add to those, for the struts to stop at the round rim.
+pub fn Shadow.ends(self, rotation: Rotation) -> List<Patch> {
+  @of_each_strut(rotation, strut => strut.end)
+}
+
+fn Shadow.of_each_strut(self, rotation: Rotation, part: fn(Strut) -> List<Patch>) -> List<Patch> {
   var found = List<Patch>()
   for direction in @directions {
     // Turning the card one way is the same as turning the struts the other.
     degrees = (direction - rotation).floor_mod(360)
-    for patch in @struts[degrees % 90].patches {
+    for patch in part(@struts[degrees % 90]) {
       var turned = patch
       for _ in 0..degrees / 90 { turned = turned.after_quarter_turn() }
 

@@ -19,6 +19,18 @@ test "the secondary and struts cover their true areas, with nothing counted twic
   expect covered_cells(cross, 200).is_near(2.0 * 128.0 * 3.2 - 3.2 * 3.2, 1e-6)
 }
 
+test "the rim's patches leave a circle, and a strut stops there however the card is turned" {
+  expect in_cells(rim_patches.sum(it => it.area)).is_near(F64(open_area) - pi * 64.0 * 64.0, 0.5)
+
+  // This strut is 12.8 cells thick.
+  shadow = Shadow(Obstruction { struts: 1, thickness: 5.0 }, 50)
+  wanted = 6.4 * (64.0 * 64.0 - 6.4 * 6.4).sqrt() + 64.0 * 64.0 * 0.1.asin()
+  for rotation in 0..360 {
+    patches = shadow.patches(rotation) + shadow.ends(rotation)
+    expect in_cells(patches.sum(it => it.area)).is_near(wanted, 0.02)
+  }
+}
+
 test "what's left of each tile is what the true shapes leave, at any rotation" (
   obstruction: Obstruction,
   diameter: Diameter,

@@ -1,7 +1,5 @@
 // The star and its companion as they're seen: in white light, and with the mask turned.
-import ./brightness { Brightness, from_share }
 import ./point { Point, Turn }
-import ./star { StarImage }
 
 // White light is an even mix from 445 to 655 nm, and a picture has one of these colors for each
 // 30 nm of it. On the sky, λ/D means that of green.
@@ -58,10 +56,6 @@ pub data Place { distance: Distance, bearing: Bearing }
 // single point might fall in a dark line that's too thin to see anything in.
 const spot = [Point {}] + List.filled_by(6, corner => Point.polar(0.5, 60 * corner))
 
-// The `shrink` of each nanometer of white light. Far out, a picture's few colors have dark gaps
-// between them, which a search would take for places with no glare.
-const spectrum = List.filled_by(210, band => Color.green.nanometers / (445.5 + F64(band)))
-
 // The spot round a place, as the turned mask sees it: its center, and then six points in order.
 pub fn spot_at(place: Place, rotation: Rotation) -> List<Point> {
   // Turning the mask one way is the same as turning the sky the other.
@@ -69,17 +63,4 @@ pub fn spot_at(place: Place, rotation: Rotation) -> List<Point> {
   spot.map(point => point.plus(Point { y: -place.distance }).turned(turn))
 }
 
-// The star's light at a place, averaged over the spot and the spectrum, with the mask turned.
-pub fn glare(image: StarImage, place: Place, rotation: Rotation) -> Brightness {
-  var total = 0.0
-  for offset in spot_at(place, rotation) {
-    for shrink in spectrum { total += image.at(offset.times(shrink)) * shrink * shrink }
-  }
-
-  from_share(total / F64(spot.size * spectrum.size))
-}
-
 pub const on_star = Place { distance: 0.0, bearing: 0 }
-
-// The star's light at its own center, measured as glare is.
-pub fn core(image: StarImage) -> Brightness { glare(image, on_star, 0) }

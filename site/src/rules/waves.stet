@@ -1,8 +1,8 @@
-// The waves that reach the sky from an opening that's given tile by tile. Unlike an image, they
-// keep their phases, so the waves that a strut stops can still be taken from them.
+// The waves that reach the sky from an opening that's given tile by tile, or cell by cell. Unlike
+// an image, they keep their phases, so the waves that a strut stops can still be taken from them.
 import math { tau }
 import ./fourier { Spectrum }
-import ./mask { side }
+import ./mask { Cell, side }
 import ./point { Point }
 import ./shadow { Tile, tiles_across }
 import ./star { cubic, locate, middle, size, transform_rows, twins }
@@ -74,19 +74,42 @@ fn entry_of(spectrum: Spectrum, entry: Int) -> Wave {
   Wave { re: spectrum.re[entry], im: spectrum.im[entry] }
 }
 
-// The wave at an offset from the star, fitted to the sixteen nearest samples.
-pub fn Waves.at(self, offset: Point) -> Wave {
+// The waves from a point at each cell's center. `samples` goes column by column from the star
+// outward, each from the star down. They count their phases from the cell that's just right of and
+// below the middle, so they repeat every `size` samples, both ways.
+pub type CellWaves { samples: List<Wave> }
+
+pub fn CellWaves.of(amplitude_of: fn(Cell) -> F64) -> CellWaves {
+  (rows_re, rows_im) = transform_rows(1.0, (column, row) => amplitude_of(row * side + column))
+
+  // A transform counts its phases from its first cell.
+  shifts = List.filled_by(size, at => Wave.delayed_by(-F64(at * side / 2) / F64(size)))
+  var spectrum = Spectrum(), samples = List.filled((middle + 1) * size, Wave {})
+  for column in 0..=middle {
+    start = column * side
+    spectrum.transform(rows_re[start..start + side], rows_im[start..start + side])
+    for row in 0..size {
+      samples[column * size + row] = entry_of(spectrum, row).times(shifts[(column + row) % size])
+    }
+  }
+
+  CellWaves { samples }
+}
+
+// The wave at any offset from the star, fitted to the sixteen nearest samples.
+pub fn CellWaves.at(self, offset: Point) -> Wave {
   (column, across) = locate(offset.x)
   (row, down) = locate(offset.y)
   Wave {
     re: cubic(across, right => cubic(down, below => @sample(column + right, row + below).re)),
     im: cubic(across, right => cubic(down, below => @sample(column + right, row + below).im)),
-  }
+  }.times(Wave.delayed_by((offset.x + offset.y) / F64(2 * side)))
 }
 
 // Counts columns and rows from the star. A wave's twin on the left has the opposite phase.
-fn Waves.sample(self, column: Int, row: Int) -> Wave {
-  if column >= 0 { return @samples[column * size + middle + row] }
-  twin = @samples[-column * size + middle - row]
+fn CellWaves.sample(self, column: Int, row: Int) -> Wave {
+  right = column.floor_mod(size)
+  if right <= middle { return @samples[right * size + row.floor_mod(size)] }
+  twin = @samples[(size - right) * size + (-row).floor_mod(size)]
   Wave { re: twin.re, im: -twin.im }
 }
