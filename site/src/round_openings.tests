@@ -1,6 +1,11 @@
 // Openings that are round, whose figures are known from Airy's formula.
 import test_tabs { BrowserTab, css, open_tab, wait }
-import ./helpers { chart_heights, drag_on_opening, enter, text_of }
+import ./helpers {
+  chart_heights, drag_on_opening, enter, enter_newtonian, number_before, open_with, text_of,
+}
+import ./rules/mask { Mask }
+import ./rules/painting { painted }
+import ./rules/point { Point }
 
 with test_tabs
 
@@ -69,4 +74,70 @@ test "at the end of the reach, no mask has Airy's glare toward any direction" {
     enter(tab, "Direction", direction)
     expect_on_the_edge(tab, 7.0e-7, 0.15)
   }
+}
+
+// The hole's center and radius are in cells.
+fn open_hole(center: Point, radius: F64) -> BrowserTab {
+  tab = open_with(painted(Mask.filled(:blocked), :disc(center, radius), :clear))
+  enter_companion(tab, "2.4", "60", "3.2")
+  tab
+}
+
+fn margin_now(tab: BrowserTab) -> F64 { number_before(text_of(tab, ".verdict p"), "×") }
+
+fn expect_at_every_rotation(tab: BrowserTab, verdict: Str, least: F64, most: F64) {
+  expect text_of(tab, ".verdict strong") == verdict and least <= margin_now(tab) <= most
+  expect text_of(tab, ".entry:nth-of-type(2) strong") == verdict
+  for (_, margin) in charted(tab) { expect least <= margin <= most }
+}
+
+test "a 59 mm hole loses a companion that an 81 mm hole and no mask both show" {
+  set_time_limit(120s)
+  tab = open_tab("/")
+  enter_companion(tab, "2.4", "60", "3.2")
+  for choice in ["Solid card", "Clear", "Disc"] { tab.click(choice) }
+
+  drag_on_opening(tab, (0.0, 0.0), (19.0, 0.0))
+  wait(100ms)
+  expect tab.texts(css(".budget dd"))[0] == "8.7%"
+  expect_at_every_rotation(tab, "Lost in the glare", 0.7, 0.9)
+
+  tab.store(:local, "mask", "\"{with_stray_cell().digits()}\"")
+  wait(100ms)
+  expect_at_every_rotation(tab, "Lost in the glare", 0.7, 1.0)
+
+  tab.click("Solid card")
+  drag_on_opening(tab, (0.0, 0.0), (26.0, 0.0))
+  wait(100ms)
+  expect tab.texts(css(".budget dd"))[0] == "16.5%"
+  expect_at_every_rotation(tab, "Clear of the glare", 3.3, 4.0)
+
+  tab.click("No mask")
+  wait(100ms)
+  expect text_of(tab, ".verdict strong") == "Clear of the glare"
+  expect margin_now(tab).is_near(55.0, 2.0)
+}
+
+// The hole of 19 cells, and one more cell near the rim.
+fn with_stray_cell() -> Mask {
+  hole = painted(Mask.filled(:blocked), :disc(Point {}, 19.0), :clear)
+  painted(hole, :disc(Point { x: 61.5, y: 0.5 }, 0.5), :clear)
+}
+
+test "the 59 mm hole loses it between a Newtonian's struts too" {
+  tab = open_hole(Point { x: -28.0, y: -28.0 }, 19.0)
+  enter_newtonian(tab)
+  expect tab.texts(css(".budget dd"))[0] == "9.4%"
+  expect text_of(tab, ".verdict strong") == "Lost in the glare" and 0.7 <= margin_now(tab) <= 0.9
+}
+
+test "so does a hole of that size on a 600 mm telescope, as a 59 mm telescope does" {
+  tab = open_hole(Point {}, 6.4)
+  enter(tab, "Telescope", "600")
+  expect_at_every_rotation(tab, "Lost in the glare", 0.7, 0.9)
+
+  tab.click("No mask")
+  enter(tab, "Telescope", "59")
+  expect text_of(tab, ".verdict strong") == "Lost in the glare"
+  expect margin_now(tab).is_near(0.8, 0.03)
 }
