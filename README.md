@@ -68,6 +68,11 @@ with them are below.
 **With no struts, an opening that the card leaves unchanged has Airy's glare,** at every rotation
 and throughout the reach. This is only tested, to within 3% of his formula.
 
+**A round hole that the telescope leaves uncovered gets the verdict of a telescope of its size,** as
+nearly as its cells make it round. This is only tested: for holes of 5 cells' radius and more, out
+to 12 λ/D, the companion's margin is within 15% of Airy's. Farther out, the steps round a hole throw
+light of their own, as they would in the card.
+
 **The verdict follows from those measurements.** Where light gets through, it's proved that a
 companion is called lost just when it measures fainter than its glare, or measures nothing at all.
 Otherwise it's called clear just when it measures at least three times its glare.
@@ -117,6 +122,27 @@ other way. Which arrow key takes which step is only tested.
 
 Everything else is only tested, including the painting tools and their symmetry, loose pieces,
 specks on a turned card, the number fields and saving in the browser.
+
+## How wide the spot is
+
+Glare and the companion's own light are both measured over a spot as wide as the companion's image.
+λ/D always means the telescope's own, at 550 nm.
+
+**The spot is as wide as the image of a round hole with the opening's area.** So a hole of half the
+diameter gets 2 λ/D. Film counts as open, and the telescope's struts are left out. Whatever the
+secondary hides is left out too, and its own area counts as open by the square of the share of its
+edge that's open. So with no mask the spot is one λ/D, also behind a secondary or struts.
+
+The rule is exact for a round hole, and only a guide for other shapes:
+
+- The spot is always round, and the same at every rotation. The hexagon gets 1.1 λ/D and Cat's eye
+  1.4, though a slot's image is long and narrow.
+- A grating, a thin ring or several holes form a core that's narrower than the spot, so the
+  companion measures fainter than its core is. Bahtinov gets 1.5 λ/D for a core of 1, which takes
+  about two fifths off its margin. But several holes also form a patch of fringes that's wider than
+  the spot.
+- Film at the edge widens an image a little, and so does a strut across a small hole. The spot
+  follows neither, so Soft edge gets 1 λ/D.
 
 ## The telescope's secondary and struts
 
@@ -208,9 +234,10 @@ The pictures are rougher far out, where a thin strut's spike may be drawn a quar
 - Shares of the light and the pictures go by the cells, staircase and all. A share is counted
   against no mask with the same staircase, so it's never over 100%.
 - A shaded cell dims light without bending it, as a good filter does.
-- White light is an even mix from 445 to 655 nm. Glare is its mean over a spot one λ/D wide, five
-  nanometers at a time. A companion is clear at three times its glare, and lost below one. The
-  pictures use only seven colors, so far out they show beads where the sky has a smooth streak.
+- White light is an even mix from 445 to 655 nm. Glare is its mean, five nanometers at a time, at
+  the spot's center and at six points on its edge. A companion is clear at three times its glare,
+  and lost below one. The pictures use only seven colors, so far out they show beads where the sky
+  has a smooth streak.
 - The companion can be no farther out than 40 λ/D. For glare each cell is a square. The pictures
   take it as a point, or as four with a secondary or struts, so there they draw a cut edge's light
   up to 45% too bright.

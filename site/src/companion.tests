@@ -94,7 +94,7 @@ test "a comma is a decimal point, and a separation that isn't a number is told t
   enter(tab, "Separation", "6,5")
   expect tab.value("Separation") == "6.5"
   expect tab.texts(css(".recommendation p"))
-    == ["The least glare is at 144°. The companion would be 22× the glare."]
+    == ["The least glare is at 144°. The companion would be 19× the glare."]
   for entry in ["abc", ""] {
     enter(tab, "Separation", entry)
     expect tab.is_visible("Enter a separation from 0.1 to 99 arcseconds.")

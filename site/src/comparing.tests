@@ -23,7 +23,7 @@ test "each entry has its own figures, at its own best rotation" {
   wait(100ms)
   expect tab.texts(css(".entry strong"))
     == ["On the edge of being seen", "Clear of the glare", "No light gets through"]
-  expect tab.texts(css(".entry:nth-of-type(2) dd")) == ["145°", "2.7×10⁻⁶", "16×", "18.7%"]
+  expect tab.texts(css(".entry:nth-of-type(2) dd")) == ["145°", "2.7×10⁻⁶", "14×", "18.7%"]
   expect tab.texts(css(".entry:nth-of-type(3) dd")) == ["100.0%"]
   expect red_in_entry(tab, 2, 0.7, 145) > 70 and red_in_entry(tab, 2, 0.7, 0) < 20
 
@@ -31,7 +31,7 @@ test "each entry has its own figures, at its own best rotation" {
 
   // The kept mask follows the companion.
   enter(tab, "Direction", "70")
-  expect tab.texts(css(".entry:nth-of-type(2) dd")) == ["155°", "2.7×10⁻⁶", "16×", "18.7%"]
+  expect tab.texts(css(".entry:nth-of-type(2) dd")) == ["155°", "2.7×10⁻⁶", "14×", "18.7%"]
 }
 
 test "a filter's picture is dimmer than the bare one by just its loss, at every exposure" {

@@ -170,7 +170,7 @@ test "the template names the recommended rotation, if there is one" {
 
 test "the dialog and every sheet follow a rotation with its condition" {
   tab = open_tab("/")
-  (diameter, count, best) = each(("50", 1, 29), ("200", 2, 145), ("600", 12, 137))
+  (diameter, count, best) = each(("50", 1, 30), ("200", 2, 145), ("600", 12, 137))
   enter(tab, "Telescope", diameter)
   tab.click("Print template")
   advice = "The printed side faces the sky. Turn {best} on the dial to the north, "
@@ -212,7 +212,7 @@ test "a template that's opened at once never names the last mask's rotation" {
   tab.click("Print template")
   expect not tab.has_text(css("dialog ol"), "145")
   wait(100ms)
-  expect tab.has_text(css("dialog ol"), "Turn 148 on the dial")
+  expect tab.has_text(css("dialog ol"), "Turn 150 on the dial")
 }
 
 test "a template that's opened at once never names the last companion's rotation" {

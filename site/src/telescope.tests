@@ -50,10 +50,10 @@ test "on a Newtonian the hexagon gains much less, and the struts' spikes stay pu
   set_time_limit(120s)
   tab = open_newtonian()
   expect tab.has_text(css(".telescope"), "% = 50 mm")
-  expect_factor(factor_now(tab), 0.22)
-  expect_factor(best_factor(tab), 3.7)
+  expect_factor(factor_now(tab), 0.2)
+  expect_factor(best_factor(tab), 3.2)
   turn_to_best(tab)
-  expect_factor(factor_now(tab), 3.7)
+  expect_factor(factor_now(tab), 3.2)
   expect_sacrificed(tab, 20.0)
   for picture in ["#eyepiece canvas", ".entry:nth-of-type(2) canvas"] {
     for degrees in [0, 90, 180, 270] {
@@ -74,13 +74,13 @@ test "no turn of the card takes a strut's spike off the companion" {
   set_time_limit(120s)
   tab = open_newtonian()
   enter(tab, "Direction", "90")
-  expect_factor(best_factor(tab), 1.1)
+  expect_factor(best_factor(tab), 1.0)
   expect_factor(number_before(bare_figures(tab)[1], "×"), 0.63)
   enter(tab, "Strut thickness", "2")
-  expect_factor(best_factor(tab), 0.46)
+  expect_factor(best_factor(tab), 0.43)
   enter(tab, "Strut thickness", "1")
   enter(tab, "Strut direction", "45")
-  expect_factor(best_factor(tab), 3.5)
+  expect_factor(best_factor(tab), 3.05)
   turn_to_best(tab)
   expect text_of(tab, ".verdict strong") == "Clear of the glare"
 }
@@ -91,9 +91,9 @@ test "on a Newtonian the cat's eye is best across the way that it is without one
   tab.click("Cat's eye")
   enter(tab, "Direction", "90")
   expect best_rotation(tab).is_near(90.0, 1.0)
-  expect_factor(best_factor(tab), 0.93)
+  expect_factor(best_factor(tab), 0.48)
   turn_to(tab, 2)
-  expect_factor(factor_now(tab), 0.37)
+  expect_factor(factor_now(tab), 0.32)
 }
 
 test "three struts make a half turn differ, and that's saved and shared until there are four" {
@@ -105,11 +105,11 @@ test "three struts make a half turn differ, and that's saved and shared until th
 
   enter(tab, "Direction", "110")
   expect best_rotation(tab).is_near(200.0, 2.0)
-  expect_factor(best_factor(tab), 4.0)
+  expect_factor(best_factor(tab), 1.8)
   expect tab.texts(css("#chart text:not(.power)"))
     == ["0°", "60°", "120°", "180°", "240°", "300°", "360°"]
   turn_to(tab, 20)
-  expect_factor(factor_now(tab), 0.14)
+  expect_factor(factor_now(tab), 0.104)
 
   // At 20° the card's opening is over one strut, and at 200° it's between two.
   companion = chart_heights(tab, ".signal")
@@ -148,7 +148,7 @@ test "a strut that's thinner than a cell has its spike near the end of the reach
   tab = open_newtonian()
   enter(tab, "Separation", "22")
   enter(tab, "Direction", "90")
-  expect_factor(factor_now(tab), 3.3)
+  expect_factor(factor_now(tab), 3.2)
 }
 
 test "a hole that the secondary covers lets no light through, at any rotation" {
@@ -256,6 +256,6 @@ test "what an earlier build saved opens with no secondary and no struts" {
   tab.visit("/")
   wait(100ms)
   expect fields.map(field => tab.value(field)) == ["0", "0", "1", "0"]
-  expect tab.has_text(css(".verdict p"), "At 145°, the companion is 16× as bright")
+  expect tab.has_text(css(".verdict p"), "At 145°, the companion is 14× as bright")
   expect tab.is_disabled("At its best") and text_of(tab, ".sacrificed") == "18.7%"
 }

@@ -30,13 +30,13 @@ test "the companion starts behind a spike, and the recommended turn brings it ou
   tab = open_page()
   expect verdict(tab) == "Lost in the glare"
   expect tab.texts(css(".recommendation b")) == ["The least glare is at 145°."]
-  expect tab.has_text(css(".recommendation"), "The companion would be 16× the glare.")
+  expect tab.has_text(css(".recommendation"), "The companion would be 14× the glare.")
   expect number(tab, "circle.now", "cx") == 0.0
   tab.click("Turn to 145°")
   wait(1s)
   expect number(tab, "circle.now", "cx") == 290.0
   expect verdict(tab) == "Clear of the glare" and tab.is_disabled("At its best")
-  expect tab.has_text(css(".verdict p"), "At 145°, the companion is 16× as bright")
+  expect tab.has_text(css(".verdict p"), "At 145°, the companion is 14× as bright")
   expect tab.texts(css(".budget dd")).last() == "18.7%"
   expect tab.value("Rotation") == "145"
   expect tab.attribute(css("#opening .turned"), "transform") == "rotate(-145)"

@@ -24,13 +24,13 @@ fn bins_needed(distance: F64) -> Int {
   (65.0 * distance / F64(side) * bins_in_cycle).ceil().to_int_clamped() + 3
 }
 
-const middle_bin = bins_needed(41.0)
-const bin_count = 2 * middle_bin + 1
-
 // The wave from each bin, band by band.
-pub type Delays { re: List<F64>, im: List<F64> }
+pub type Delays { middle_bin: Int, re: List<F64>, im: List<F64> }
 
-pub fn Delays.new() -> Delays {
+// These serve as far as `distance` λ/D from the star.
+pub fn Delays.new(distance: F64) -> Delays {
+  // The spare bin allows for an offset that's rounded outward.
+  middle_bin = bins_needed(distance) + 1
   var re = List<F64>(), im = List<F64>()
   for shrink in bands {
     // Sharing a source among three bins weakens its wave by this factor, which is made up here.
@@ -43,7 +43,7 @@ pub fn Delays.new() -> Delays {
     }
   }
 
-  Delays { re, im }
+  Delays { middle_bin, re, im }
 }
 
 // The sum of the sources' waves in each band, at an offset from the star.
@@ -72,7 +72,7 @@ pub fn Delays.waves(self, sources: [Source], offset: Point) -> List<Wave> {
   }
 
   List.filled_by(bands.size, band => {
-    start = band * bin_count + middle_bin - reach
+    start = band * (2 * @middle_bin + 1) + @middle_bin - reach
     end = start + bins.size
     Wave { re: math.dot(bins, @re[start..end]), im: math.dot(bins, @im[start..end]) }
   })
@@ -88,8 +88,9 @@ test "the binned waves are the sum of the sources' own" (
     center: Point.polar(F64(out) * 64.8 / 128.0, 7 * Int(round)),
   })
 
-  offset = Point.polar(F64(tenths % 406) / 10.0, bearing)
-  for band, found in Delays().waves(sources, offset) {
+  distance = F64(tenths % 970) / 10.0
+  offset = Point.polar(distance, bearing)
+  for band, found in Delays(distance).waves(sources, offset) {
     var wanted = Wave {}
     for source in sources {
       wave = Wave.delayed_by(source.center.dot(offset) * bands[band] / 128.0)
@@ -102,7 +103,7 @@ test "the binned waves are the sum of the sources' own" (
 
 test "a square's wave is weaker than a point's, by as much as its own waves cancel" {
   offset = Point.polar(40.0, each(0, 20, 45))
-  for band, found in Delays()
+  for band, found in Delays(40.0)
       .waves([Source { amplitude: 1.0, center: Point {}, area: 0.25 }], offset) {
     [across, down] = [offset.x, offset.y].map(it => max(1e-9, pi * it.abs() * bands[band] / 256.0))
       else panic("there are two")

@@ -60,7 +60,7 @@ pub fn glare_at_telescope(mask: Mask, diameter: Int, arrow: Int, companion: Comp
   separation = companion.separation / 206_264.8
   var total = 0.0
   for index in 0..7 {
-    step = if index == 6 { 0.0 } else { 0.5 * 550e-9 / meters }
+    step = if index == 6 { 0.0 } else { 0.5 * mounted.spot_width * 550e-9 / meters }
     toward = bearing + F64(index) * tau / 6.0
     east = separation * bearing.sin() + step * toward.sin()
     north = separation * bearing.cos() + step * toward.cos()
@@ -185,6 +185,7 @@ pub type Mounted {
   arrow: F64,
   specks: List<(Speck, Int)>,
   bare_area: F64,
+  spot_width: F64,
   pub readonly light: F64,
 }
 
@@ -199,8 +200,31 @@ pub fn Mounted.new(mask: Mask, obstruction: Obstruction, diameter: Int, arrow: I
       .map(it => (it, quarters_near(mask, top, it)))
       .filter(it => it.1 > 0),
     bare_area: pi * 64.0 * 64.0 - within_rim.sum(it => it.area),
+    spot_width: spot_width(mask, obstruction.secondary),
     light: quarters_past(mask, top, specks) / quarters_past(bare, 0.0, specks),
   }
+}
+
+// A round hole's image is wider than the telescope's by the ratio of their diameters. This hole has
+// the area of the cells that pass light, and of the secondary if the card is open all round that.
+fn spot_width(mask: Mask, percent: Int) -> F64 {
+  radius = 0.64 * F64(percent)
+  open_degrees = List.filled_by(360, it => (F64(it) + 0.5).to_radians()).count(angle => {
+    on_edge = Speck { east: radius * angle.sin(), north: radius * angle.cos(), area: 0.0 }
+    quarters_under(mask, 0.0, on_edge) > 0
+  })
+
+  var area = 0.0
+  for cell, shade in mask.cells {
+    far_corner = ((F64(cell % 128) - 63.5).abs() + 0.5).hypot((F64(cell / 128) - 63.5).abs() + 0.5)
+    if far_corner < radius {
+      area += (F64(open_degrees) / 360.0).powi(2)
+    } else if shade != :blocked {
+      area += 1.0
+    }
+  }
+
+  (12_892.0 / area).sqrt()
 }
 
 // Each cell near the rim is cut into lanes that run toward it. Specks fill whatever a lane has too
@@ -294,12 +318,12 @@ fn waves_of_squares(angle: F64) -> List<(F64, F64)> {
   })
 }
 
-// The mean in white light, at a place and at six more that are half a λ/D from it.
+// The mean in white light, at a place and at six more that are on the edge of its spot.
 pub fn Mounted.glare(self, place: Place) -> F64 {
   bearing = F64(place.bearing).to_radians()
   var total = 0.0
   for index in 0..7 {
-    step = if index == 6 { 0.0 } else { 0.5 }
+    step = if index == 6 { 0.0 } else { 0.5 * @spot_width }
     toward = bearing + F64(index) * tau / 6.0
     east = place.distance * bearing.sin() + step * toward.sin()
     north = place.distance * bearing.cos() + step * toward.cos()

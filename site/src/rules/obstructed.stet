@@ -19,16 +19,12 @@ pub fn Obstructed.new(mask: Mask, shadow: Frozen<Shadow>) -> Obstructed {
   var quarters = 0
   for tile, area in shadow.open { quarters += area * shade_of(mask, tile).quarters }
 
-  opening = Opening(mask, shadow.secondary, peak_area(shadow.value))
-  Obstructed { mask, shadow, opening, quarters }
+  Obstructed { mask, shadow, opening: Opening(mask, shadow.value), quarters }
 }
 
 fn shade_of(mask: Mask, tile: Tile) -> Shade { mask.cells[cell_of(tile)] }
 
 fn in_tiles(area: Int) -> F64 { F64(area) / F64(grains_in_tile) }
-
-// Brightness is counted against the peak from this many clear cells, at every rotation.
-fn peak_area(shadow: Shadow) -> F64 { in_cells(shadow.bare_area(0)) }
 
 // The share of the light that gets through, of what would with no mask.
 pub fn Obstructed.light(self, rotation: Rotation) -> F64 {
@@ -67,7 +63,8 @@ pub fn Obstructed.image(self, rotation: Rotation) -> StarImage {
     thrown += F64(shade_of(@mask, tile).quarters) / 4.0 * in_cells(area) * (1.0 - share)
   }
 
-  (peak, bare) = (peak_area(@shadow.value), in_cells(@shadow.bare_area(rotation)))
+  // Brightness is counted against the peak with no mask at 0°, at every rotation.
+  (peak, bare) = (in_cells(@shadow.bare_area(0)), in_cells(@shadow.bare_area(rotation)))
   waves = Waves.of(peak, tile => shade_of(@mask, tile).amplitude() * in_tiles(open[tile]))
   unit = peak * peak / F64(size * size) / bare
   samples = waves.samples.map(wave => wave.light())

@@ -1,10 +1,12 @@
+import math { pi }
 import ./brightness { to_share }
+import ./delays { bands }
 import ./mask { Shade }
 import ./models { Mounted, patchwork }
 import ./obstruction { Obstruction }
 import ./patterns { Pattern }
 import ./point { Point }
-import ./sky { Diameter, on_star }
+import ./sky { Diameter, on_star, spot_at }
 
 const newtonian = Obstruction { secondary: 25, struts: 4 }
 
@@ -104,7 +106,14 @@ test "a hole that's just covered gives no light at all, and a sliver of it gives
   (light, _, glare) = found.measure(place, 1)
   expect (light / sliver).is_near(1.0, 0.01)
     and (found.image(1).total_light() / light).is_near(1.0, 1e-9)
-  expect (to_share(glare) / (sliver * sliver)).is_near(1.0, 0.1)
+
+  // The spot is that of four cells, and so wide that the sliver's two cells of length dim its edge.
+  dimming = spot_at(place, 1, (12_892.0 / 4.0).sqrt()).sum(offset => bands.sum(shrink => {
+    phase = 2.0 * pi * offset.y * shrink / 128.0
+    (shrink * phase.sin() / phase).powi(2)
+  })) / F64(7 * bands.size)
+
+  expect (to_share(glare) / (sliver * sliver * dimming)).is_near(1.0, 0.1)
 }
 
 test "a hole that only the secondary and a strut together cover gives no light" {

@@ -6,30 +6,52 @@
 import math { pi }
 import ./brightness { Brightness, from_share }
 import ./delays { Delays, Source, bands }
-import ./mask { Mask, cell_count, side }
+import ./mask { Cell, Mask, cell_count, open_area, side }
 import ./point { Point }
 import ./rim { painted_cell }
-import ./shadow { Patch, cell_of, in_cells, rim_patches }
-import ./sky { Place, Rotation, on_star, spot_at }
+import ./shadow { Patch, Shadow, cell_of, in_cells, rim_patches }
+import ./sky { Place, Rotation, farthest, on_star, spot_at }
 import ./waves { CellWaves, Wave }
 
 // `amplitudes` has each cell's wave, as a share of the one that there'd be with no mask. `edges`
 // are the waves that the rim and the secondary's edge stop, which they do at every rotation.
-pub type Opening { amplitudes: List<F64>, waves: CellWaves, edges: List<Source>, delays: Delays }
+pub type Opening {
+  amplitudes: List<F64>,
+  waves: CellWaves,
+  edges: List<Source>,
+  spot_width: F64,
+  delays: Delays,
+}
 
-// `secondary` is what that covers, and `bare_area` is how many cells would be open with no mask.
-pub fn Opening.new(mask: Mask, secondary: [Patch], bare_area: F64) -> Opening {
-  peak = bare_area - in_cells(rim_patches.sum(it => it.area))
+pub fn Opening.new(mask: Mask, shadow: Shadow) -> Opening {
+  peak = in_cells(shadow.bare_area(0) - rim_patches.sum(it => it.area))
   var amplitudes = List.filled_by(cell_count, it => mask.cells[painted_cell(it)].amplitude() / peak)
-  for patch in secondary {
+  for patch in shadow.secondary {
     if patch.is_whole_cell() { amplitudes[cell_of(patch.tile)] = 0.0 }
   }
 
   waves = CellWaves.of(cell => if mask.cells[cell] == :blocked { 0.0 } else { amplitudes[cell] })
   var stopped = Stopped {}
-  stopped.add(rim_patches + secondary, amplitudes)
-  Opening { amplitudes, waves, edges: stopped.pieces, delays: Delays() }
+  stopped.add(rim_patches + shadow.secondary, amplitudes)
+  spot_width = image_width(mask, shadow)
+  delays = Delays(farthest + spot_width / 2.0)
+  Opening { amplitudes, waves, edges: stopped.pieces, spot_width, delays }
 }
+
+// How many λ/D wide a star's image is taken to be. It's that of a round hole with the opening's
+// area, where film counts as open and struts are left out.
+fn image_width(mask: Mask, shadow: Shadow) -> F64 {
+  hidden = shadow.secondary.filter(it => it.is_whole_cell()).map(it => cell_of(it.tile))
+  seen = mask.cells.count(it => it != :blocked) - count_open(mask, hidden)
+  if seen == 0 { return 1.0 }
+
+  // A secondary doesn't widen the image of an opening that's all round it, so then its area counts.
+  // A hole that reaches only part of its edge gets the square of that share, as areas go.
+  share = F64(count_open(mask, shadow.secondary_edge)) / F64(shadow.secondary_edge.size)
+  (F64(open_area) / (F64(seen) + share * share * F64(hidden.size))).sqrt()
+}
+
+fn count_open(mask: Mask, cells: [Cell]) -> Int { cells.count(it => mask.cells[it] != :blocked) }
 
 // The waves that are stopped at one rotation, from whole cells and from pieces of them.
 pub type Stopped { cells: List<Source> = [], pieces: List<Source> = [] }
@@ -56,13 +78,13 @@ pub fn Opening.stopped(self, struts: [Patch]) -> Stopped {
 
 // The star's light at a place, averaged over the spot and the spectrum, with the mask turned.
 pub fn Opening.glare(self, stopped: Stopped, place: Place, rotation: Rotation) -> Brightness {
-  from_share(spot_at(place, rotation).sum(it => @in_white_light(it, stopped)) / 7.0)
+  from_share(spot_at(place, rotation, @spot_width).sum(it => @in_white_light(it, stopped)) / 7.0)
 }
 
 // The star's light at its own center, measured as glare is.
 pub fn Opening.core(self, stopped: Stopped) -> Brightness {
   // Round the star, each point of the spot is as bright as the one that's opposite it.
-  half = spot_at(on_star, 0)[..4].map(it => @in_white_light(it, stopped))
+  half = spot_at(on_star, 0, @spot_width)[..4].map(it => @in_white_light(it, stopped))
   from_share((half[0] + 2.0 * half[1..].sum()) / 7.0)
 }
 

@@ -1,6 +1,6 @@
 // A mask on a telescope, with as much worked out as doesn't depend on its rotation.
 import ./brightness { Brightness, from_share, to_share }
-import ./mask { Mask, open_area }
+import ./mask { Mask }
 import ./obstructed { Obstructed }
 import ./opening { Opening }
 import ./shadow { Shadow }
@@ -22,7 +22,7 @@ pub fn Optics.new(mask: Mask, shadow: Frozen<Shadow>?) -> Optics {
 
   if shadow is some(cast) { return :obstructed(Obstructed(mask, cast)) }
   image = StarImage.of(mask)
-  opening = Opening(mask, [], F64(open_area))
+  opening = Opening(mask, Shadow.of_nothing())
   core = opening.core(opening.stopped([]))
   :plain(Plain { light: mask.light(), opening, core, image: Frozen.of(image) })
 }

@@ -61,10 +61,12 @@ pub const rim_patches =
 type Strut { patches: List<Patch>, area: Int, end: List<Patch> }
 
 // `open` is what the staircase and the secondary leave of each tile, which is the same at every
-// rotation. `struts` has a strut toward each degree of a quarter turn, if there are any.
+// rotation. `secondary_edge` has the cell that each degree of its edge is in. `struts` has a strut
+// toward each degree of a quarter turn, if there are any.
 pub type Shadow {
   pub readonly open: List<Int>,
   pub readonly secondary: List<Patch>,
+  pub readonly secondary_edge: List<Cell>,
   open_area: Int,
   struts: List<Strut>,
   directions: List<Int>,
@@ -98,10 +100,25 @@ pub fn Shadow.new(obstruction: Obstruction, diameter: Diameter) -> Shadow {
   Shadow {
     open,
     secondary: with_whole_cells(hidden),
+    secondary_edge: List.filled_by(
+      360,
+      it => cell_at(secondary[it].plus(secondary[(it + 1) % 360]).times(0.25)),
+    ),
     open_area: open.sum(),
     struts,
     directions: obstruction.strut_directions(),
   }
+}
+
+// With no struts, the diameter makes no difference.
+pub fn Shadow.of_nothing() -> Shadow { Shadow(Obstruction {}, 200) }
+
+// The cell that holds a point, which is in cells from the card's middle.
+fn cell_at(point: Point) -> Cell {
+  [column, row] = [point.x, point.y].map(
+    it => (it + F64(side / 2)).floor().to_int() else panic("the point is on the card")
+  ) else panic("there are two")
+  row * side + column
 }
 
 // Takes back the rim's patches that are under a strut.

@@ -52,15 +52,16 @@ pub fn Companion.place(self, diameter: Diameter) -> Place? {
 pub type Distance = F64 where 0.0 <= it <= farthest
 pub data Place { distance: Distance, bearing: Bearing }
 
-// A companion's own image is about one λ/D wide, so its glare is measured over that much sky. A
-// single point might fall in a dark line that's too thin to see anything in.
+// Glare is measured over as much sky as the companion's own image covers. A single point might fall
+// in a dark line that's too thin to see anything in.
 const spot = [Point {}] + List.filled_by(6, corner => Point.polar(0.5, 60 * corner))
 
-// The spot round a place, as the turned mask sees it: its center, and then six points in order.
-pub fn spot_at(place: Place, rotation: Rotation) -> List<Point> {
+// A spot that's `width` λ/D across, as the turned mask sees it: its center, and then six points in
+// order.
+pub fn spot_at(place: Place, rotation: Rotation, width: F64) -> List<Point> {
   // Turning the mask one way is the same as turning the sky the other.
   turn = Turn.by(place.bearing - rotation)
-  spot.map(point => point.plus(Point { y: -place.distance }).turned(turn))
+  spot.map(point => point.times(width).plus(Point { y: -place.distance }).turned(turn))
 }
 
 pub const on_star = Place { distance: 0.0, bearing: 0 }

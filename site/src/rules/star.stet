@@ -99,7 +99,7 @@ fn StarImage.sample(self, column: Int, row: Int) -> F64 {
 }
 
 // Splits an angle into the sample before it, and how far it is toward the next.
-pub fn locate(angle: F64) -> (Int, F64) {
+fn locate(angle: F64) -> (Int, F64) {
   require angle.abs() <= reach
 
   position = angle * F64(padding)

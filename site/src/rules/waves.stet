@@ -1,11 +1,11 @@
 // The waves that reach the sky from an opening that's given tile by tile, or cell by cell. Unlike
 // an image, they keep their phases, so the waves that a strut stops can still be taken from them.
 import math { tau }
-import ./fourier { Spectrum }
+import ./fourier { Spectrum, padding }
 import ./mask { Cell, side }
 import ./point { Point }
 import ./shadow { Tile, tiles_across }
-import ./star { cubic, locate, middle, size, transform_rows, twins }
+import ./star { cubic, middle, size, transform_rows, twins }
 
 // A complex amplitude. A wave from the middle of the opening has no phase.
 pub data Wave { re: F64 = 0.0, im: F64 = 0.0 }
@@ -98,12 +98,18 @@ pub fn CellWaves.of(amplitude_of: fn(Cell) -> F64) -> CellWaves {
 
 // The wave at any offset from the star, fitted to the sixteen nearest samples.
 pub fn CellWaves.at(self, offset: Point) -> Wave {
-  (column, across) = locate(offset.x)
-  (row, down) = locate(offset.y)
+  (column, across) = sample_before(offset.x)
+  (row, down) = sample_before(offset.y)
   Wave {
     re: cubic(across, right => cubic(down, below => @sample(column + right, row + below).re)),
     im: cubic(across, right => cubic(down, below => @sample(column + right, row + below).im)),
   }.times(Wave.delayed_by((offset.x + offset.y) / F64(2 * side)))
+}
+
+// Splits any angle into the sample before it, and how far it is toward the next.
+fn sample_before(angle: F64) -> (Int, F64) {
+  position = angle * F64(padding)
+  (position.floor().to_int() else panic("an angle is finite"), position - position.floor())
 }
 
 // Counts columns and rows from the star. A wave's twin on the left has the opposite phase.

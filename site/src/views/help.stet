@@ -14,7 +14,7 @@ pub view HelpDialog(on.close) {
         "The opening is 128 cells across. Its Fourier transform gives the star's image, in white light from 445 to 655 nm."
       </li>
       <li>
-        "Glare is the star's light on a spot as wide as the companion's own image. A companion that's 3× as bright as that counts as clear, and one that's fainter than it as lost."
+        "Glare is the star's light on a spot as wide as the companion's own image, which is wider through a smaller opening. A companion that's 3× as bright as that counts as clear, and one that's fainter than it as lost."
       </li>
       <li>
         "Enter your telescope's own secondary and struts beside its diameter. They're drawn in purple, stay put while the card turns, and aren't on the template. Light passes only where neither they nor the card block it."

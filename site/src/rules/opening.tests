@@ -1,0 +1,57 @@
+import ./brightness { to_share }
+import ./mask { Shade }
+import ./models { Mounted }
+import ./obstruction { Obstruction, Secondary }
+import ./optics { Optics }
+import ./painting { center_of, painted }
+import ./patterns { Pattern }
+
+fn width_behind(secondary: Secondary, mask: Mask) -> F64 {
+  image_width(mask, Shadow(Obstruction { secondary }, 200))
+}
+
+fn hole(center: Point, radius: F64) -> Mask {
+  painted(Mask.filled(:blocked), :disc(center, radius), :clear)
+}
+
+test "behind any secondary, the spot is one λ/D wide with no mask, or a card that it hides" {
+  secondary = each(0..=50)
+  hidden = Mask.drawn(cell => {
+    far_corner = (center_of(cell).x.abs() + 0.5).hypot(center_of(cell).y.abs() + 0.5)
+    if far_corner < 0.64 * F64(secondary) { Shade.blocked } else { Shade.clear }
+  })
+
+  for mask in [Mask.filled(:clear), Mask.filled(:dark), hidden] {
+    expect width_behind(secondary, mask) == 1.0
+  }
+}
+
+test "a hole of half the diameter has twice the spot, even round a secondary" {
+  expect width_behind(each(0, 20, 40), hole(Point {}, 32.0)).is_near(2.0, 0.005)
+}
+
+test "a hole that the secondary covers part of keeps its spot, or gets a wider one" {
+  whole = width_behind(50, hole(Point { x: 48.0 }, 8.0))
+  expect width_behind(50, hole(Point { x: F64(each(26..=40)) }, 8.0)) >= 0.99 * whole
+}
+
+test "the patterns have the spots that the README gives" {
+  widths = [Pattern.hexagon, Pattern.cats_eye, Pattern.bahtinov, Pattern.soft_edge].map(
+    it => width_behind(0, it.mask()).round_to(1)
+  )
+  expect widths == [1.1, 1.4, 1.5, 1.0]
+}
+
+test "the widest spot can be measured at the end of the reach, in every direction" {
+  set_time_limit(120s)
+
+  // The second cell is on the rim.
+  pinhole = each(5000, 20 * 128 + 110)
+  mask = Mask.drawn(cell => if cell == pinhole { :clear } else { :blocked })
+  (optics, slow) = (Optics(mask, none), Mounted(mask, Obstruction {}, 200, 0))
+  for bearing in 0..360 {
+    place = Place { distance: farthest, bearing }
+    found = to_share(optics.measure(place, 1.0, 0).glare)
+    expect found > 0.0 and (bearing % 50 != 0 or (found / slow.glare(place)).is_near(1.0, 0.03))
+  }
+}
