@@ -7,7 +7,7 @@ with test_tabs
 
 const pixels_per_millimeter = 96.0 / 25.4
 
-const condition = "This holds if the telescope has no struts, "
+const condition = "This holds if the telescope has no secondary and no struts, "
   + "or if they're painted on this mask and the tube turns with it."
 
 // A mask that has every shade and no symmetry, turned so that the template has to turn it back.
@@ -103,6 +103,7 @@ test "the template is the card alone, and each sheet names the telescope after i
       "This holds with a 25% secondary and 4 struts, 1 mm thick, one toward 0°. Turn only the card.",
     ),
     ("Struts", "0", "This holds with a 25% secondary and no struts. Turn only the card."),
+    ("Secondary", "35", "This holds with a 35% secondary and no struts. Turn only the card."),
     ("Secondary", "0", condition),
   ] {
     enter(tab, field, entry)
@@ -121,7 +122,7 @@ test "the template is the card alone, and each sheet names the telescope after i
   }
 
   files = tab.downloads().map(it => it.text())
-  expect files == List.filled(3, files[2])
+  expect files == List.filled(4, files[3])
 }
 
 // Half of the card is open. At 0° the one strut lies wholly in that half, and at 180° outside it.
