@@ -111,3 +111,17 @@ expect condition(Obstruction { struts: 1, thickness: 0.5, direction: 200 })
 
 expect condition(Obstruction { secondary: 18 })
   == "This holds with an 18% secondary and no struts. Turn only the card."
+
+test "a condition rules out a secondary or struts just when the rotation was found without them" (
+  obstruction: Obstruction,
+) {
+  for it in [
+    obstruction,
+    Obstruction { ..obstruction, secondary: 0 },
+    Obstruction { ..obstruction, struts: 0 },
+    Obstruction { ..obstruction, secondary: 0, struts: 0 },
+  ] {
+    expect condition(it).contains("no secondary") == (it.secondary == 0)
+    expect condition(it).contains("no struts") == (it.struts == 0)
+  }
+}
