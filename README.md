@@ -224,8 +224,8 @@ The pictures are rougher far out, where a thin strut's spike may be drawn a quar
   masks.
 - **Everything that's painted turns together,** and is printed together. The secondary and struts
   that are entered stay put, and the print dialog and the sheets say what they are wherever they
-  name a rotation. If none are entered, a rotation holds if the telescope has no struts, or if
-  they're painted on the mask and the tube turns with it.
+  name a rotation. If none are entered, a rotation holds if the telescope has no secondary and no
+  struts, or if they're painted on the mask and the tube turns with it.
 - The secondary is round and centered, and it and the struts are flat, in the card's own plane.
 - The opening is 128 cells across. Wherever the mask is open out to the rim, glare goes by the
   telescope's round rim, and the last cell's shade goes on to meet it. The template keeps its cells,

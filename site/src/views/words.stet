@@ -88,7 +88,7 @@ pub table tone(verdict: Verdict) -> Literal {
 // The telescope that a printed rotation holds for.
 pub fn condition(obstruction: Obstruction) -> Text {
   if obstruction.is_absent() {
-    return "This holds if the telescope has no struts, or if they're painted on this mask and the tube turns with it."
+    return "This holds if the telescope has no secondary and no struts, or if they're painted on this mask and the tube turns with it."
   }
 
   secondary = match obstruction.secondary {
