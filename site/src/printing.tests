@@ -2,6 +2,8 @@ import test_tabs { BrowserTab, css, open_tab, wait }
 import ./helpers { drag_on_opening, drawn_cells, enter, enter_newtonian, open_with }
 import ./rules/models { cells_in_file, from_behind }
 import ./rules/mask { Mask, Shade }
+import ./rules/painting { painted }
+import ./rules/patterns { Pattern }
 
 with test_tabs
 
@@ -23,16 +25,16 @@ fn open_painted() -> BrowserTab {
 
 test "the preview, each sheet and the download all have exactly the painted cells, from the sky" {
   tab = open_painted()
-  painted = drawn_cells(tab)
+  cells = drawn_cells(tab)
   tab.click("Print template")
-  expect from_behind(drawn_cells(tab, "#card .ink")) == painted
+  expect from_behind(drawn_cells(tab, "#card .ink")) == cells
   tab.click("Download SVG")
   [file] = tab.downloads() else panic("one file should be downloaded")
-  expect file.name == "mask-200mm.svg" and from_behind(cells_in_file(file.text())) == painted
+  expect file.name == "mask-200mm.svg" and from_behind(cells_in_file(file.text())) == cells
 
   tab.set_printing(true)
-  expect from_behind(drawn_cells(tab, ".sheet:first-of-type .ink")) == painted
-  expect from_behind(drawn_cells(tab, ".sheet:last-of-type .ink")) == painted
+  expect from_behind(drawn_cells(tab, ".sheet:first-of-type .ink")) == cells
+  expect from_behind(drawn_cells(tab, ".sheet:last-of-type .ink")) == cells
   expect tab.texts(css(".sheet:last-of-type .key li"))
     == ["Card", "Film, 25% light", "Film, 50% light", "Film, 75% light", "Cut out"]
 }
@@ -203,6 +205,17 @@ test "a piece that nothing holds is pointed out, until a strut joins it to the r
   tab.click("Close")
   tab.click("Strut")
   drag_on_opening(tab, (0.0, 0.0), (0.0, -60.0))
+  expect tab.count(css(".loose")) == 0
+}
+
+test "struts that reach the rim only through film are pointed out, until card joins them to it" {
+  tab = open_with(painted(Pattern.four_struts.mask(), :ring(58.0, 70.0), :half))
+  warning = "1 piece would fall out. Add a strut to the rim."
+  expect tab.texts(css(".loose")) == [warning]
+  tab.click("Print template")
+  expect tab.texts(css("dialog .loose")) == [warning]
+  tab.click("Close")
+  drag_on_opening(tab, (0.0, 0.0), (48.0, -48.0))
   expect tab.count(css(".loose")) == 0
 }
 

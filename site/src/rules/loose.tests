@@ -1,6 +1,8 @@
 import random
 import ./mask { Shade }
+import ./painting { painted }
 import ./patterns { Pattern }
+import ./point { Point }
 
 fn with_card_at(cells: [Int]) -> Mask {
   Mask.drawn(cell => if cells.has(cell) { :blocked } else { :clear })
@@ -25,6 +27,15 @@ test "a cell on the grid's edge is held by the card beyond it" {
 test "film falls out as card does" {
   shade = each(Shade.dark, Shade.half, Shade.pale)
   expect loose_pieces(Mask.drawn(cell => if cell == 8000 { shade } else { :clear })) == 1
+}
+
+test "film doesn't hold card" {
+  expect loose_pieces(painted(Mask.filled(:half), :disc(Point {}, 15.0), :blocked)) == 1
+}
+
+test "card in film that's loose already falls out with it, as one piece" {
+  film = painted(Mask.filled(:clear), :disc(Point {}, 15.0), :half)
+  expect loose_pieces(painted(film, :disc(Point {}, 5.0), :blocked)) == 1
 }
 
 // Gives each cell its own number, and card beyond the grid -1. Neighbors then take the lowest
