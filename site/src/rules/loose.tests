@@ -40,7 +40,7 @@ test "card in film that's loose already falls out with it, as one piece" {
 
 // Gives each cell its own number, and card beyond the grid -1. Neighbors then take the lowest
 // number among them until nothing changes, which leaves one number for each piece.
-fn count_by_spreading(mask: Mask) -> Int {
+fn number_pieces(mask: Mask) -> List<Int> {
   var numbers = List.filled_by(128 * 128, cell => cell), is_settled = false
   while not is_settled {
     is_settled = true
@@ -59,9 +59,17 @@ fn count_by_spreading(mask: Mask) -> Int {
     }
   }
 
-  List
-    .filled_by(128 * 128, cell => cell)
-    .count(it => mask.cells[it] != :clear and numbers[it] == it)
+  numbers
+}
+
+// First the holes are cut, and whatever falls is counted. Then the film is cut away from what's
+// left, and any card that falls is counted too.
+fn count_by_spreading(mask: Mask) -> Int {
+  card = Mask.drawn(cell => if mask.cells[cell] == :blocked { :blocked } else { :clear })
+  (with_film, without_film) = (number_pieces(mask), number_pieces(card))
+  cells = List.filled_by(128 * 128, cell => cell)
+  cells.count(it => mask.cells[it] != :clear and with_film[it] == it)
+    + cells.count(it => card.cells[it] != :clear and without_film[it] == it and with_film[it] == -1)
 }
 
 type Percent = Int where 0 <= it <= 100
@@ -69,12 +77,15 @@ type Percent = Int where 0 <= it <= 100
 test "scattered card and film have as many loose pieces as a slow count finds" (
   seed: u16,
   percent_open: Percent,
+  percent_film: Percent,
 ) {
   var rng = random.new(seed)
   shades = List.filled_by(128 * 128, _ => if rng.below(100) < percent_open {
     Shade.clear
+  } else if rng.below(100) < percent_film {
+    Shade.all[1 + rng.below(3)]
   } else {
-    Shade.all[rng.below(4)]
+    Shade.blocked
   })
 
   mask = Mask.drawn(cell => shades[cell])
