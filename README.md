@@ -195,6 +195,8 @@ The pictures are rougher far out, where a thin strut's spike may be drawn a quar
 
 ## Other rules
 
+- Film is held by card or film, and card only by card. So each piece of card that reaches the rim
+  only through film counts as one that would fall out. Card and film that fall out together are one.
 - A turned card has no specks on the opening that weren't painted.
 - A pattern replaces the mask without asking, and Undo brings it back. Undo and Redo cover 100 steps
   between them, outlast a reload, and are shared by every tab.
