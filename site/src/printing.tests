@@ -235,7 +235,8 @@ test "a template that's opened at once never names the last companion's rotation
   tab.type("Direction", "70")
   tab.press("enter")
   tab.click("Print template")
-  expect not tab.has_text(css("dialog ol"), "145")
+  working = "The printed side faces the sky. The rotation is still being worked out."
+  expect tab.texts(css("dialog ol li:last-of-type")) == [working]
   wait(100ms)
   expect tab.texts(css("dialog ol li:last-of-type")) == [
     "The printed side faces the sky. Turn 155 on the dial to the north, "
