@@ -14,6 +14,7 @@ function instrument() {
   window.texts = (selector) => [...document.querySelectorAll(selector)].map((it) => it.textContent);
   window.prints = [];
   window.print = () => prints.push(texts(".sheet p"));
+  window.unanswered = 0;
   window.hold = () => (isHolding = true);
   window.release = (change = (message) => message) => {
     isHolding = false;
@@ -23,11 +24,13 @@ function instrument() {
   window.Worker = class extends Worker {
     constructor(url, options) {
       super(localStorage.getItem("has_workers") === "false" ? "missing.js" : url, options);
+      this.addEventListener("message", () => unanswered--);
     }
 
     postMessage(...message) {
-      if (isHolding) held.push([this, ...message]);
-      else super.postMessage(...message);
+      if (isHolding) return held.push([this, ...message]);
+      unanswered++;
+      super.postMessage(...message);
     }
   };
 }
@@ -114,6 +117,45 @@ await withTab(process.env.SITE, 180, async (tab) => {
       assert.deepEqual(await takePrints(), []);
     }
   }
+
+  console.log("In any order of steps, it prints just what's asked for, and only with the answer");
+  await begin({});
+  let [isOpen, isKnown, isWanted, bearing, seed, count] = [false, true, false, 60, 1, 0];
+  for (let step = 0; step < 150; step++) {
+    seed = (seed * 48271) % 2147483647;
+    const choice = seed % 6;
+    if (choice === 0) {
+      // With the dialog open, this stands for a change in another tab.
+      await enter("Direction", ++bearing);
+      isKnown = false;
+    } else if (choice === 1) {
+      await tab.run("release()");
+      do await pause(20);
+      while (await tab.run("unanswered"));
+      await tab.run("hold()");
+      isKnown = true;
+    } else if (!isOpen || choice === 2) {
+      await click(isOpen ? "Close" : "Print template");
+      [isOpen, isWanted] = [!isOpen, false];
+    } else {
+      await click("Print");
+      isWanted = true;
+    }
+
+    await pause(20);
+    if (isOpen) assert.equal((await instruction()) === working, !isKnown, `the words at step ${step}`);
+    if (isWanted && isKnown) await tab.until("prints.length");
+    const printed = await takePrints();
+    assert.equal(printed.length, isWanted && isKnown ? 1 : 0, `the prints at step ${step}`);
+    for (const sheet of printed.flat()) {
+      const [rotation] = (await tab.run(`texts(".recommendation b")[0]`)).match(/\d+/);
+      assert.match(sheet, new RegExp(`Turn ${rotation} on the dial .* toward ${bearing}°`));
+    }
+
+    if (printed.length) [isWanted, count] = [false, count + 1];
+  }
+
+  assert(count > 10, "the steps should often print");
 
   console.log("With nothing to recommend, it prints the first sentence alone");
   for (const change of [() => enter("Separation", 50), () => click("No mask"), () => click("Solid card")]) {
