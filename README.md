@@ -100,6 +100,9 @@ hole in the print onto the sky at all 360 rotations. It's proved that the dial's
 and so on to 350, or 30, 60 and so on to 330 for a telescope under 100 mm. That they don't touch,
 and that no cut reaches them, is only tested.
 
+**Print never prints before the rotation is known.** This is only tested: test/printing.mjs holds up
+the built site's workers, takes steps at random, and reads the sheets at the moment of each print.
+
 **While the browser has room, each of the last 100 changes to the mask can be undone,** cell for
 cell and in order, across reloads and tabs. "Other rules" has the few exceptions. It's proved that:
 
@@ -182,6 +185,10 @@ The pictures are rougher far out, where a thin strut's spike may be drawn a quar
 
 - The printed side faces the sky, and the instruction names the number to turn to the north. With no
   rotation to recommend, it says only which way the print faces.
+- Until the rotation is known, the dialog and the sheets say that it's still being worked out. Print
+  then waits, and prints once however often it's pressed, unless the dialog is closed first. If the
+  work fails, it prints with no rotation. The browser's own menu can't be made to wait, so its
+  sheets may still have those words.
 - **The template is the mirror image of the opening,** left for right. The opening is painted as
   it's seen from inside the telescope, and the print is on the card's other side. So the card that's
   mounted has each cell just where it was painted, and where the glare was worked out for.

@@ -40,9 +40,10 @@ await withTab(process.env.SITE, 180, async (tab) => {
   const instruction = () => tab.run(`texts("dialog ol li:last-of-type")[0]`);
   const takePrints = () => tab.run("prints.splice(0)");
 
+  // The dialog's Close comes after the one that's a field of view.
   async function click(label) {
     const buttons = `[...document.querySelectorAll("button")]`;
-    await tab.run(`${buttons}.find((it) => it.textContent === ${JSON.stringify(label)}).click()`);
+    await tab.run(`${buttons}.findLast((it) => it.textContent === "${label}").click()`);
     await pause(0);
   }
 
@@ -50,13 +51,15 @@ await withTab(process.env.SITE, 180, async (tab) => {
     return tab.run(`{
       const field = document.querySelector('input[aria-label="${label}"]');
       field.value = "${value}";
-      for (const kind of ["input", "change"]) field.dispatchEvent(new Event(kind, { bubbles: true }));
+      for (const it of ["input", "change"]) field.dispatchEvent(new Event(it, { bubbles: true }));
     }`);
   }
 
   async function escape() {
     const key = { key: "Escape", code: "Escape", windowsVirtualKeyCode: 27 };
-    for (const type of ["keyDown", "keyUp"]) await tab.send("Input.dispatchKeyEvent", { type, ...key });
+    for (const type of ["keyDown", "keyUp"]) {
+      await tab.send("Input.dispatchKeyEvent", { type, ...key });
+    }
   }
 
   // Loads the page, and holds up all the work that comes after its first answer.
@@ -71,7 +74,8 @@ await withTab(process.env.SITE, 180, async (tab) => {
     for (const label of ["Print template", "Print", "Print"]) await click(label);
     await pause(100);
     assert.deepEqual(await takePrints(), [], "nothing should print before the rotation is known");
-    assert.deepEqual(await tab.run(`texts("dialog ol li:last-of-type, .sheet p")`), Array(3).fill(working));
+    assert.deepEqual(await tab.run(`texts(".sheet p")`), [working, working]);
+    assert.equal(await instruction(), working);
   }
 
   async function assertPrintsOnce(wanted) {
@@ -94,9 +98,9 @@ await withTab(process.env.SITE, 180, async (tab) => {
   await tab.until(`texts(".recommendation b")[0] !== "${before}"`);
   const [best] = (await tab.run(`texts(".recommendation b")[0]`)).match(/\d+/);
   const advice =
-    `${facing} Turn ${best} on the dial to the north, for the least glare on a companion that's 6″ ` +
-    "away toward 110°. This holds with a 25% secondary and 3 struts, 1 mm thick, one toward 0°. " +
-    "Turn only the card.";
+    `${facing} Turn ${best} on the dial to the north, for the least glare on a companion ` +
+    "that's 6″ away toward 110°. This holds with a 25% secondary and 3 struts, 1 mm thick, " +
+    "one toward 0°. Turn only the card.";
   await assertPrintsOnce(advice);
   await click("Print");
   await assertPrintsOnce(advice);
@@ -143,10 +147,10 @@ await withTab(process.env.SITE, 180, async (tab) => {
     }
 
     await pause(20);
-    if (isOpen) assert.equal((await instruction()) === working, !isKnown, `the words at step ${step}`);
+    if (isOpen) assert.equal((await instruction()) !== working, isKnown, `step ${step}'s words`);
     if (isWanted && isKnown) await tab.until("prints.length");
     const printed = await takePrints();
-    assert.equal(printed.length, isWanted && isKnown ? 1 : 0, `the prints at step ${step}`);
+    assert.equal(printed.length, isWanted && isKnown ? 1 : 0, `step ${step}'s prints`);
     for (const sheet of printed.flat()) {
       const [rotation] = (await tab.run(`texts(".recommendation b")[0]`)).match(/\d+/);
       assert.match(sheet, new RegExp(`Turn ${rotation} on the dial .* toward ${bearing}°`));
@@ -158,9 +162,9 @@ await withTab(process.env.SITE, 180, async (tab) => {
   assert(count > 10, "the steps should often print");
 
   console.log("With nothing to recommend, it prints the first sentence alone");
-  for (const change of [() => enter("Separation", 50), () => click("No mask"), () => click("Solid card")]) {
+  for (const pattern of [null, "No mask", "Solid card"]) {
     await begin({});
-    await change();
+    await (pattern ? click(pattern) : enter("Separation", 50));
     await printEarly();
     await tab.run("release()");
     await assertPrintsOnce(facing);
@@ -170,7 +174,7 @@ await withTab(process.env.SITE, 180, async (tab) => {
   await begin({});
   await enter("Direction", 110);
   await printEarly();
-  await tab.run(`release((it) => JSON.parse(JSON.stringify(it).replace(/[0-4]{16384}/, "no mask")))`);
+  await tab.run(`release((it) => JSON.parse(JSON.stringify(it).replace(/[0-4]{16384}/, "junk")))`);
   await assertPrintsOnce(facing);
 
   await tab.open({ has_workers: false });

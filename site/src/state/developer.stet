@@ -14,11 +14,9 @@ pub helper developer(wanted: Order) {
 
   // Orders that come while the worker is busy are skipped, all but the last.
   task develop {
-    var darkroom = await worker.keep(() => Darkroom()) else {
-      @has_failed = true
-      return
-    }
-
+    // This only ends if the worker can't be started, or panics.
+    on_exit(() => @has_failed = true)
+    var darkroom = await worker.keep(() => Darkroom()) else return
     loop {
       await until not @is_current
       order = @next

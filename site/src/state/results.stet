@@ -17,6 +17,9 @@ live is_advised = @latest is some(latest)
   and latest.order.setup.telescope() == bench.setup.telescope()
   and latest.order.setup.place() == bench.setup.place()
 
+// Whether it's still to be seen if there's a rotation to recommend, and which.
+pub live is_rotation_pending = not @is_advised and not @has_failed
+
 // The recommended rotation, unless it's out of date or there's nothing to recommend.
 pub live best: Rotation? = if @is_advised { @latest?.studies[0].recommended() } else { none }
 

@@ -14,15 +14,28 @@ import ./words { arcsecond_mark, condition, millimeters, percent }
 // companion.
 fn mounting() -> Text {
   facing = "The printed side faces the sky."
+  if results.is_rotation_pending { return "{facing} The rotation is still being worked out." }
   best = results.best else return facing
   companion = bench.setup.companion
   "{facing} Turn {best} on the dial to the north, for the least glare on a companion that's {companion.separation}{arcsecond_mark} away toward {companion.bearing}°. {condition(bench.setup.obstruction)}"
 }
 
 pub view TemplateDialog(on.close) {
+  var is_print_wanted = false
+
   live diameter = bench.setup.diameter
   live template = Template.of(bench.mask, @diameter)
   live sheet_count = sheets(@diameter).size
+
+  // A view's task stops with it, so closing the dialog calls the print off.
+  task print_when_known {
+    run while @is_print_wanted and not results.is_rotation_pending
+
+    // The sheets have to show the answer first.
+    await next_draw()
+    @is_print_wanted = false
+    Window.print()
+  }
 
   fn download() {
     Files.download(File([@template.svg()], "mask-{@diameter}mm.svg", type: "image/svg+xml"))
@@ -55,7 +68,12 @@ pub view TemplateDialog(on.close) {
           <li>{mounting()}</li>
         </ol>
         <div class="row">
-          <button class="primary" autofocus on.click={Window.print()}>
+          <button
+            class="primary"
+            autofocus
+            aria-busy={@is_print_wanted}
+            on.click={@is_print_wanted = true}
+          >
             <Icon name={icons.printer}/>"Print"
           </button>
           <button on.click={download()}><Icon name={icons.download}/>"Download SVG"</button>
