@@ -50,32 +50,57 @@ pub fn Delays.new(distance: F64) -> Delays {
 pub fn Delays.waves(self, sources: [Source], offset: Point) -> List<Wave> {
   if sources.is_empty() { return List.filled(bands.size, Wave {}) }
   reach = bins_needed(offset.length())
-  per_cell = offset.times(bins_in_cycle / F64(side))
-  var bins = List.filled(2 * reach + 1, 0.0)
-  blur = per_cell.dot(per_cell) / 24.0
-  for source in sources {
-    // A smooth spread, by a quadratic B-spline, keeps the bins from acting as a grating.
-    position = source.center.dot(per_cell) + F64(reach) + 0.5
-    bin = position.to_int() else panic("a source is on the card")
-    past = position - F64(bin)
-    half = source.amplitude / 2.0
-    (before, after) = (half * (1.0 - past) * (1.0 - past), half * past * past)
-    within = source.amplitude - before - after
-
-    // A square's own delays vary too. Passing this share to each side makes them vary as much.
-    share = blur * source.area
-    bins[bin - 2] += share * before
-    bins[bin - 1] += before + share * (within - 2.0 * before)
-    bins[bin] += within + share * (before + after - 2.0 * within)
-    bins[bin + 1] += after + share * (within - 2.0 * after)
-    bins[bin + 2] += share * after
-  }
-
+  bins = binned(sources, offset.times(bins_in_cycle / F64(side)), reach)
   List.filled_by(bands.size, band => {
     start = band * (2 * @middle_bin + 1) + @middle_bin - reach
     end = start + bins.size
     Wave { re: math.dot(bins, @re[start..end]), im: math.dot(bins, @im[start..end]) }
   })
+}
+
+// The sum of some sources' amplitudes, and of those times how far past a bin's start each one is,
+// and times the square of that.
+data Moments { total: F64 = 0.0, first: F64 = 0.0, second: F64 = 0.0 }
+
+fn Moments.add(edit self, amplitude: F64, past: F64) {
+  @total += amplitude
+  @first += amplitude * past
+  @second += amplitude * past * past
+}
+
+// Shares the sources among three bins. A smooth spread, by a quadratic B-spline, keeps the bins
+// from acting as a grating.
+fn Moments.spread(self) -> [F64; 3] {
+  (before, after) = ((@total - 2.0 * @first + @second) / 2.0, @second / 2.0)
+  [before, @total - before - after, after]
+}
+
+// The amplitude in each bin, where a step of one cell delays a wave by `per_cell` bins.
+fn binned(sources: [Source], per_cell: Point, reach: Int) -> List<F64> {
+  // Adding each source to just one bin, and spreading it afterward, is much quicker.
+  var gathered = List.filled(2 * reach + 1, (Moments {}, Moments {}))
+  start = F64(reach) + 0.5
+  for source in sources {
+    position = source.center.dot(per_cell) + start
+    edit sums = gathered[position.to_int() else panic("a source is on the card")]
+    sums.0.add(source.amplitude, position - position.floor())
+    sums.1.add(source.amplitude * source.area, position - position.floor())
+  }
+
+  // A square's own delays vary too. Passing this share to each side makes them vary as much.
+  blur = per_cell.dot(per_cell) / 24.0
+  var bins = List.filled(gathered.size, 0.0)
+  for bin in 2..gathered.size - 2 {
+    (amplitudes, by_area) = (gathered[bin].0.spread(), gathered[bin].1.spread())
+    for step in 0..3 {
+      passed = blur * by_area[step]
+      bins[bin + step - 2] += passed
+      bins[bin + step - 1] += amplitudes[step] - 2.0 * passed
+      bins[bin + step] += passed
+    }
+  }
+
+  bins
 }
 
 test "the binned waves are the sum of the sources' own" (

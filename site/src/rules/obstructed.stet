@@ -44,8 +44,8 @@ pub fn Obstructed.measure(self, place: Place, rotation: Rotation) -> (F64, Brigh
   light = @light_past(patches, rotation)
   if light == 0.0 { return (light, 0, 0) }
 
-  stopped = @opening.stopped(patches + @shadow.ends(rotation))
-  (light, @opening.core(stopped), @opening.glare(stopped, place, rotation))
+  struts = @opening.stopped_by(patches + @shadow.ends(rotation))
+  (light, @opening.core(struts), @opening.glare(struts, place, rotation))
 }
 
 // The whole image at one rotation. Here a tile that's partly covered is evenly dimmed instead, and

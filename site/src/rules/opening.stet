@@ -15,10 +15,12 @@ import ./waves { CellWaves, Wave }
 
 // `amplitudes` has each cell's wave, as a share of the one that there'd be with no mask. `edges`
 // are the waves that the rim and the secondary's edge stop, which they do at every rotation.
+// `edges_at_core` has their sum in each band, at each of the `core_points`.
 pub type Opening {
   amplitudes: List<F64>,
   waves: CellWaves,
   edges: List<Source>,
+  edges_at_core: List<List<Wave>>,
   spot_width: F64,
   delays: Delays,
 }
@@ -31,12 +33,16 @@ pub fn Opening.new(mask: Mask, shadow: Shadow) -> Opening {
   }
 
   waves = CellWaves.of(cell => if mask.cells[cell] == :blocked { 0.0 } else { amplitudes[cell] })
-  var stopped = Stopped {}
-  stopped.add(rim_patches + shadow.secondary, amplitudes)
+  edges = Stopped.by(rim_patches + shadow.secondary, amplitudes).pieces
   spot_width = image_width(mask, shadow)
   delays = Delays(farthest + spot_width / 2.0)
-  Opening { amplitudes, waves, edges: stopped.pieces, spot_width, delays }
+  edges_at_core = core_points(spot_width).map(it => delays.waves(edges, it))
+  Opening { amplitudes, waves, edges, edges_at_core, spot_width, delays }
 }
+
+// Round the star, each point of the spot is as bright as the one that's opposite it. So this has
+// just the center and three more.
+fn core_points(spot_width: F64) -> List<Point> { spot_at(on_star, 0, spot_width)[..4] }
 
 // How many λ/D wide a star's image is taken to be. It's that of a round hole with the opening's
 // area, where film counts as open and struts are left out.
@@ -53,45 +59,55 @@ fn image_width(mask: Mask, shadow: Shadow) -> F64 {
 
 fn count_open(mask: Mask, cells: [Cell]) -> Int { cells.count(it => mask.cells[it] != :blocked) }
 
-// The waves that are stopped at one rotation, from whole cells and from pieces of them.
+// The waves that some patches stop, from whole cells and from pieces of them.
 pub type Stopped { cells: List<Source> = [], pieces: List<Source> = [] }
 
-fn Stopped.add(edit self, patches: [Patch], amplitudes: [F64]) {
+pub const no_struts = Stopped {}
+
+fn Stopped.by(patches: [Patch], amplitudes: [F64]) -> Stopped {
+  var stopped = Stopped {}
   for patch in patches {
     area = in_cells(patch.area)
     amplitude = amplitudes[cell_of(patch.tile)] * area
     if amplitude == 0.0 { continue }
     if patch.is_whole_cell() {
-      @cells.push(Source { amplitude, center: patch.center })
+      stopped.cells.push(Source { amplitude, center: patch.center })
     } else {
-      @pieces.push(Source { amplitude, center: patch.center, area: area.abs() })
+      stopped.pieces.push(Source { amplitude, center: patch.center, area: area.abs() })
     }
   }
-}
 
-// `struts` is what they cover at that rotation.
-pub fn Opening.stopped(self, struts: [Patch]) -> Stopped {
-  var stopped = Stopped { pieces: @edges }
-  stopped.add(struts, @amplitudes)
   stopped
 }
 
+pub fn Opening.stopped_by(self, struts: [Patch]) -> Stopped { Stopped.by(struts, @amplitudes) }
+
 // The star's light at a place, averaged over the spot and the spectrum, with the mask turned.
-pub fn Opening.glare(self, stopped: Stopped, place: Place, rotation: Rotation) -> Brightness {
-  from_share(spot_at(place, rotation, @spot_width).sum(it => @in_white_light(it, stopped)) / 7.0)
+// `struts` is what they stop at that rotation.
+pub fn Opening.glare(self, struts: Stopped, place: Place, rotation: Rotation) -> Brightness {
+  pieces = @edges + struts.pieces
+  spot = spot_at(place, rotation, @spot_width)
+  from_share(spot.sum(it => @in_white_light(it, struts.cells, @delays.waves(pieces, it))) / 7.0)
 }
 
 // The star's light at its own center, measured as glare is.
-pub fn Opening.core(self, stopped: Stopped) -> Brightness {
-  // Round the star, each point of the spot is as bright as the one that's opposite it.
-  half = spot_at(on_star, 0, @spot_width)[..4].map(it => @in_white_light(it, stopped))
-  from_share((half[0] + 2.0 * half[1..].sum()) / 7.0)
+pub fn Opening.core(self, struts: Stopped) -> Brightness {
+  var total = 0.0
+  for at, offset in core_points(@spot_width) {
+    var from_pieces = @delays.waves(struts.pieces, offset)
+    for band, wave in @edges_at_core[at] { from_pieces[band] = from_pieces[band].plus(wave) }
+
+    light = @in_white_light(offset, struts.cells, from_pieces)
+    total += if at == 0 { light } else { 2.0 * light }
+  }
+
+  from_share(total / 7.0)
 }
 
-// The star's light at an offset, averaged over the spectrum.
-fn Opening.in_white_light(self, offset: Point, stopped: Stopped) -> F64 {
-  from_cells = @delays.waves(stopped.cells, offset)
-  from_pieces = @delays.waves(stopped.pieces, offset)
+// The star's light at an offset, averaged over the spectrum. What's stopped is some whole cells,
+// and `from_pieces` in each band.
+fn Opening.in_white_light(self, offset: Point, cells: [Source], from_pieces: [Wave]) -> F64 {
+  from_cells = @delays.waves(cells, offset)
   var total = 0.0
   for band, shrink in bands {
     there = offset.times(shrink)

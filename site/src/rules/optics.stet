@@ -2,7 +2,7 @@
 import ./brightness { Brightness, from_share, to_share }
 import ./mask { Mask }
 import ./obstructed { Obstructed }
-import ./opening { Opening }
+import ./opening { Opening, no_struts }
 import ./shadow { Shadow }
 import ./sky { Place, Rotation }
 import ./star { StarImage }
@@ -11,7 +11,7 @@ import ./star { StarImage }
 // rotation.
 pub type Plain { light: F64, opening: Opening, core: Brightness, image: Frozen<StarImage> }
   claim (@image.total_light() - @light).abs() <= 1e-9 * @light
-  claim @core == @opening.core(@opening.stopped([]))
+  claim @core == @opening.core(no_struts)
 
 pub type Optics = plain(Plain) | obstructed(Obstructed)
 
@@ -23,7 +23,7 @@ pub fn Optics.new(mask: Mask, shadow: Frozen<Shadow>?) -> Optics {
   if shadow is some(cast) { return :obstructed(Obstructed(mask, cast)) }
   image = StarImage.of(mask)
   opening = Opening(mask, Shadow.of_nothing())
-  core = opening.core(opening.stopped([]))
+  core = opening.core(no_struts)
   :plain(Plain { light: mask.light(), opening, core, image: Frozen.of(image) })
 }
 
@@ -52,14 +52,12 @@ pub data Measure { light: F64, signal: Brightness, glare: Brightness }
 pub fn Optics.measure(self, place: Place, contrast: F64, rotation: Rotation) -> Measure {
   claim identical(result.light, @light(rotation))
   claim if self is :plain(plain) {
-    result.glare == plain.opening.glare(plain.opening.stopped([]), place, rotation)
-      and result.signal
-        == from_share(contrast * to_share(plain.opening.core(plain.opening.stopped([]))))
+    result.glare == plain.opening.glare(no_struts, place, rotation)
+      and result.signal == from_share(contrast * to_share(plain.opening.core(no_struts)))
   }
 
   (light, on_star, on_companion) = match self {
-    :plain(mask) =>
-      (mask.light, mask.core, mask.opening.glare(mask.opening.stopped([]), place, rotation))
+    :plain(mask) => (mask.light, mask.core, mask.opening.glare(no_struts, place, rotation))
     :obstructed(mask) => mask.measure(place, rotation)
   }
 
