@@ -167,16 +167,17 @@ The rule is exact for a round hole, and only a guide for other shapes:
 - The secondary, the number of struts and their direction are rounded to whole numbers, as the
   diameter is. A tab of an earlier build forgets them if it saves the observation.
 
-These errors were measured against a slow sum over the true shapes: square cells, a round secondary
-and straight struts. There were 4,800 cases, over the eight patterns that pass light and 800 random
-telescopes. About half had the companion across a strut, and a third were at the least glare.
+These errors were measured against a slow sum over the true shapes: square cells, a round rim and
+secondary, and straight struts. There were 4,800 cases, over the eight patterns that pass light and
+800 random telescopes. About half had the companion across a strut, and a third were at the least
+glare.
 
 | Figure | At most this much too low | Or too high |
 |-|-|-|
-| Glare, out to 12 λ/D | 1.8% | 1.9% |
-| Glare, from 12 to 24 λ/D | 2.9% | 3.8% |
-| Glare, from 24 to 40 λ/D | 9.2% | 12.6% |
-| The companion's own light | 0.2% | 0.1% |
+| Glare, out to 12 λ/D | 1.1% | 1.6% |
+| Glare, from 12 to 24 λ/D | 2.8% | 3.4% |
+| Glare, from 24 to 40 λ/D | 5.1% | 2.9% |
+| The companion's own light | 1.2% | 0.1% |
 | A share of the light | 0.04 of a point | 0.05 of a point |
 
 The pictures are rougher far out, where a thin strut's spike may be drawn a quarter too dim.
@@ -217,15 +218,23 @@ The pictures are rougher far out, where a thin strut's spike may be drawn a quar
 - In the number fields, a comma is a decimal point, so "1,000" is 1. An entry that's empty or isn't
   a number is turned down as one that's out of range is, and the last good value comes back.
 - The opening and the sky have a focus ring only while the keyboard is in use.
-- While a change is being worked out, the panels go on showing the last answer, with no sign that
-  they're catching up. That lasts about a tenth of a second on a desktop, or a quarter for a full
-  comparison. A Newtonian takes a fifth of a second and about one second, and the thickest struts on
-  the smallest telescope take up to half a second and two to four seconds. Meanwhile the large
-  picture's legend and ruler are already the new ones.
 - A removed mask can be put back for ten seconds. If the shelf has filled up by then, the offer
   stays until it's taken or dismissed.
 - A drag that the browser interrupts, as when a finger scrolls past the chart, changes nothing.
 - A share of the light is shown to a tenth of a percent, and a tie goes to the even tenth.
+
+## Limits
+
+- **The comparison shows no sign of catching up.** While a change is being worked out, it and the
+  panels go on showing the last answer. That lasts about a tenth of a second on a desktop, or half a
+  second for a full comparison. A Newtonian takes a quarter of a second and one to two seconds, and
+  the thickest struts on the smallest telescope take up to half a second and two to four seconds.
+  Meanwhile the large picture's legend and ruler are already the new ones.
+- **A reload ends Put back.** The removed mask is then gone, unless Undo still reaches it.
+- **A strut of odd width from the middle lies half a cell off,** so Mirror widens it by a cell, and
+  a repeat leaves opposite struts a cell out of line. Even widths are exact.
+- **"Little difference" can cover about a factor of two** in the companion's margin, since the glare
+  and the companion's own light may each vary by half. The chart shows the real range.
 
 ## What the model takes for granted
 

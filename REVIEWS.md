@@ -1,5 +1,8 @@
 # Reviews
 
+Both bugs below have since been fixed, and the owner has answered every question. README.md says
+what holds now.
+
 ## 2027-01-09, at 7f8ec03
 
 This looked where the review below didn't, and found one more bug. That review's bug and questions

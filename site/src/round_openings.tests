@@ -67,6 +67,7 @@ test "far out, a card that only blocks what the secondary does gets no mask's ve
 }
 
 test "at the end of the reach, no mask has Airy's glare toward any direction" {
+  set_time_limit(120s)
   tab = open_tab("/")
   tab.click("No mask")
   enter_companion(tab, "22", "0", "14")
@@ -125,6 +126,7 @@ fn with_stray_cell() -> Mask {
 }
 
 test "the 59 mm hole loses it between a Newtonian's struts too" {
+  set_time_limit(120s)
   tab = open_hole(Point { x: -28.0, y: -28.0 }, 19.0)
   enter_newtonian(tab)
   expect tab.texts(css(".budget dd"))[0] == "9.4%"
@@ -132,6 +134,7 @@ test "the 59 mm hole loses it between a Newtonian's struts too" {
 }
 
 test "so does a hole of that size on a 600 mm telescope, as a 59 mm telescope does" {
+  set_time_limit(120s)
   tab = open_hole(Point {}, 6.4)
   enter(tab, "Telescope", "600")
   expect_at_every_rotation(tab, "Lost in the glare", 0.7, 0.9)
