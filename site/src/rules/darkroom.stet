@@ -132,6 +132,7 @@ export fn Darkroom.develop(edit self, order: Order) -> List<Study> {
     mask = Mask.from_digits(digits) else panic("an order holds only masks")
     if not @kept.has(digits) { @kept[digits] = Optics(mask, @shadow) }
     optics = @kept.get(digits) else panic("the optics were just stored")
+    prove identical(optics_of(digits, shadow_of(order.setup.telescope())), some(optics))
     studies.push(study(mask, optics, order, scale))
   }
 
