@@ -190,3 +190,48 @@ test "the comparison agrees with the bench after the telescope, field and exposu
     }
   }
 }
+
+test "Segments leaves the companion on the edge, and Bahtinov loses it" {
+  tab = open_tab("/")
+  for pattern in ["Segments", "Bahtinov"] { keep(tab, pattern) }
+
+  expect tab.texts(css(".entry:nth-of-type(2) :is(strong, dd)"))
+    == ["On the edge of being seen", "17°", "7.1×10⁻⁶", "2.4×", "40.2%"]
+  expect tab.texts(css(".entry:nth-of-type(3) :is(strong, dd)"))
+    == ["Lost in the glare", "134°", "9.7×10⁻⁶", "0.72×", "53.2%"]
+}
+
+test "just past the reach, each entry gives only the light that it sacrifices" {
+  tab = open_tab("/")
+  enter(tab, "Separation", "22.69")
+  expect tab.texts(css(".verdict p")) == [
+    "With a 200 mm telescope, glare can be worked out as far as 22.68\u{2033}. "
+      + "Move the companion closer.",
+  ]
+  expect tab.texts(css(".entry strong")) == List.filled(2, "The companion is too far out")
+  expect tab.texts(css(".entry :is(dt, dd)"))
+    == ["Light sacrificed", "0.0%", "Light sacrificed", "18.7%"]
+  enter(tab, "Separation", "22.68")
+  expect tab.texts(css(".entry strong")) == List.filled(2, "Clear of the glare")
+}
+
+test "a painted mask takes the first free number, and a removed one is offered for ten seconds" {
+  set_time_limit(120s)
+  tab = open_tab("/")
+  invitation = "Keep a mask, and it stays here while you paint the next."
+  expect tab.is_visible(invitation)
+  for end in [(30.0, 0.0), (0.0, 30.0)] {
+    drag_on_opening(tab, (0.0, 0.0), end)
+    tab.click("Keep")
+  }
+
+  expect kept_names(tab) == ["Mask 1", "Mask 2"] and not tab.is_visible(invitation)
+  tab.click("Remove Mask 1")
+  wait(9s)
+  expect tab.is_visible("Put back")
+  wait(2s)
+  expect not tab.is_visible("Put back")
+  drag_on_opening(tab, (0.0, 0.0), (-30.0, 0.0))
+  tab.click("Keep")
+  expect kept_names(tab) == ["Mask 2", "Mask 1"]
+}

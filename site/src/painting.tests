@@ -1,4 +1,4 @@
-import test_tabs { BrowserTab, css, open_tab }
+import test_tabs { BrowserTab, css, open_tab, wait }
 import ./helpers { drag_on_opening, drawn_at, drawn_cells, point_at_opening }
 import ./rules/mask { Mask, Shade }
 
@@ -152,5 +152,39 @@ test "wherever the mouse wanders, a keyboard stroke paints the same cells" {
     })
 
     expect disturbed == undisturbed
+  }
+}
+
+// The tool and the shade.
+fn chosen_pen(tab: BrowserTab) -> List<Text> {
+  tab.texts(css(".toolbox > .segmented [aria-pressed=true]"))
+}
+
+test "keys choose the tool and the shade, and a blocked ring leaves its middle loose" {
+  tab = open_bare()
+  tab.focus(css("#opening"))
+  tab.press("c")
+  expect chosen_pen(tab) == ["Strut", "Clear"]
+  for key in ["r", "x"] { tab.press(key) }
+
+  expect chosen_pen(tab) == ["Ring", "Blocked"]
+  drag_on_opening(tab, (20.0, 0.0), (30.0, 0.0))
+  wait(100ms)
+  expect tab.texts(css(".sacrificed")) == ["14.7%"]
+  expect tab.texts(css(".loose")) == ["1 piece would fall out. Add a strut to the rim."]
+  tab.press("s")
+  expect chosen_pen(tab) == ["Strut", "Blocked"]
+}
+
+test "Mirror widens a strut from the middle by a cell if its width is odd" {
+  tab = open_bare()
+  (width, is_mirrored, cells) =
+    each(("1", false, 1), ("3", false, 3), ("1", true, 2), ("3", true, 4), ("2", true, 2))
+  tab.type("Width", width)
+  if is_mirrored { tab.click("Mirror") }
+  drag_on_opening(tab, (0.0, 0.0), (0.2, -64.0))
+  drawn = drawn_cells(tab)
+  for row in 0..64 {
+    expect drawn[row * 128 + 58..row * 128 + 70].count(it => it == :blocked) == cells
   }
 }

@@ -275,3 +275,16 @@ test "a sheet has the file's cut lines and inks, which match its key, and the mo
     expect tab.attribute(css("{sheet} .key li:nth-of-type({Int(shade) + 1}) rect"), "fill") == fill
   }
 }
+
+test "there's a step for trimming just when the card takes more than one sheet" {
+  tab = open_tab("/")
+  (diameter, count, next_step) = each(
+    ("170", "1 sheet", "Glue the template to card, and cut along the black lines."),
+    ("171", "2 sheets", "Trim the sheets at the dashed lines, and tape them edge to edge."),
+  )
+  enter(tab, "Telescope", diameter)
+  tab.click("Print template")
+  steps = tab.texts(css("dialog ol li"))
+  expect steps[0].starts_with("Print {count} of") and steps[1] == next_step
+  expect steps.any(it => it.contains("Trim")) == (diameter == "171")
+}

@@ -259,3 +259,32 @@ test "what an earlier build saved opens with no secondary and no struts" {
   expect tab.has_text(css(".verdict p"), "At 145°, the companion is 14× as bright")
   expect tab.is_disabled("At its best") and text_of(tab, ".sacrificed") == "18.7%"
 }
+
+test "behind one thin strut, Bahtinov is best in the second half turn, and the sheet says so" {
+  set_time_limit(120s)
+  tab = open_tab("/")
+  tab.click("Bahtinov")
+  enter(tab, "Telescope", "150")
+  for at, entry in ["8", "1", "0.5", "200"] { enter(tab, fields[at], entry) }
+
+  expect text_of(tab, ".recommendation b") == "The least glare is at 223°."
+  expect tab.texts(css(".entry:nth-of-type(2) dd")) == ["223°", "2.1×10⁻⁵", "0.33×", "53.0%"]
+  tab.click("Print template")
+  tab.set_printing(true)
+  expect text_of(tab, ".sheet p").ends_with(
+    "This holds with an 8% secondary and 1 strut, 0.5 mm thick, one toward 200°. Turn only the card."
+  )
+}
+
+test "a solid card is told to get a hole, which a secondary mustn't cover" {
+  tab = open_tab("/")
+  tab.click("Solid card")
+  wait(100ms)
+  expect tab.texts(css(".verdict > *"))
+    == ["No light gets through", "Choose Clear, and paint a hole in the card."]
+  enter(tab, "Secondary", "25")
+  expect tab.texts(css(".verdict > *")) == [
+    "No light gets through",
+    "Choose Clear, and paint a hole in the card that the telescope doesn't cover.",
+  ]
+}
