@@ -2,8 +2,8 @@
 import test_tabs { BrowserTab, css, open_tab }
 import ./helpers { enter, open_with }
 import ./rules/mask { Mask }
-import ./rules/models { Corner, shapes_in }
 import ./rules/patterns { Pattern }
+import ./rules/svg_readers { Corner, shapes_in }
 
 with test_tabs
 

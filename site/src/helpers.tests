@@ -1,7 +1,7 @@
 // What the page tests share.
 import test_tabs { BrowserTab, TestColor, css, open_blank_tab, wait }
 import ./rules/mask { Mask, Shade, cell_count }
-import ./rules/models { fill_cells }
+import ./rules/svg_readers { fill_cells }
 
 // The cells that a drawing on the page shows, read back from its paths.
 pub fn drawn_cells(tab: BrowserTab, paths: Str = "#opening .shade") -> List<Shade> {

@@ -1,9 +1,9 @@
 import test_tabs { BrowserTab, css, open_tab, wait }
 import ./helpers { drag_on_opening, drawn_cells, enter, enter_newtonian, open_with }
-import ./rules/models { cells_in_file, from_behind }
 import ./rules/mask { Mask, Shade }
 import ./rules/painting { painted }
 import ./rules/patterns { Pattern }
+import ./rules/svg_readers { cells_in_file, from_behind }
 
 with test_tabs
 

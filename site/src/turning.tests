@@ -1,8 +1,8 @@
 import test_tabs { BrowserTab, css, open_tab, wait }
 import ./helpers { chart_heights, drag_on_opening, drawn_at, enter, has_style, sky_color }
 import ./rules/mask { Mask }
-import ./rules/models { summed_glare }
 import ./rules/patterns { Pattern }
+import ./rules/slow_optics { summed_glare }
 
 with test_tabs
 

@@ -1,9 +1,10 @@
 import ./brightness { to_share }
 import ./mask { Shade }
-import ./models { Mounted, glare_at_telescope, patchwork }
 import ./obstruction { Obstruction }
 import ./patterns { Pattern }
+import ./samples { patchwork }
 import ./sky { Companion, on_star }
+import ./slow_optics { Mounted, glare_at_telescope }
 
 fn order_of(patterns: [Pattern]) -> Order {
   Order {

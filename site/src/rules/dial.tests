@@ -1,5 +1,5 @@
 import ./mask { Mask }
-import ./models { Corner, shapes_in }
+import ./svg_readers { Corner, shapes_in }
 
 fn distance(corner: Corner) -> F64 { corner.0.hypot(corner.1) }
 

@@ -2,11 +2,13 @@ import math { pi }
 import ./brightness { to_share }
 import ./delays { bands }
 import ./mask { Shade }
-import ./models { Mounted, patchwork }
 import ./obstruction { Obstruction }
+import ./optics { Measure }
 import ./patterns { Pattern }
 import ./point { Point }
+import ./samples { mount, patchwork }
 import ./sky { Diameter, on_star, spot_at }
+import ./slow_optics { Mounted }
 
 const newtonian = Obstruction { secondary: 25, struts: 4 }
 
@@ -18,10 +20,6 @@ const telescopes: List<(Obstruction, Diameter)> = [
   (Obstruction { secondary: 50 }, 130),
   (Obstruction { secondary: 7, struts: 2, thickness: 2.5, direction: 315 }, 150),
 ]
-
-fn mount(mask: Mask, obstruction: Obstruction, diameter: Diameter = 200) -> Obstructed {
-  Obstructed(mask, Frozen.of(Shadow(obstruction, diameter)))
-}
 
 test "for the patterns, light and glare are close to a slow sum over the true shapes" {
   set_time_limit(120s)
@@ -35,7 +33,7 @@ test "for the patterns, light and glare are close to a slow sum over the true sh
   bearing = (obstruction.direction + 90 + (pattern + telescope) % 2 * 37) % 360
   for (distance, error) in [(F64(2 + pattern + telescope / 2), 0.03), (F64(40 - pattern), 0.15)] {
     place = Place { distance, bearing }
-    (light, _, glare) = found.measure(place, rotation)
+    Measure { light, glare, .. } = found.measure(place, 1.0, rotation)
     expect light.is_near(slow.light, 0.001)
     expect (to_share(glare) / slow.glare(place)).is_near(1.0, error)
   }
@@ -46,7 +44,7 @@ test "a lopsided card's own center and its picture are close to the slow sum too
   (obstruction, diameter) = telescopes[each(0..5)]
   mask = patchwork(:clear, [:clear, :blocked, :half, :clear, :pale, :dark])
   (found, slow) = (mount(mask, obstruction, diameter), Mounted(mask, obstruction, diameter, 125))
-  (_, core, _) = found.measure(Place { distance: 9.0, bearing: 0 }, 125)
+  core = found.measure(Place { distance: 9.0, bearing: 0 }, 1.0, 125).signal
   expect (to_share(core) / slow.glare(on_star)).is_near(1.0, 0.005)
 
   // Each of these is a streak outward from the star, and the first is along a strut's spike.
@@ -82,7 +80,7 @@ test "any image holds the light that's let through" (
 ) {
   set_time_limit(120s)
   mask = patchwork(first, rest)
-  total = mount(mask, obstruction, diameter).image(rotation).total_light()
+  total = Obstructed(mask, Frozen.of(Shadow(obstruction, diameter))).image(rotation).total_light()
   expect total.is_near(Mounted(mask, obstruction, diameter, rotation).light, 0.002)
 }
 
@@ -94,16 +92,17 @@ test "a hole that's just covered gives no light at all, and a sliver of it gives
     :blocked
   })
 
-  found = mount(mask, Obstruction { ..newtonian, thickness: 5.0 })
+  thick = Obstruction { ..newtonian, thickness: 5.0 }
+  found = mount(mask, thick)
   place = Place { distance: 10.0, bearing: 60 }
   for rotation in [0, 90] {
-    expect found.measure(place, rotation) == (0.0, 0, 0)
+    expect found.measure(place, 1.0, rotation) == Measure { light: 0.0, signal: 0, glare: 0 }
     expect found.image(rotation).total_light() == 0.0
   }
 
   // A degree moves its edge to 1.698 cells from the middle of a strut that's 3.2 thick.
-  sliver = 2.0 * 0.0980 / in_cells(found.shadow.bare_area(1))
-  (light, _, glare) = found.measure(place, 1)
+  sliver = 2.0 * 0.0980 / in_cells(Shadow(thick, 200).bare_area(1))
+  Measure { light, glare, .. } = found.measure(place, 1.0, 1)
   expect (light / sliver).is_near(1.0, 0.01)
     and (found.image(1).total_light() / light).is_near(1.0, 1e-9)
 

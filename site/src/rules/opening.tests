@@ -1,26 +1,17 @@
 import ./brightness { to_share }
-import ./mask { Shade }
-import ./models { Mounted }
 import ./obstruction { Obstruction, Secondary }
 import ./optics { Optics }
-import ./painting { center_of, painted }
 import ./patterns { Pattern }
+import ./samples { hidden_behind, hole }
+import ./slow_optics { Mounted }
 
 fn width_behind(secondary: Secondary, mask: Mask) -> F64 {
   image_width(mask, Shadow(Obstruction { secondary }, 200))
 }
 
-fn hole(center: Point, radius: F64) -> Mask {
-  painted(Mask.filled(:blocked), :disc(center, radius), :clear)
-}
-
 test "behind any secondary, the spot is one λ/D wide with no mask, or a card that it hides" {
   secondary = each(0..=50)
-  hidden = Mask.drawn(cell => {
-    far_corner = (center_of(cell).x.abs() + 0.5).hypot(center_of(cell).y.abs() + 0.5)
-    if far_corner < 0.64 * F64(secondary) { Shade.blocked } else { Shade.clear }
-  })
-
+  hidden = hidden_behind(secondary, Mask.filled(:blocked))
   for mask in [Mask.filled(:clear), Mask.filled(:dark), hidden] {
     expect width_behind(secondary, mask) == 1.0
   }

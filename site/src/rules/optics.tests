@@ -1,27 +1,13 @@
 // Round openings against Airy's formula, which knows nothing of cells.
 import math { pi }
 import ./mask { Shade }
-import ./models { airy_glare, patchwork }
 import ./obstruction { Obstruction, Secondary }
-import ./painting { Shape, center_of, painted }
+import ./painting { Shape, painted }
 import ./point { Point }
+import ./samples { hidden_behind, mount, patchwork }
 import ./sky { Bearing, Diameter }
+import ./slow_optics { airy_glare }
 
-fn mount(mask: Mask, obstruction: Obstruction, diameter: Diameter = 200) -> Optics {
-  if obstruction.is_absent() { return Optics(mask, none) }
-  Optics(mask, Frozen.of(Shadow(obstruction, diameter)))
-}
-
-// Has `paint`'s shades wherever the secondary hides a whole cell, and is clear everywhere else.
-fn hidden_behind(secondary: Secondary, paint: Mask) -> Mask {
-  Mask.drawn(cell => {
-    at = center_of(cell)
-    far_corner = Point { x: at.x.abs() + 0.5, y: at.y.abs() + 0.5 }
-    if far_corner.length() < 0.64 * F64(secondary) { paint.cells[cell] } else { :clear }
-  })
-}
-
-// The ticket allows 15%.
 fn expect_airy(optics: Optics, secondary: Secondary, place: Place, rotations: [Rotation]) {
   (on_star, on_companion) = (airy_glare(secondary, 0.0), airy_glare(secondary, place.distance))
   for rotation in rotations {

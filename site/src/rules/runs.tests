@@ -1,5 +1,6 @@
 import ./mask { cell_count }
-import ./models { fill_cells, patchwork }
+import ./samples { patchwork }
+import ./svg_readers { fill_cells }
 
 test "neighbors of one shade are drawn as one rectangle" {
   mask = Mask.drawn(cell => if 60 <= cell < 63 or cell == 64 { :half } else { :blocked })

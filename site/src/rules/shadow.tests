@@ -1,6 +1,6 @@
 import math { pi }
 import ./mask { open_area }
-import ./models { is_obstructed }
+import ./slow_optics { is_obstructed }
 
 fn covered_cells(obstruction: Obstruction, diameter: Diameter) -> F64 {
   F64(open_area) - F64(Shadow(obstruction, diameter).bare_area(0)) / F64(grains_in_cell)

@@ -1,6 +1,6 @@
 import ./brightness { to_share }
 import ./mask { Mask }
-import ./models { summed_glare }
+import ./slow_optics { summed_glare }
 import ./optics { Optics }
 import ./painting { Shape, painted }
 import ./patterns { Pattern }

@@ -1,6 +1,7 @@
 import ./mask { Shade }
-import ./models { patchwork, summed_brightness }
 import ./painting { painted }
+import ./samples { patchwork }
+import ./slow_optics { summed_brightness }
 
 type Sample = Int where -500 <= it <= 500
 

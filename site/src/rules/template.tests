@@ -1,4 +1,5 @@
-import ./models { cells_in_file, from_behind, patchwork, shapes_in }
+import ./samples { patchwork }
+import ./svg_readers { cells_in_file, from_behind, shapes_in }
 
 test "the file reproduces every painted cell, once its print faces the sky" (
   first: Shade,
