@@ -1,8 +1,9 @@
 import random
-import test_tabs { BrowserTab, css, open_blank_tab, open_tab, wait }
+import test_tabs { BrowserTab, css, open_tab, wait }
 import ./helpers { drag_on_opening, drawn_cells, enter, has_style, sky_color }
 import ./rules/mask { Mask }
 import ./rules/patterns { Pattern }
+import ./save_helpers { open_with, saved_shelf }
 
 with test_tabs
 
@@ -82,15 +83,11 @@ test "a removed mask can be put back in its place, but never twice" {
 
 // A tab whose shelf has `count` masks, from "Kept 0" on, and whose bench has another.
 fn open_shelf(count: Int) -> BrowserTab {
-  entries = List.filled_by(count, number => {
-    mask = Mask.drawn(cell => if cell == 8000 + number { :blocked } else { :clear })
-    "\{\"digits\": \"{mask.digits()}\", \"name\": \"Kept {number}\"}"
+  kept = List.filled_by(count, number => {
+    ("Kept {number}", Mask.drawn(cell => if cell == 8000 + number { :blocked } else { :clear }))
   })
 
-  tab = open_blank_tab()
-  tab.store(:local, "shelf", "[{entries.join(",")}]")
-  tab.visit("/")
-  tab
+  open_with(shelf: saved_shelf(kept))
 }
 
 test "a removed mask isn't lost if the shelf has filled up by the time it's put back" {

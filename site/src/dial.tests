@@ -1,20 +1,11 @@
 // The dial, as the browser lays it out. Places are in millimeters from the card's top left corner.
-import test_tabs { BrowserTab, css, open_tab }
-import ./helpers { enter, open_with }
-import ./rules/mask { Mask }
-import ./rules/patterns { Pattern }
+import test_tabs { BrowserTab, css }
+import ./helpers { enter, open_template, pixels_per_millimeter }
+import ./rules/samples { half_eye }
 import ./rules/svg_readers { Corner, shapes_in }
+import ./save_helpers { open_with }
 
 with test_tabs
-
-const pixels_per_millimeter = 96.0 / 25.4
-
-fn open_template(diameter: Int) -> BrowserTab {
-  tab = open_tab("/")
-  enter(tab, "Telescope", "{diameter}")
-  tab.click("Print template")
-  tab
-}
 
 fn distance(a: Corner, b: Corner) -> F64 { (a.0 - b.0).hypot(a.1 - b.1) }
 
@@ -132,8 +123,7 @@ test "the tick that the sheets name for the hexagon is where it should be" {
 
 test "behind three struts, the sheets name a number on the dial's second half" {
   set_time_limit(120s)
-  eye = Pattern.cats_eye.mask()
-  tab = open_with(Mask.drawn(cell => if cell / 128 < 64 { eye.cells[cell] } else { :blocked }))
+  tab = open_with(mask: half_eye())
   for (field, entry) in [
     ("Secondary", "25"),
     ("Struts", "3"),

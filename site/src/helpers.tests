@@ -1,7 +1,10 @@
 // What the page tests share.
-import test_tabs { BrowserTab, TestColor, css, open_blank_tab, wait }
+import test_tabs { BrowserTab, TestColor, css, wait }
 import ./rules/mask { Mask, Shade, cell_count }
 import ./rules/svg_readers { fill_cells }
+import ./save_helpers { earlier_setup, open_with }
+
+pub const pixels_per_millimeter = 96.0 / 25.4
 
 // The cells that a drawing on the page shows, read back from its paths.
 pub fn drawn_cells(tab: BrowserTab, paths: Str = "#opening .shade") -> List<Shade> {
@@ -47,11 +50,25 @@ pub fn drawn_at(tab: BrowserTab, column: Int, row: Int) -> Shade {
   drawn_cells(tab)[row * 128 + column]
 }
 
-// Types in a field, and waits for the star image to catch up.
-pub fn enter(tab: BrowserTab, field: Str, text: Str) {
-  tab.type(field, text)
+// Types in an input, and waits for the star image to catch up.
+pub fn enter(tab: BrowserTab, label: Str, text: Str) {
+  tab.type(label, text)
   tab.press("enter")
   wait(100ms)
+}
+
+// Moves the slider, and waits in the same way.
+pub fn turn_to(tab: BrowserTab, rotation: Int) {
+  tab.type("Rotation", "{rotation}")
+  wait(100ms)
+}
+
+// Opens the page with the mask so turned, enters the diameter, and opens the template.
+pub fn open_template(diameter: Int, mask: Mask? = none, rotation: Int = 0) -> BrowserTab {
+  tab = open_with(mask: mask, setup: earlier_setup(200, rotation))
+  enter(tab, "Telescope", "{diameter}")
+  tab.click("Print template")
+  tab
 }
 
 pub fn has_style(tab: BrowserTab, selector: Str, part: Str) -> Bool {
@@ -77,18 +94,27 @@ pub fn chart_heights(tab: BrowserTab, line: Str) -> List<F64> {
   points.split(' ').list().map(point => point.cut(',').1?.to_float() else panic("it's a point"))
 }
 
+// Reads "10⁻⁶" as -6.
+fn exponent_of(power: Str) -> F64 {
+  var digits = Text(power.cut_text("⁻").1 else panic("{power} isn't below 1"))
+  for digit, mark in ["⁰", "¹", "²", "³", "⁴", "⁵", "⁶", "⁷", "⁸", "⁹"] {
+    digits = digits.replace(mark, "{digit}")
+  }
+
+  -(digits.to_float() else panic("{power} isn't a power of ten"))
+}
+
+// The brightness at each point of one of the chart's lines, going by the labels on its axis.
+pub fn charted(tab: BrowserTab, line: Str) -> List<F64> {
+  powers = tab.texts(css("#chart .power"))
+  (bottom, per_unit) = (exponent_of(powers[0]), F64(powers.size - 1) / 230.0)
+  chart_heights(tab, line).map(height => 10.0.pow(bottom + (230.0 - height) * per_unit))
+}
+
 // A 25% secondary and four struts, 1 mm thick, one toward 0°.
 pub fn enter_newtonian(tab: BrowserTab) {
   enter(tab, "Secondary", "25")
   enter(tab, "Struts", "4")
-}
-
-// Opens the page with this mask saved.
-pub fn open_with(mask: Mask) -> BrowserTab {
-  tab = open_blank_tab()
-  tab.store(:local, "mask", "\"{mask.digits()}\"")
-  tab.visit("/")
-  tab
 }
 
 pub fn text_of(tab: BrowserTab, selector: Str) -> Text { tab.texts(css(selector)).join("") }
@@ -97,3 +123,8 @@ pub fn text_of(tab: BrowserTab, selector: Str) -> Text { tab.texts(css(selector)
 pub fn number_before(text: Str, mark: Str) -> F64 {
   text.cut_text(mark).0.split(' ').list().last()?.to_float() else panic("{text} has no {mark}")
 }
+
+pub fn verdict(tab: BrowserTab) -> Text { text_of(tab, ".verdict strong") }
+
+// How many times as bright as its glare the companion is, as the mask is turned now.
+pub fn margin_now(tab: BrowserTab) -> F64 { number_before(text_of(tab, ".verdict p"), "×") }

@@ -1,13 +1,14 @@
 import test_tabs { BrowserTab, css, open_tab, wait }
-import ./helpers { drag_on_opening, drawn_cells, enter, enter_newtonian, open_with }
+import ./helpers {
+  drag_on_opening, drawn_cells, enter, enter_newtonian, open_template, pixels_per_millimeter,
+}
 import ./rules/mask { Mask, Shade }
 import ./rules/painting { painted }
 import ./rules/patterns { Pattern }
 import ./rules/svg_readers { cells_in_file, from_behind }
+import ./save_helpers { open_with }
 
 with test_tabs
-
-const pixels_per_millimeter = 96.0 / 25.4
 
 const condition = "This holds if the telescope has no secondary and no struts, "
   + "or if they're painted on this mask and the tube turns with it."
@@ -130,7 +131,7 @@ test "the template is the card alone, and each sheet names the telescope after i
 // Half of the card is open. At 0° the one strut lies wholly in that half, and at 180° outside it.
 test "the dialog gives the light at the recommended rotation, or else at 0°, wherever the slider is" {
   set_time_limit(120s)
-  tab = open_with(Mask.drawn(cell => if cell / 128 < 64 { :clear } else { :blocked }))
+  tab = open_with(mask: Mask.drawn(cell => if cell / 128 < 64 { :clear } else { :blocked }))
   for (field, entry) in [("Struts", "1"), ("Strut thickness", "5"), ("Direction", "90")] {
     enter(tab, field, entry)
   }
@@ -172,10 +173,8 @@ test "the template names the recommended rotation, if there is one" {
 }
 
 test "the dialog and every sheet follow a rotation with its condition" {
-  tab = open_tab("/")
-  (diameter, count, best) = each(("50", 1, 30), ("200", 2, 145), ("600", 12, 137))
-  enter(tab, "Telescope", diameter)
-  tab.click("Print template")
+  (diameter, count, best) = each((50, 1, 30), (200, 2, 145), (600, 12, 137))
+  tab = open_template(diameter)
   advice = "The printed side faces the sky. Turn {best} on the dial to the north, "
     + "for the least glare on a companion that's 6\u{2033} away toward 60°. "
     + condition
@@ -209,7 +208,7 @@ test "a piece that nothing holds is pointed out, until a strut joins it to the r
 }
 
 test "struts that reach the rim only through film are pointed out, until card joins them to it" {
-  tab = open_with(painted(Pattern.four_struts.mask(), :ring(58.0, 70.0), :half))
+  tab = open_with(mask: painted(Pattern.four_struts.mask(), :ring(58.0, 70.0), :half))
   warning = "1 piece would fall out. Add a strut to the rim."
   expect tab.texts(css(".loose")) == [warning]
   tab.click("Print template")
@@ -277,14 +276,12 @@ test "a sheet has the file's cut lines and inks, which match its key, and the mo
 }
 
 test "there's a step for trimming just when the card takes more than one sheet" {
-  tab = open_tab("/")
   (diameter, count, next_step) = each(
-    ("170", "1 sheet", "Glue the template to card, and cut along the black lines."),
-    ("171", "2 sheets", "Trim the sheets at the dashed lines, and tape them edge to edge."),
+    (170, "1 sheet", "Glue the template to card, and cut along the black lines."),
+    (171, "2 sheets", "Trim the sheets at the dashed lines, and tape them edge to edge."),
   )
-  enter(tab, "Telescope", diameter)
-  tab.click("Print template")
+  tab = open_template(diameter)
   steps = tab.texts(css("dialog ol li"))
   expect steps[0].starts_with("Print {count} of") and steps[1] == next_step
-  expect steps.any(it => it.contains("Trim")) == (diameter == "171")
+  expect steps.any(it => it.contains("Trim")) == (diameter == 171)
 }

@@ -1,6 +1,7 @@
 import test_tabs { BrowserTab, css, open_tab, wait }
-import ./helpers { drag_on_opening, drawn_at, drawn_cells, enter }
+import ./helpers { drag_on_opening, drawn_at, drawn_cells, enter, turn_to }
 import ./rules/patterns { Pattern }
+import ./save_helpers { damaged_mask }
 
 with test_tabs
 
@@ -18,7 +19,7 @@ test "the mask and the observation outlast a reload" {
 
 test "damaged saves give way to the opening scene" {
   tab = open_tab("/")
-  tab.store(:local, "mask", `"0123"`)
+  tab.store(:local, "mask", damaged_mask)
   tab.store(:local, "setup", `{"diameter": 0, "rotation": 999}`)
   tab.reload()
   wait(100ms)
@@ -43,8 +44,7 @@ fn all_saved(tab: BrowserTab) -> List<Text?> {
 test "a drag on any drawing is saved if it's finished, and leaves no trace if it's interrupted" {
   tab = open_tab("/")
   tab.click("No mask")
-  tab.type("Rotation", "145")
-  wait(100ms)
+  turn_to(tab, 145)
   drawing = css(each("#opening", "#chart", "#sky"))
   before = all_saved(tab)
   for is_finished in [false, true] {

@@ -1,10 +1,9 @@
 // Where the template lands on paper, in millimeters, as the browser lays it out.
-import test_tabs { BoundingBox, BrowserTab, css, open_blank_tab }
+import test_tabs { BoundingBox, BrowserTab, css }
+import ./helpers { open_template, pixels_per_millimeter }
 import ./rules/mask { Mask, Shade }
 
 with test_tabs
-
-const pixels_per_millimeter = 96.0 / 25.4
 
 // A block of cells for each shade. They differ in place and shape, so that any mirror, turn or
 // shift of the drawing moves them.
@@ -17,10 +16,14 @@ const blocks = [
   Block { shade: :clear, left: 47, top: 60, right: 108, bottom: 109 },
 ]
 
-fn shade_of(column: Int, row: Int) -> Shade {
+const mask_of_blocks = Mask.drawn(cell => {
+  (column, row) = (cell % 128, cell / 128)
   blocks.first_where(it => it.left <= column < it.right and it.top <= row < it.bottom)?.shade
     else :blocked
-}
+})
+
+// The mask is turned on the bench, which mustn't turn the template.
+const rotation = 40
 
 // The telescope, and where the card is cut into columns and rows of sheets, worked out by hand.
 data Layout { diameter: Int, across: List<Int>, down: List<Int> }
@@ -31,17 +34,6 @@ const layouts = [
   Layout { diameter: 203, across: [0, 112, 223], down: [0, 112, 223] },
   Layout { diameter: 600, across: [0, 155, 310, 465, 620], down: [0, 207, 414, 620] },
 ]
-
-// The mask is turned on the bench, which mustn't turn the template.
-fn open_template(diameter: Int) -> BrowserTab {
-  digits = Mask.drawn(cell => shade_of(cell % 128, cell / 128)).digits()
-  tab = open_blank_tab()
-  tab.store(:local, "mask", "\"{digits}\"")
-  tab.store(:local, "setup", "\{\"diameter\": {diameter}, \"rotation\": 40}")
-  tab.visit("/")
-  tab.click("Print template")
-  tab
-}
 
 // A box's left, top, right and bottom, from the corner of `origin`, at `scale` pixels to the unit.
 fn edges(box: BoundingBox, origin: BoundingBox, scale: F64 = pixels_per_millimeter) -> List<F64> {
@@ -81,7 +73,7 @@ fn expect_card(tab: BrowserTab, drawing: Str, diameter: Int, scale: F64) {
 test "each sheet shows the part of the card that its heading names, at full size" {
   set_time_limit(120s)
   Layout { diameter, across, down } = layouts[each(0..4)]
-  tab = open_template(diameter)
+  tab = open_template(diameter, mask: mask_of_blocks, rotation: rotation)
   tab.set_printing(true)
   columns = across.size - 1
   count = columns * (down.size - 1)
@@ -104,7 +96,7 @@ test "each sheet shows the part of the card that its heading names, at full size
 
 test "the preview has the same card, and its seams are where the sheets meet" {
   Layout { diameter, across, down } = layouts[each(1, 3)]
-  tab = open_template(diameter)
+  tab = open_template(diameter, mask: mask_of_blocks, rotation: rotation)
   preview = tab.bounding_box(css("#card"))
   scale = preview.width / F64(diameter + 20)
   expect_card(tab, "#card", diameter, scale)

@@ -2,6 +2,7 @@
 import test_tabs { BrowserTab, css, open_blank_tab, open_tab, wait }
 import ./helpers { drawn_cells, enter, paint_dots }
 import ./rules/patterns { Pattern }
+import ./save_helpers { damaged_mask }
 
 with test_tabs
 
@@ -81,7 +82,7 @@ test "a mask that's saved in place of a damaged one takes its room from the hist
     for label in ["Segments", "Cat's eye"] { tab.click(label) }
   }
 
-  tab.store(:local, "mask", `"0123"`)
+  tab.store(:local, "mask", damaged_mask)
   leave_room(tab, 0)
   tab.click("Solid card")
   tab.reload()
@@ -105,6 +106,7 @@ test "the nearest steps are saved, and the tab has them all until it's reloaded"
 }
 
 test "with no room for a history, Undo still doesn't jump over another tab's change" {
+  set_time_limit(120s)
   (first, second) = (open_with_room(mask_room), open_tab("/"))
   first.click("Segments")
   second.click("Cat's eye")
@@ -116,6 +118,7 @@ test "with no room for a history, Undo still doesn't jump over another tab's cha
 }
 
 test "a tab that couldn't save its mask doesn't jump over what another has saved since" {
+  set_time_limit(120s)
   (first, second) = (open_with_room(1_000), open_tab("/"))
   first.click("Segments")
   expect first.is_visible(warning)

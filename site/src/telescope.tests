@@ -1,13 +1,15 @@
 // The telescope's own secondary and struts. The figures here are from a sum over the true shapes.
-import test_tabs { BrowserTab, css, open_blank_tab, open_tab, wait }
+import test_tabs { BrowserTab, css, open_tab, wait }
 import ./helpers {
-  chart_heights, drag_on_opening, drawn_cells, enter, enter_newtonian, number_before, open_with,
-  sky_color, text_of,
+  chart_heights, drag_on_opening, drawn_cells, enter, enter_newtonian, margin_now, number_before,
+  sky_color, text_of, turn_to, verdict,
 }
 import ./rules/mask { Mask, Shade }
 import ./rules/painting { center_of, painted }
 import ./rules/patterns { Pattern }
 import ./rules/point { Point }
+import ./rules/samples { half_eye, hole }
+import ./save_helpers { earlier_setup, open_with, saved_mask, saved_shelf }
 
 with test_tabs
 
@@ -19,23 +21,16 @@ fn open_newtonian() -> BrowserTab {
   tab
 }
 
-fn factor_now(tab: BrowserTab) -> F64 { number_before(text_of(tab, ".verdict p"), "×") }
-
-fn best_factor(tab: BrowserTab) -> F64 { number_before(text_of(tab, ".recommendation p"), "×") }
+fn best_margin(tab: BrowserTab) -> F64 { number_before(text_of(tab, ".recommendation p"), "×") }
 
 fn best_rotation(tab: BrowserTab) -> F64 { number_before(text_of(tab, ".recommendation b"), "°") }
 
-fn expect_factor(found: F64, wanted: F64) { expect found.is_near(wanted, 0.1 * wanted) }
+fn expect_margin(found: F64, wanted: F64) { expect found.is_near(wanted, 0.1 * wanted) }
 
 fn expect_sacrificed(tab: BrowserTab, wanted: F64) {
   [through, in_image, sacrificed] = tab.texts(css(".budget dd")) else panic("there are three")
   expect through == in_image and number_before(through, "%").is_near(100.0 - wanted, 0.2)
   expect number_before(sacrificed, "%").is_near(wanted, 0.2)
-}
-
-fn turn_to(tab: BrowserTab, rotation: Int) {
-  tab.type("Rotation", "{rotation}")
-  wait(100ms)
 }
 
 fn turn_to_best(tab: BrowserTab) {
@@ -50,10 +45,10 @@ test "on a Newtonian the hexagon gains much less, and the struts' spikes stay pu
   set_time_limit(120s)
   tab = open_newtonian()
   expect tab.has_text(css(".telescope"), "% = 50 mm")
-  expect_factor(factor_now(tab), 0.2)
-  expect_factor(best_factor(tab), 3.2)
+  expect_margin(margin_now(tab), 0.2)
+  expect_margin(best_margin(tab), 3.2)
   turn_to_best(tab)
-  expect_factor(factor_now(tab), 3.2)
+  expect_margin(margin_now(tab), 3.2)
   expect_sacrificed(tab, 20.0)
   for picture in ["#eyepiece canvas", ".entry:nth-of-type(2) canvas"] {
     for degrees in [0, 90, 180, 270] {
@@ -65,7 +60,7 @@ test "on a Newtonian the hexagon gains much less, and the struts' spikes stay pu
   }
 
   [_, margin, sacrificed] = bare_figures(tab) else panic("no mask has no best rotation")
-  expect_factor(number_before(margin, "×"), 1.0)
+  expect_margin(number_before(margin, "×"), 1.0)
   expect sacrificed == "0.0%"
   expect tab.texts(css(".entry:nth-of-type(2) dd")).last() == text_of(tab, ".sacrificed")
 }
@@ -74,15 +69,15 @@ test "no turn of the card takes a strut's spike off the companion" {
   set_time_limit(120s)
   tab = open_newtonian()
   enter(tab, "Direction", "90")
-  expect_factor(best_factor(tab), 1.0)
-  expect_factor(number_before(bare_figures(tab)[1], "×"), 0.63)
+  expect_margin(best_margin(tab), 1.0)
+  expect_margin(number_before(bare_figures(tab)[1], "×"), 0.63)
   enter(tab, "Strut thickness", "2")
-  expect_factor(best_factor(tab), 0.43)
+  expect_margin(best_margin(tab), 0.43)
   enter(tab, "Strut thickness", "1")
   enter(tab, "Strut direction", "45")
-  expect_factor(best_factor(tab), 3.05)
+  expect_margin(best_margin(tab), 3.05)
   turn_to_best(tab)
-  expect text_of(tab, ".verdict strong") == "Clear of the glare"
+  expect verdict(tab) == "Clear of the glare"
 }
 
 test "on a Newtonian the cat's eye is best across the way that it is without one" {
@@ -91,25 +86,24 @@ test "on a Newtonian the cat's eye is best across the way that it is without one
   tab.click("Cat's eye")
   enter(tab, "Direction", "90")
   expect best_rotation(tab).is_near(90.0, 1.0)
-  expect_factor(best_factor(tab), 0.48)
+  expect_margin(best_margin(tab), 0.48)
   turn_to(tab, 2)
-  expect_factor(factor_now(tab), 0.32)
+  expect_margin(margin_now(tab), 0.32)
 }
 
 test "three struts make a half turn differ, and that's saved and shared until there are four" {
   set_time_limit(120s)
-  eye = Pattern.cats_eye.mask()
-  tab = open_with(Mask.drawn(cell => if cell / 128 < 64 { eye.cells[cell] } else { :blocked }))
+  tab = open_with(mask: half_eye())
   entries: List<Text> = ["25", "3", "2", "20"]
   for at, field in fields { enter(tab, field, entries[at]) }
 
   enter(tab, "Direction", "110")
   expect best_rotation(tab).is_near(200.0, 2.0)
-  expect_factor(best_factor(tab), 1.8)
+  expect_margin(best_margin(tab), 1.8)
   expect tab.texts(css("#chart text:not(.power)"))
     == ["0°", "60°", "120°", "180°", "240°", "300°", "360°"]
   turn_to(tab, 20)
-  expect_factor(factor_now(tab), 0.104)
+  expect_margin(margin_now(tab), 0.104)
 
   // At 20° the card's opening is over one strut, and at 200° it's between two.
   companion = chart_heights(tab, ".signal")
@@ -148,13 +142,13 @@ test "a strut that's thinner than a cell has its spike near the end of the reach
   tab = open_newtonian()
   enter(tab, "Separation", "22")
   enter(tab, "Direction", "90")
-  expect_factor(factor_now(tab), 3.2)
+  expect_margin(margin_now(tab), 3.2)
 }
 
 test "a hole that the secondary covers lets no light through, at any rotation" {
-  tab = open_with(painted(Mask.filled(:blocked), :disc(Point {}, 10.0), :clear))
+  tab = open_with(mask: hole(Point {}, 10.0))
   enter_newtonian(tab)
-  expect text_of(tab, ".verdict strong") == "No light gets through"
+  expect verdict(tab) == "No light gets through"
   expect tab.count(css(".recommendation")) == 0 and sky_color(tab, 0.0, 0).g == 0
   expect tab.texts(css(".budget dd")) == ["0.0%", "0.0%", "100.0%"]
   expect tab.texts(css(".entry:nth-of-type(2) :is(strong, dd)"))
@@ -163,7 +157,7 @@ test "a hole that the secondary covers lets no light through, at any rotation" {
 
 test "a rotation at which a strut covers the only hole is never recommended" {
   set_time_limit(120s)
-  tab = open_with(Mask.drawn(cell => {
+  tab = open_with(mask: Mask.drawn(cell => {
     at = center_of(cell)
     if at.x.abs() < 1.0 and (at.y + 40.0).abs() < 1.0 { Shade.clear } else { Shade.blocked }
   }))
@@ -172,7 +166,7 @@ test "a rotation at which a strut covers the only hole is never recommended" {
   enter(tab, "Strut thickness", "5")
   for rotation in [0, 90] {
     turn_to(tab, rotation)
-    expect text_of(tab, ".verdict strong") == "No light gets through"
+    expect verdict(tab) == "No light gets through"
     expect text_of(tab, ".verdict p")
       == "At {rotation}°, the telescope covers every hole in the card."
     expect tab.texts(css(".budget dd")) == ["0.0%", "0.0%", "100.0%"]
@@ -241,19 +235,12 @@ test "the card under the secondary can be painted, and only the card is kept or 
   expect fields.map(field => tab.value(field)) == ["25", "4", "1", "0"]
 
   tab.click("Keep")
-  expect tab.stored(:local, "mask") == "\"{hexagon.digits()}\""
-  expect tab.stored(:local, "shelf")
-    == "[\{\"digits\":\"{hexagon.digits()}\",\"name\":\"Hexagon\"}]"
+  expect tab.stored(:local, "mask") == saved_mask(hexagon)
+  expect tab.stored(:local, "shelf") == saved_shelf([("Hexagon", hexagon)])
 }
 
 test "what an earlier build saved opens with no secondary and no struts" {
-  tab = open_blank_tab()
-  tab.store(
-    :local,
-    "setup",
-    `{"diameter":200,"companion":{"separation":6,"bearing":60,"faintness":10},"rotation":145,"field":"middle","depth":6}`,
-  )
-  tab.visit("/")
+  tab = open_with(setup: earlier_setup(200, 145))
   wait(100ms)
   expect fields.map(field => tab.value(field)) == ["0", "0", "1", "0"]
   expect tab.has_text(css(".verdict p"), "At 145°, the companion is 14× as bright")

@@ -1,8 +1,11 @@
 import test_tabs { BrowserTab, css, open_tab, wait }
-import ./helpers { chart_heights, drag_on_opening, drawn_at, enter, has_style, sky_color }
+import ./helpers {
+  charted, drag_on_opening, drawn_at, enter, has_style, sky_color, turn_to, verdict,
+}
 import ./rules/mask { Mask }
 import ./rules/patterns { Pattern }
 import ./rules/slow_optics { summed_glare }
+import ./save_helpers { save_from_other_tab }
 
 with test_tabs
 
@@ -15,16 +18,9 @@ fn open_page() -> BrowserTab {
   tab
 }
 
-fn verdict(tab: BrowserTab) -> Text { tab.texts(css(".verdict strong")).join("") }
-
 fn number(tab: BrowserTab, selector: Str, attribute: Str) -> F64 {
   tab.attribute(css(selector), attribute)?.to_float() else panic("{selector} has no {attribute}")
 }
-
-// The hexagon's chart runs from a thousandth at the top down to a millionth.
-fn charted(y: F64) -> F64 { 10.0.pow(-3.0 - 3.0 * y / 230.0) }
-
-fn charted_glares(tab: BrowserTab) -> List<F64> { chart_heights(tab, ".curve").map(charted) }
 
 test "the companion starts behind a spike, and the recommended turn brings it out" {
   tab = open_page()
@@ -50,20 +46,19 @@ test "the figures and the chart agree with the sum of the cells' waves" {
   hexagon = Pattern.hexagon.mask()
   signal = 0.0001 * summed_glare(hexagon, 0.0, 0)
   expect tab.texts(css("#chart .power")) == ["10⁻⁶", "10⁻⁵", "10⁻⁴", "10⁻³"]
-  (companion, clear) = (chart_heights(tab, ".signal"), chart_heights(tab, "#chart .clear"))
+  (companion, clear) = (charted(tab, ".signal"), charted(tab, "#chart .clear"))
   for rotation in 0..180 {
-    expect (charted(companion[rotation]) / signal).is_near(1.0, 0.01)
-    expect (charted(clear[rotation]) * 3.0 / signal).is_near(1.0, 0.01)
+    expect (companion[rotation] / signal).is_near(1.0, 0.01)
+    expect (clear[rotation] * 3.0 / signal).is_near(1.0, 0.01)
   }
 
-  glares = charted_glares(tab)
+  glares = charted(tab, ".curve")
   expect glares.size == 180 and glares.min() == glares[145] and number(tab, ".best", "cx") == 290.0
   for rotation in [0, 7, 100, 145] {
     expect (glares[rotation] / summed_glare(hexagon, distance, 60 - rotation)).is_near(1.0, 0.01)
   }
 
-  tab.type("Rotation", "145")
-  wait(100ms)
+  turn_to(tab, 145)
   least = summed_glare(hexagon, distance, 60 - 145)
   expect tab.texts(css(".verdict p")) == [
     "At 145°, the companion is {(signal / least).floor()}× as bright as the glare on it. "
@@ -94,15 +89,14 @@ test "an all-clear mask is studied at 0° wherever the slider is, and no rotatio
   enter(tab, "Separation", "17")
   enter(tab, "Fainter by", "12.8")
   picture = [0, 33, 60, 105].map(degrees => sky_color(tab, 0.8, degrees))
-  for rotation in ["0", "45", "179"] {
-    tab.type("Rotation", rotation)
-    wait(100ms)
+  for rotation in [0, 45, 179] {
+    turn_to(tab, rotation)
     expect verdict(tab) == "On the edge of being seen"
     expect tab.has_text(css(".verdict p"), "With no mask, the companion is 2.9× as bright")
     expect [0, 33, 60, 105].map(degrees => sky_color(tab, 0.8, degrees)) == picture
   }
 
-  expect Set.of(charted_glares(tab).map(it => it.bits())).size == 1
+  expect Set.of(charted(tab, ".curve").map(it => it.bits())).size == 1
   expect tab.count(css(".recommendation, #chart .best")) == 0
   expect tab.attribute(css("#chart"), "aria-label") == "The glare at each rotation"
   expect tab.texts(css(".entry strong")) == ["On the edge of being seen"]
@@ -133,7 +127,7 @@ test "the light figures agree when the light is halfway between two tenths of a 
   // Stopping three quarters of the light on a quarter of the opening leaves just 81.25%.
   mask = Mask.drawn(cell => if cell % 128 < 64 and cell / 128 < 64 { :dark } else { :clear })
   tab = open_page()
-  tab.store(:local, "mask", "\"{mask.digits()}\"")
+  save_from_other_tab(tab, mask)
   wait(100ms)
   expect tab.texts(css(".budget dd")) == ["81.2%", "81.2%", "18.8%"]
 }
@@ -193,10 +187,10 @@ test "scrolling a phone by swiping over the chart leaves the mask as it was turn
 
 test "only the least glare counts as the best, and every tested rotation can be chosen" {
   tab = open_page()
-  for (rotation, is_best) in [("144", false), ("145", true), ("146", false), ("179", false)] {
-    tab.type("Rotation", rotation)
-    wait(100ms)
-    expect tab.value("Rotation") == rotation and tab.has_text(css(".verdict p"), "At {rotation}°,")
+  for (rotation, is_best) in [(144, false), (145, true), (146, false), (179, false)] {
+    turn_to(tab, rotation)
+    expect tab.value("Rotation") == "{rotation}"
+    expect tab.has_text(css(".verdict p"), "At {rotation}°,")
     expect tab.texts(css(".recommendation button"))
       == [if is_best { "At its best" } else { "Turn to 145°" }]
   }

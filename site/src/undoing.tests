@@ -1,9 +1,10 @@
 // Undo and Redo, through reloads and between tabs.
 import random
-import test_tabs { BrowserTab, css, open_blank_tab, open_tab, wait }
+import test_tabs { BrowserTab, css, open_tab, wait }
 import ./helpers { drag_on_opening, drawn_cells, paint_dots }
 import ./rules/mask { Shade }
 import ./rules/patterns { Pattern }
+import ./save_helpers { earlier_setup, open_with, save_from_other_tab, saved_shelf }
 
 with test_tabs
 
@@ -97,7 +98,7 @@ test "Undo can't erase what a tab of an earlier build has painted" {
   tab = open_tab("/")
   tab.click("No mask")
   expect tab.is_enabled("Undo")
-  tab.store(:local, "mask", "\"{Pattern.cats_eye.mask().digits()}\"")
+  save_from_other_tab(tab, Pattern.cats_eye.mask())
   wait(100ms)
   for _ in 0..2 {
     expect drawn_cells(tab) == Pattern.cats_eye.mask().cells and tab.is_disabled("Undo")
@@ -106,20 +107,12 @@ test "Undo can't erase what a tab of an earlier build has painted" {
 }
 
 test "an earlier build's saves open as they were, with no history or a damaged one" {
-  tab = open_blank_tab()
-  tab.store(:local, "mask", "\"{Pattern.soft_edge.mask().digits()}\"")
-  tab.store(
-    :local,
-    "setup",
-    `{"diameter":150,"companion":{"separation":6,"bearing":60,"faintness":10},"rotation":0,"field":"middle","depth":6}`,
+  tab = open_with(
+    mask: Pattern.soft_edge.mask(),
+    setup: earlier_setup(150, 0),
+    shelf: saved_shelf([("Bahtinov", Pattern.bahtinov.mask())]),
+    history: each(none, "", "nonsense", `1 {"masks":[],"at":7}`),
   )
-  tab.store(
-    :local,
-    "shelf",
-    "[\{\"digits\":\"{Pattern.bahtinov.mask().digits()}\",\"name\":\"Bahtinov\"}]",
-  )
-  tab.store(:local, "history", each(none, "", "nonsense", `1 {"masks":[],"at":7}`))
-  tab.visit("/")
   expect drawn_cells(tab) == Pattern.soft_edge.mask().cells and tab.value("Telescope") == "150"
   expect tab.is_disabled("Undo") and tab.is_disabled("Redo")
 

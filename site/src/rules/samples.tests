@@ -3,6 +3,7 @@ import ./mask { Mask, Shade }
 import ./obstruction { Obstruction, Secondary }
 import ./optics { Optics }
 import ./painting { center_of, painted }
+import ./patterns { Pattern }
 import ./point { Point }
 import ./shadow { Shadow }
 import ./sky { Diameter }
@@ -31,4 +32,10 @@ pub fn hidden_behind(secondary: Secondary, paint: Mask) -> Mask {
 pub fn mount(mask: Mask, obstruction: Obstruction, diameter: Diameter = 200) -> Optics {
   if obstruction.is_absent() { return Optics(mask, none) }
   Optics(mask, Frozen.of(Shadow(obstruction, diameter)))
+}
+
+// The top half of Cat's eye, which a half turn changes.
+pub fn half_eye() -> Mask {
+  eye = Pattern.cats_eye.mask()
+  Mask.drawn(cell => if cell / 128 < 64 { eye.cells[cell] } else { :blocked })
 }
