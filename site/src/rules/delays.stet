@@ -6,7 +6,7 @@ import math { pi }
 import ./mask { side }
 import ./point { Point }
 import ./sky { Color }
-import ./waves { Wave }
+import ./wave { Wave }
 
 // Each 5 nm of white light, by how much smaller its image is than a green one. Even at the farthest
 // place, that's two bands to each ring.

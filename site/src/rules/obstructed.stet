@@ -5,8 +5,8 @@ import ./mask { Mask, Shade }
 import ./opening { Opening }
 import ./shadow { Patch, Shadow, Tile, cell_of, grains_in_cell, grains_in_tile, in_cells }
 import ./sky { Place, Rotation }
-import ./star { StarImage, size }
-import ./waves { Waves }
+import ./star_image { StarImage, diffract_tiles }
+import ./transform { size }
 
 // Less than a millionth of a cell is only what rounding leaves of a hole that's covered.
 const least_area = grains_in_cell / 1_000_000
@@ -65,8 +65,7 @@ pub fn Obstructed.image(self, rotation: Rotation) -> StarImage {
 
   // Brightness is counted against the peak with no mask at 0°, at every rotation.
   (peak, bare) = (in_cells(@shadow.bare_area(0)), in_cells(@shadow.bare_area(rotation)))
-  waves = Waves.of(peak, tile => shade_of(@mask, tile).amplitude() * in_tiles(open[tile]))
+  tiles = diffract_tiles(peak, tile => shade_of(@mask, tile).amplitude() * in_tiles(open[tile]))
   unit = peak * peak / F64(size * size) / bare
-  samples = waves.samples.map(wave => wave.light())
-  StarImage.holding(light, samples, unit, waves.outer_light * unit + thrown / bare)
+  StarImage.holding(light, tiles.samples, unit, tiles.outer_light * unit + thrown / bare)
 }

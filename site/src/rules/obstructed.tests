@@ -9,6 +9,7 @@ import ./point { Point }
 import ./samples { mount, patchwork }
 import ./sky { Diameter, on_star, spot_at }
 import ./slow_optics { Mounted }
+import ./star_image { fitted }
 
 const newtonian = Obstruction { secondary: 25, struts: 4 }
 
@@ -48,14 +49,14 @@ test "a lopsided card's own center and its picture are close to the slow sum too
   expect (to_share(core) / slow.glare(on_star)).is_near(1.0, 0.005)
 
   // Each of these is a streak outward from the star, and the first is along a strut's spike.
-  image = found.image(125)
+  image = found.image(125).value
   for bearing in [90, 20, 155].map(it => it + obstruction.direction) {
     for (nearest, error) in [(2.0, 0.03), (32.0, 0.25)] {
       var pictured = 0.0, wanted = 0.0
       for step in 0..24 {
         distance = nearest + F64(step) / 3.0
         on_sky = Point.polar(distance, bearing)
-        pictured += image.at(Point.polar(distance, bearing - 125))
+        pictured += fitted(image, Point.polar(distance, bearing - 125))
         wanted += slow.brightness(-on_sky.x, -on_sky.y)
       }
 
@@ -67,7 +68,7 @@ test "a lopsided card's own center and its picture are close to the slow sum too
 test "with no mask, all of the light gets through and the peak is 1, whatever the telescope" {
   (obstruction, diameter) = telescopes[each(0..5)]
   bare = mount(Mask.filled(:clear), obstruction, diameter)
-  expect bare.image(0).at(Point {}).is_near(1.0, 1e-12)
+  expect fitted(bare.image(0).value, Point {}).is_near(1.0, 1e-12)
   for rotation in [0, 1, 45, 200] { expect bare.light(rotation) == 1.0 }
 }
 

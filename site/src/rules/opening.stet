@@ -5,13 +5,14 @@
 // secondary and the struts cover of them are then taken away.
 import math { pi }
 import ./brightness { Brightness, from_share }
+import ./cell_waves { CellWaves }
 import ./delays { Delays, Source, bands }
 import ./mask { Cell, Mask, cell_count, open_area, side }
 import ./point { Point }
 import ./rim { painted_cell }
 import ./shadow { Patch, Shadow, cell_of, in_cells, rim_patches }
 import ./sky { Place, Rotation, farthest, on_star, spot_at }
-import ./waves { CellWaves, Wave }
+import ./wave { Wave }
 
 // `amplitudes` has each cell's wave, as a share of the one that there'd be with no mask. `edges`
 // are the waves that the rim and the secondary's edge stop, which they do at every rotation.

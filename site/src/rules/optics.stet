@@ -5,7 +5,7 @@ import ./obstructed { Obstructed }
 import ./opening { Opening, no_struts }
 import ./shadow { Shadow }
 import ./sky { Place, Rotation }
-import ./star { StarImage }
+import ./star_image { StarImage }
 
 // With no secondary and no struts, the image just turns with the mask, so one serves every
 // rotation.

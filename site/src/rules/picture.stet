@@ -3,7 +3,7 @@ import ./brightness { Brightness, from_share }
 import ./point { Point, Turn }
 import ./scale { Channel, Scale, more_light_is_never_darker }
 import ./sky { Color, Place, Rotation }
-import ./star { StarImage }
+import ./star_image { StarImage }
 
 // A picture is round. `radius` is how many λ/D it shows from the star to its edge.
 pub table Field | radius: F64 | label: Str {
@@ -60,9 +60,9 @@ fn Camera.light(self, image: StarImage, pixel: Int) -> [Brightness; 3] {
 }
 
 fn Camera.light_of(self, color: Color, image: StarImage, offset: Point) -> F64 {
-  var light = image.roughly_at(offset.times(color.shrink()))
+  var light = image.brightness_at(offset.times(color.shrink()))
   if @companion is some(companion) {
-    light += @contrast * image.roughly_at(offset.minus(companion).times(color.shrink()))
+    light += @contrast * image.brightness_at(offset.minus(companion).times(color.shrink()))
   }
 
   light * color.gain()

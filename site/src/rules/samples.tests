@@ -39,3 +39,6 @@ pub fn half_eye() -> Mask {
   eye = Pattern.cats_eye.mask()
   Mask.drawn(cell => if cell / 128 < 64 { eye.cells[cell] } else { :blocked })
 }
+
+// An amplitude for each tile or cell. It has no symmetry, and the tiles in one cell differ.
+pub fn uneven_amplitude(at: Int) -> F64 { F64((at % 256 / 7 + at / 256 * (at % 256) / 300) % 5) }
