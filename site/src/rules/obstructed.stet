@@ -3,9 +3,10 @@
 import ./brightness { Brightness }
 import ./mask { Mask, Shade }
 import ./opening { Opening }
-import ./shadow { Patch, Shadow, Tile, cell_of, grains_in_cell, grains_in_tile, in_cells }
+import ./shadow { Shadow }
 import ./sky { Place, Rotation }
 import ./star_image { StarImage, diffract_tiles }
+import ./tiles { Patch, Tile, cell_of, grains_in_cell, in_cells, in_tiles }
 import ./transform { size }
 
 // Less than a millionth of a cell is only what rounding leaves of a hole that's covered.
@@ -19,16 +20,14 @@ pub fn Obstructed.new(mask: Mask, shadow: Frozen<Shadow>) -> Obstructed {
   var quarters = 0
   for tile, area in shadow.open { quarters += area * shade_of(mask, tile).quarters }
 
-  Obstructed { mask, shadow, opening: Opening(mask, shadow.value), quarters }
+  Obstructed { mask, shadow, opening: Opening(mask, shadow), quarters }
 }
 
 fn shade_of(mask: Mask, tile: Tile) -> Shade { mask.cells[cell_of(tile)] }
 
-fn in_tiles(area: Int) -> F64 { F64(area) / F64(grains_in_tile) }
-
 // The share of the light that gets through, of what would with no mask.
 pub fn Obstructed.light(self, rotation: Rotation) -> F64 {
-  @light_past(@shadow.patches(rotation), rotation)
+  @light_past(@shadow.struts.patches(rotation), rotation)
 }
 
 fn Obstructed.light_past(self, patches: [Patch], rotation: Rotation) -> F64 {
@@ -40,11 +39,11 @@ fn Obstructed.light_past(self, patches: [Patch], rotation: Rotation) -> F64 {
 pub fn Obstructed.measure(self, place: Place, rotation: Rotation) -> (F64, Brightness, Brightness) {
   claim identical(result.0, @light(rotation))
 
-  patches = @shadow.patches(rotation)
+  patches = @shadow.struts.patches(rotation)
   light = @light_past(patches, rotation)
   if light == 0.0 { return (light, 0, 0) }
 
-  struts = @opening.stopped_by(patches + @shadow.ends(rotation))
+  struts = @opening.stopped_by(patches + @shadow.struts.ends(rotation))
   (light, @opening.core(struts), @opening.glare(struts, place, rotation))
 }
 

@@ -7,8 +7,9 @@ import ./optics { Measure }
 import ./patterns { Pattern }
 import ./point { Point }
 import ./samples { mount, patchwork }
-import ./sky { Diameter, on_star, spot_at }
+import ./sky { Diameter, on_star }
 import ./slow_optics { Mounted }
+import ./spot { spot_at }
 import ./star_image { fitted }
 
 const newtonian = Obstruction { secondary: 25, struts: 4 }

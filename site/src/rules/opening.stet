@@ -9,9 +9,11 @@ import ./cell_waves { CellWaves }
 import ./delays { Delays, Source, bands }
 import ./mask { Cell, Mask, cell_count, open_area, side }
 import ./point { Point }
-import ./rim { painted_cell }
-import ./shadow { Patch, Shadow, cell_of, in_cells, rim_patches }
-import ./sky { Place, Rotation, farthest, on_star, spot_at }
+import ./rim { painted_cell, rim_patches }
+import ./shadow { Shadow }
+import ./sky { Place, Rotation, farthest }
+import ./spot { core_points, image_width, spot_at }
+import ./tiles { Patch, cell_of, grains_in_cell, in_cells }
 import ./wave { Wave }
 
 // `amplitudes` has each cell's wave, as a share of the one that there'd be with no mask. `edges`
@@ -26,39 +28,22 @@ pub type Opening {
   delays: Delays,
 }
 
-pub fn Opening.new(mask: Mask, shadow: Shadow) -> Opening {
-  peak = in_cells(shadow.bare_area(0) - rim_patches.sum(it => it.area))
+pub fn Opening.new(mask: Mask, shadow: Frozen<Shadow>?) -> Opening {
+  secondary = shadow?.secondary_patches else []
+  bare_area = shadow?.bare_area(0) else open_area * grains_in_cell
+  peak = in_cells(bare_area - rim_patches.sum(it => it.area))
   var amplitudes = List.filled_by(cell_count, it => mask.cells[painted_cell(it)].amplitude() / peak)
-  for patch in shadow.secondary {
+  for patch in secondary {
     if patch.is_whole_cell() { amplitudes[cell_of(patch.tile)] = 0.0 }
   }
 
   waves = CellWaves.of(cell => if mask.cells[cell] == :blocked { 0.0 } else { amplitudes[cell] })
-  edges = Stopped.by(rim_patches + shadow.secondary, amplitudes).pieces
+  edges = Stopped.by(rim_patches + secondary, amplitudes).pieces
   spot_width = image_width(mask, shadow)
   delays = Delays(farthest + spot_width / 2.0)
   edges_at_core = core_points(spot_width).map(it => delays.waves(edges, it))
   Opening { amplitudes, waves, edges, edges_at_core, spot_width, delays }
 }
-
-// Round the star, each point of the spot is as bright as the one that's opposite it. So this has
-// just the center and three more.
-fn core_points(spot_width: F64) -> List<Point> { spot_at(on_star, 0, spot_width)[..4] }
-
-// How many λ/D wide a star's image is taken to be. It's that of a round hole with the opening's
-// area, where film counts as open and struts are left out.
-fn image_width(mask: Mask, shadow: Shadow) -> F64 {
-  hidden = shadow.secondary.filter(it => it.is_whole_cell()).map(it => cell_of(it.tile))
-  seen = mask.cells.count(it => it != :blocked) - count_open(mask, hidden)
-  if seen == 0 { return 1.0 }
-
-  // A secondary doesn't widen the image of an opening that's all round it, so then its area counts.
-  // A hole that reaches only part of its edge gets the square of that share, as areas go.
-  share = F64(count_open(mask, shadow.secondary_edge)) / F64(shadow.secondary_edge.size)
-  (F64(open_area) / (F64(seen) + share * share * F64(hidden.size))).sqrt()
-}
-
-fn count_open(mask: Mask, cells: [Cell]) -> Int { cells.count(it => mask.cells[it] != :blocked) }
 
 // The waves that some patches stop, from whole cells and from pieces of them.
 pub type Stopped { cells: List<Source> = [], pieces: List<Source> = [] }

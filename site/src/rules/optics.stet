@@ -22,7 +22,7 @@ pub fn Optics.new(mask: Mask, shadow: Frozen<Shadow>?) -> Optics {
 
   if shadow is some(cast) { return :obstructed(Obstructed(mask, cast)) }
   image = StarImage.of(mask)
-  opening = Opening(mask, Shadow.of_nothing())
+  opening = Opening(mask, none)
   core = opening.core(no_struts)
   :plain(Plain { light: mask.light(), opening, core, image: Frozen.of(image) })
 }

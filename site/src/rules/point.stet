@@ -13,6 +13,8 @@ pub fn Point.minus(self, other: Point) -> Point { Point { x: @x - other.x, y: @y
 
 pub fn Point.times(self, factor: F64) -> Point { Point { x: @x * factor, y: @y * factor } }
 
+pub fn Point.halfway_to(self, other: Point) -> Point { @plus(other).times(0.5) }
+
 pub fn Point.dot(self, other: Point) -> F64 { @x * other.x + @y * other.y }
 
 pub fn Point.length(self) -> F64 { @dot(self).sqrt() }

@@ -3,6 +3,7 @@ import ./mask { Cell, cell_count, is_in_aperture, side }
 import ./painting { center_of }
 import ./point { Point }
 import ./polygon { Bound, clipped }
+import ./tiles { patches_under }
 
 const radius = F64(side) / 2.0
 
@@ -11,6 +12,9 @@ const radius = F64(side) / 2.0
 pub data Sliver { corners: List<Point>, sign: Int }
 
 pub const slivers = List.filled_by(cell_count, it => it).filter_map(it => sliver_of(it))
+
+// What makes the staircase of cells into a round rim.
+pub const rim_patches = slivers.flat_map(it => patches_under(it.corners, it.sign))
 
 // Over one cell, the rim is straight to within a 250th of it.
 fn sliver_of(cell: Cell) -> Sliver? {

@@ -1,6 +1,9 @@
 import math { pi }
 import ./mask { open_area }
+import ./point { Turn }
+import ./rim { rim_patches }
 import ./slow_optics { is_obstructed }
+import ./tiles { Tile, grains_in_cell, in_cells }
 
 fn covered_cells(obstruction: Obstruction, diameter: Diameter) -> F64 {
   F64(open_area) - F64(Shadow(obstruction, diameter).bare_area(0)) / F64(grains_in_cell)
@@ -26,7 +29,7 @@ test "the rim's patches leave a circle, and a strut stops there however the card
   shadow = Shadow(Obstruction { struts: 1, thickness: 5.0 }, 50)
   wanted = 6.4 * (64.0 * 64.0 - 6.4 * 6.4).sqrt() + 64.0 * 64.0 * 0.1.asin()
   for rotation in 0..360 {
-    patches = shadow.patches(rotation) + shadow.ends(rotation)
+    patches = shadow.struts.patches(rotation) + shadow.struts.ends(rotation)
     expect in_cells(patches.sum(it => it.area)).is_near(wanted, 0.02)
   }
 }
@@ -39,7 +42,7 @@ test "what's left of each tile is what the true shapes leave, at any rotation" (
   set_time_limit(120s)
   shadow = Shadow(obstruction, diameter)
   left = shadow.open_at(rotation)
-  for patch in shadow.patches(rotation) {
+  for patch in shadow.struts.patches(rotation) {
     expect patch.center.minus(point_in(patch.tile, 0.5, 0.5)).length() < 0.36
   }
 

@@ -1,5 +1,4 @@
 // The star and its companion as they're seen: in white light, and with the mask turned.
-import ./point { Point, Turn }
 
 // White light is an even mix from 445 to 655 nm, and a picture has one of these colors for each
 // 30 nm of it. On the sky, λ/D means that of green.
@@ -51,17 +50,5 @@ pub fn Companion.place(self, diameter: Diameter) -> Place? {
 
 pub type Distance = F64 where 0.0 <= it <= farthest
 pub data Place { distance: Distance, bearing: Bearing }
-
-// Glare is measured over as much sky as the companion's own image covers. A single point might fall
-// in a dark line that's too thin to see anything in.
-const spot = [Point {}] + List.filled_by(6, corner => Point.polar(0.5, 60 * corner))
-
-// A spot that's `width` λ/D across, as the turned mask sees it: its center, and then six points in
-// order.
-pub fn spot_at(place: Place, rotation: Rotation, width: F64) -> List<Point> {
-  // Turning the mask one way is the same as turning the sky the other.
-  turn = Turn.by(place.bearing - rotation)
-  spot.map(point => point.times(width).plus(Point { y: -place.distance }).turned(turn))
-}
 
 pub const on_star = Place { distance: 0.0, bearing: 0 }

@@ -4,6 +4,7 @@ import ./slow_optics { summed_glare }
 import ./optics { Optics }
 import ./painting { Shape, painted }
 import ./patterns { Pattern }
+import ./point { Point }
 
 // One strut, off center, and a shaded patch. No mirror or turn leaves this mask the same.
 fn lopsided() -> Mask {

@@ -4,9 +4,9 @@
 // of the peak that the telescope would give with no mask, so it means the same for every mask.
 import math
 import ./fourier { padding }
-import ./mask { Mask, open_area }
+import ./mask { Mask, open_area, side }
 import ./point { Point }
-import ./shadow { Tile, tiles_across }
+import ./tiles { Tile, tiles_of }
 import ./transform { index_of, locate, middle, size, transform_columns, transform_rows, twins }
 import ./wave { Wave }
 
@@ -54,7 +54,7 @@ pub data TileLight { samples: List<F64>, outer_light: F64 }
 pub fn diffract_tiles(peak: F64, amplitude_of: fn(Tile) -> F64) -> TileLight {
   // The tiles in one corner of each cell make a grid like the cells' own, so there are four grids.
   grids = List.filled_by(4, corner => transform_rows(4.0 * peak, (column, row) => {
-    amplitude_of((2 * row + corner / 2) * tiles_across + 2 * column + corner % 2)
+    amplitude_of(tiles_of(row * side + column)[corner])
   }))
 
   // A grid counts its phases from its first tile, which is this many cells from the middle.

@@ -2,8 +2,8 @@ import math { tau }
 import ./mask { Shade }
 import ./painting { painted }
 import ./samples { patchwork, uneven_amplitude }
-import ./shadow { tile_count }
 import ./slow_optics { summed_brightness }
+import ./tiles { tile_count }
 
 type Sample = Int where -500 <= it <= 500
 
