@@ -1,5 +1,6 @@
-// Brightness, in whole trillionths of the bare telescope's peak. Whole numbers let places that are
-// equal by symmetry tie, where floats would differ in their last digits.
+// Brightness, in whole trillionths of the bare telescope's peak. Whole numbers let rotations tie
+// that only a float's last digits would part, as a quarter turn of Four struts does. Symmetry
+// doesn't promise a tie, though: the mirror twins of Three struts differ by some trillionths.
 
 pub const peak = 1_000_000_000_000
 

@@ -2,7 +2,8 @@
 // only plain data goes in and out.
 import ./brightness { Brightness }
 import ./mask { Mask }
-import ./optics { Measure, Optics }
+import ./measure { Measure }
+import ./optics { Optics }
 import ./picture { Scene, Width, photograph }
 import ./scale { Scale }
 import ./search { Verdict, best_among, is_best, verdict }

@@ -1,8 +1,8 @@
 // A mask on a telescope that has a secondary or struts. Everything is worked out as the card sees
 // it.
-import ./brightness { Brightness }
+import ./glare { GlareMeter }
 import ./mask { Mask, Shade }
-import ./opening { Opening }
+import ./measure { Measure, signal_of }
 import ./shadow { Shadow }
 import ./sky { Place, Rotation }
 import ./star_image { StarImage, diffract_tiles }
@@ -12,15 +12,15 @@ import ./transform { size }
 // Less than a millionth of a cell is only what rounding leaves of a hole that's covered.
 const least_area = grains_in_cell / 1_000_000
 
-// `opening` and `quarters` are what would get through if there were no struts. The latter is in
+// `meter` and `quarters` are for what would get through if there were no struts. The latter is in
 // quarters of a grain's light.
-pub type Obstructed { mask: Mask, shadow: Frozen<Shadow>, opening: Opening, quarters: Int }
+pub type Obstructed { mask: Mask, shadow: Frozen<Shadow>, meter: GlareMeter, quarters: Int }
 
 pub fn Obstructed.new(mask: Mask, shadow: Frozen<Shadow>) -> Obstructed {
   var quarters = 0
   for tile, area in shadow.open { quarters += area * shade_of(mask, tile).quarters }
 
-  Obstructed { mask, shadow, opening: Opening(mask, shadow), quarters }
+  Obstructed { mask, shadow, meter: GlareMeter(mask, shadow), quarters }
 }
 
 fn shade_of(mask: Mask, tile: Tile) -> Shade { mask.cells[cell_of(tile)] }
@@ -35,16 +35,19 @@ fn Obstructed.light_past(self, patches: [Patch], rotation: Rotation) -> F64 {
   if quarters < 4 * least_area { 0.0 } else { F64(quarters) / F64(4 * @shadow.bare_area(rotation)) }
 }
 
-// The light that gets through, the star's light at its own center, and its glare at a place.
-pub fn Obstructed.measure(self, place: Place, rotation: Rotation) -> (F64, Brightness, Brightness) {
-  claim identical(result.0, @light(rotation))
+pub fn Obstructed.measure(self, place: Place, contrast: F64, rotation: Rotation) -> Measure {
+  claim identical(result.light, @light(rotation))
 
   patches = @shadow.struts.patches(rotation)
   light = @light_past(patches, rotation)
-  if light == 0.0 { return (light, 0, 0) }
+  if light == 0.0 { return Measure { light, signal: 0, glare: 0 } }
 
-  struts = @opening.stopped_by(patches + @shadow.struts.ends(rotation))
-  (light, @opening.core(struts), @opening.glare(struts, place, rotation))
+  struts = @meter.stopped_by(patches + @shadow.struts.ends(rotation))
+  Measure {
+    light,
+    signal: signal_of(@meter.core(struts), contrast),
+    glare: @meter.glare(struts, place, rotation),
+  }
 }
 
 // The whole image at one rotation. Here a tile that's partly covered is evenly dimmed instead, and

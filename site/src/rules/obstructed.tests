@@ -3,7 +3,6 @@ import ./brightness { to_share }
 import ./delays { bands }
 import ./mask { Shade }
 import ./obstruction { Obstruction }
-import ./optics { Measure }
 import ./patterns { Pattern }
 import ./point { Point }
 import ./samples { mount, patchwork }

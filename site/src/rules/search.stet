@@ -1,6 +1,6 @@
 // Finding the rotation that puts the least glare on the companion, and judging the result.
 import ./brightness { Brightness }
-import ./optics { Measure }
+import ./measure { Measure }
 import ./sky { Rotation }
 
 // Of the rotations that let light through, `best` has the least glare, and of those that tie it's

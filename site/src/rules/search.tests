@@ -1,8 +1,9 @@
 import ./mask { Mask }
 import ./optics { Optics }
 import ./painting { Shape, Symmetry, painted }
+import ./patterns { Pattern }
 import ./point { Point }
-import ./sky { Place }
+import ./sky { Place, resolution }
 
 // Struts that run from the middle to the rim, the first of them straight up.
 fn spider(struts: Int) -> Mask {
@@ -48,3 +49,9 @@ test "a solid card has no glare, and no best rotation" {
 expect verdict(0, 0, 0.0) == :no_light and verdict(0, 0, 0.1) == :lost
 expect verdict(99, 100, 0.5) == :lost and verdict(100, 100, 0.5) == :marginal
 expect verdict(299, 100, 0.5) == :marginal and verdict(300, 100, 0.5) == :visible
+
+test "mirror twins have nearly the same glare, and the lesser is recommended" {
+  place = Place { distance: 6.0 / resolution(200), bearing: 60 }
+  (glares, best) = sweep(Pattern.three_struts.mask(), place)
+  expect (F64(glares[47]) / F64(glares[73])).is_near(1.0, 1e-5) and best == 73
+}

@@ -1,5 +1,5 @@
-// The star's light on a spot of the sky, from the opening's true outlines. Everything is worked out
-// as the card sees it.
+// Measures glare, which is the star's light on a spot of the sky, from the opening's true outlines.
+// Everything is worked out as the card sees it.
 //
 // The cells are squares, and are transformed just once. The waves from whatever the round rim, the
 // secondary and the struts cover of them are then taken away.
@@ -7,7 +7,7 @@ import math { pi }
 import ./brightness { Brightness, from_share }
 import ./cell_waves { CellWaves }
 import ./delays { Delays, Source, bands }
-import ./mask { Cell, Mask, cell_count, open_area, side }
+import ./mask { Mask, cell_count, open_area, side }
 import ./point { Point }
 import ./rim { painted_cell, rim_patches }
 import ./shadow { Shadow }
@@ -16,10 +16,12 @@ import ./spot { core_points, image_width, spot_at }
 import ./tiles { Patch, cell_of, grains_in_cell, in_cells }
 import ./wave { Wave }
 
+// One mask on one telescope, ready to be measured at any place and rotation.
+//
 // `amplitudes` has each cell's wave, as a share of the one that there'd be with no mask. `edges`
 // are the waves that the rim and the secondary's edge stop, which they do at every rotation.
 // `edges_at_core` has their sum in each band, at each of the `core_points`.
-pub type Opening {
+pub type GlareMeter {
   amplitudes: List<F64>,
   waves: CellWaves,
   edges: List<Source>,
@@ -28,7 +30,8 @@ pub type Opening {
   delays: Delays,
 }
 
-pub fn Opening.new(mask: Mask, shadow: Frozen<Shadow>?) -> Opening {
+// `shadow` is none for a plain telescope.
+pub fn GlareMeter.new(mask: Mask, shadow: Frozen<Shadow>?) -> GlareMeter {
   secondary = shadow?.secondary_patches else []
   bare_area = shadow?.bare_area(0) else open_area * grains_in_cell
   peak = in_cells(bare_area - rim_patches.sum(it => it.area))
@@ -42,7 +45,7 @@ pub fn Opening.new(mask: Mask, shadow: Frozen<Shadow>?) -> Opening {
   spot_width = image_width(mask, shadow)
   delays = Delays(farthest + spot_width / 2.0)
   edges_at_core = core_points(spot_width).map(it => delays.waves(edges, it))
-  Opening { amplitudes, waves, edges, edges_at_core, spot_width, delays }
+  GlareMeter { amplitudes, waves, edges, edges_at_core, spot_width, delays }
 }
 
 // The waves that some patches stop, from whole cells and from pieces of them.
@@ -66,18 +69,19 @@ fn Stopped.by(patches: [Patch], amplitudes: [F64]) -> Stopped {
   stopped
 }
 
-pub fn Opening.stopped_by(self, struts: [Patch]) -> Stopped { Stopped.by(struts, @amplitudes) }
+pub fn GlareMeter.stopped_by(self, struts: [Patch]) -> Stopped { Stopped.by(struts, @amplitudes) }
 
 // The star's light at a place, averaged over the spot and the spectrum, with the mask turned.
 // `struts` is what they stop at that rotation.
-pub fn Opening.glare(self, struts: Stopped, place: Place, rotation: Rotation) -> Brightness {
+pub fn GlareMeter.glare(self, struts: Stopped, place: Place, rotation: Rotation) -> Brightness {
   pieces = @edges + struts.pieces
   spot = spot_at(place, rotation, @spot_width)
   from_share(spot.sum(it => @in_white_light(it, struts.cells, @delays.waves(pieces, it))) / 7.0)
 }
 
 // The star's light at its own center, measured as glare is.
-pub fn Opening.core(self, struts: Stopped) -> Brightness {
+pub fn GlareMeter.core(self, struts: Stopped) -> Brightness {
+  // This is `glare` on the star itself, by a quicker way, since each rotation needs it again.
   var total = 0.0
   for at, offset in core_points(@spot_width) {
     var from_pieces = @delays.waves(struts.pieces, offset)
@@ -92,7 +96,7 @@ pub fn Opening.core(self, struts: Stopped) -> Brightness {
 
 // The star's light at an offset, averaged over the spectrum. What's stopped is some whole cells,
 // and `from_pieces` in each band.
-fn Opening.in_white_light(self, offset: Point, cells: [Source], from_pieces: [Wave]) -> F64 {
+fn GlareMeter.in_white_light(self, offset: Point, cells: [Source], from_pieces: [Wave]) -> F64 {
   from_cells = @delays.waves(cells, offset)
   var total = 0.0
   for band, shrink in bands {
