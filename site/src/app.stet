@@ -6,13 +6,16 @@ import ./state/bench
 import ./state/dialogs
 import ./views/advice { Findings }
 import ./views/commands
+import ./views/companion_inputs { CompanionInputs }
 import ./views/comparison { Comparison }
 import ./views/eyepiece { Eyepiece, Peek }
 import ./views/help { HelpDialog }
+import ./views/legend { Legend }
 import ./views/loose_warning { LooseWarning }
-import ./views/observation { Exposure, FieldChoices, Legend, Observation, TelescopeFields }
 import ./views/painter { Painter }
 import ./views/patterns_bar { PatternsBar }
+import ./views/picture_controls { Exposure, FieldOfViewChoices }
+import ./views/telescope_inputs { TelescopeInputs }
 import ./views/template_dialog { TemplateDialog }
 import ./views/toolbox { Toolbox }
 
@@ -36,7 +39,7 @@ view Page() {
   >
     <Masthead/>
     <main>
-      <TelescopeFields/>
+      <TelescopeInputs/>
       <PatternsBar/>
       <div id="bench" class="bench">
         <PaintPanel/>
@@ -103,11 +106,11 @@ view PaintPanel() {
 
 view CompanionPanel() {
   <section class="panel">
-    <header><h2>"Place the companion"</h2><FieldChoices/></header>
+    <header><h2>"Place the companion"</h2><FieldOfViewChoices/></header>
     <Eyepiece/>
     <Legend depth={bench.setup.depth}/>
     <Exposure/>
-    <Observation/>
+    <CompanionInputs/>
     <p class="muted hint">"The ring marks the companion. Drag it anywhere in the image."</p>
   </section>
 }

@@ -56,7 +56,7 @@ test "every tip on the page is on something that the keyboard can reach" {
   wait(100ms)
   expect tab.count(css("[data-tip]")) > 20
 
-  // A label may repeat its field's tip, for the pointer.
+  // A label may repeat its input's tip, for the pointer.
   expect tab.texts(css("[data-tip]:not(button, input, [tabindex='0'], label:has([data-tip]))"))
     == []
 }

@@ -63,7 +63,7 @@ test "the field widens for a far companion, and the ruler follows" {
     and tab.attribute(css("#ruler"), "d") == "M98 96h-20.0"
 }
 
-test "a field's tip shows when it's reached by the keyboard" {
+test "an input's tip shows when it's reached by the keyboard" {
   tab = open_tab("/")
   tab.press_in("Separation", "tab")
   wait(1s)
@@ -73,7 +73,7 @@ test "a field's tip shows when it's reached by the keyboard" {
 test "an entry that makes no sense is turned down, with the reason" {
   tab = open_tab("/")
   before = tab.attribute(css("#sky .companion"), "cx")
-  (field, entry, was, reason) = each(
+  (label, entry, was, reason) = each(
     ("Telescope", "49", "200", "Enter a diameter from 50 to 600 mm."),
     ("Separation", "0", "6", "Enter a separation from 0.1 to 99 arcseconds."),
     ("Direction", "400", "60", "Enter a direction from 0 to 360 degrees."),
@@ -84,9 +84,9 @@ test "an entry that makes no sense is turned down, with the reason" {
     ("Strut thickness", "0.1", "1", "Enter a thickness from 0.2 to 5 mm."),
     ("Strut direction", "400", "0", "Enter a direction from 0 to 360 degrees."),
   )
-  enter(tab, field, entry)
+  enter(tab, label, entry)
   expect tab.is_visible(reason)
-  expect tab.value(field) == was and tab.attribute(css("#sky .companion"), "cx") == before
+  expect tab.value(label) == was and tab.attribute(css("#sky .companion"), "cx") == before
 }
 
 test "a comma is a decimal point, and a separation that isn't a number is told the range" {
@@ -106,50 +106,50 @@ test "a comma is a decimal point, and a separation that isn't a number is told t
   expect tab.is_visible("Enter a diameter from 50 to 600 mm.")
 }
 
-// The number fields. `typed` is in range, and the field then shows it as `shown`.
-data NumberField { label: Text, typed: Text, shown: Text, too_large: Text }
+// The number inputs. `typed` is in range, and the input then shows it as `shown`.
+data NumberInput { label: Text, typed: Text, shown: Text, too_large: Text }
 
-const number_fields = [
-  NumberField { label: "Separation", typed: "7.125", shown: "7.125", too_large: "99.5" },
-  NumberField { label: "Direction", typed: "-20.4", shown: "340", too_large: "400" },
-  NumberField { label: "Fainter by", typed: "8.50", shown: "8.5", too_large: "16.5" },
-  NumberField { label: "Telescope", typed: "152.4", shown: "152", too_large: "1000" },
-  NumberField { label: "Secondary", typed: "24.6", shown: "25", too_large: "51" },
-  NumberField { label: "Struts", typed: "3.0", shown: "3", too_large: "5" },
-  NumberField { label: "Strut thickness", typed: "0.5", shown: "0.5", too_large: "5.1" },
-  NumberField { label: "Strut direction", typed: "-20.4", shown: "340", too_large: "400" },
+const number_inputs = [
+  NumberInput { label: "Separation", typed: "7.125", shown: "7.125", too_large: "99.5" },
+  NumberInput { label: "Direction", typed: "-20.4", shown: "340", too_large: "400" },
+  NumberInput { label: "Fainter by", typed: "8.50", shown: "8.5", too_large: "16.5" },
+  NumberInput { label: "Telescope", typed: "152.4", shown: "152", too_large: "1000" },
+  NumberInput { label: "Secondary", typed: "24.6", shown: "25", too_large: "51" },
+  NumberInput { label: "Struts", typed: "3.0", shown: "3", too_large: "5" },
+  NumberInput { label: "Strut thickness", typed: "0.5", shown: "0.5", too_large: "5.1" },
+  NumberInput { label: "Strut direction", typed: "-20.4", shown: "340", too_large: "400" },
 ]
 
-test "every number field reads a point or a comma alike, in any language" {
+test "every number input reads a point or a comma alike, in any language" {
   set_time_limit(120s)
   tab = open_blank_tab()
   tab.set_language(each("en-US", "de-DE"))
   tab.visit("/")
-  expect tab.count(css(".fields input")) == number_fields.size
+  expect tab.count(css(".inputs input")) == number_inputs.size
   mark = each(".", ",")
-  for field in number_fields {
+  for input in number_inputs {
     // The second entry changes nothing, and is still tidied.
     for _ in 0..2 {
-      enter(tab, field.label, " {field.typed.replace(".", mark)} ")
-      expect tab.value(field.label) == field.shown and tab.count(css(".toast")) == 0
+      enter(tab, input.label, " {input.typed.replace(".", mark)} ")
+      expect tab.value(input.label) == input.shown and tab.count(css(".toast")) == 0
     }
   }
 }
 
-test "every number field turns down what isn't a number just as it does one that's too large" {
+test "every number input turns down what isn't a number just as it does one that's too large" {
   set_time_limit(120s)
   tab = open_tab("/")
-  field = number_fields[each(0..8)]
-  enter(tab, field.label, field.typed)
+  input = number_inputs[each(0..8)]
+  enter(tab, input.label, input.typed)
   saved = tab.stored(:local, "setup")
-  enter(tab, field.label, field.too_large)
+  enter(tab, input.label, input.too_large)
   reason = tab.texts(css(".toast"))
   expect reason.size == 1
   for entry in ["", " ", "abc", ",", "6,5,1", "6.5,1", "60 mm", "NaN", "Infinity", "1e999"] {
     tab.click("Dismiss")
-    enter(tab, field.label, entry)
+    enter(tab, input.label, entry)
     expect tab.texts(css(".toast")) == reason and not tab.screen().contains("isn't valid")
-    expect tab.value(field.label) == field.shown and tab.stored(:local, "setup") == saved
+    expect tab.value(input.label) == input.shown and tab.stored(:local, "setup") == saved
   }
 }
 

@@ -124,14 +124,14 @@ test "the tick that the sheets name for the hexagon is where it should be" {
 test "behind three struts, the sheets name a number on the dial's second half" {
   set_time_limit(120s)
   tab = open_with(mask: half_eye())
-  for (field, entry) in [
+  for (label, entry) in [
     ("Secondary", "25"),
     ("Struts", "3"),
     ("Strut thickness", "2"),
     ("Strut direction", "20"),
     ("Direction", "110"),
   ] {
-    enter(tab, field, entry)
+    enter(tab, label, entry)
   }
 
   tab.click("Print template")

@@ -78,7 +78,7 @@ test "the tallest sheet, with the longest key and advice, fits between Letter's 
 test "the tallest sheet still fits with the longest sentence about the telescope" {
   set_time_limit(120s)
   tab = open_painted()
-  for (field, entry) in [
+  for (label, entry) in [
     ("Separation", "0.30000000000000004"),
     ("Direction", "300"),
     ("Secondary", "18"),
@@ -86,7 +86,7 @@ test "the tallest sheet still fits with the longest sentence about the telescope
     ("Strut thickness", "0.30000000000000004"),
     ("Strut direction", "300"),
   ] {
-    enter(tab, field, entry)
+    enter(tab, label, entry)
   }
 
   tab.click("Print template")
@@ -99,7 +99,7 @@ test "the template is the card alone, and each sheet names the telescope after i
   set_time_limit(120s)
   tab = open_tab("/")
   enter_newtonian(tab)
-  for (field, entry, sentence) in [
+  for (label, entry, sentence) in [
     (
       "Struts",
       "4",
@@ -109,7 +109,7 @@ test "the template is the card alone, and each sheet names the telescope after i
     ("Secondary", "35", "This holds with a 35% secondary and no struts. Turn only the card."),
     ("Secondary", "0", condition),
   ] {
-    enter(tab, field, entry)
+    enter(tab, label, entry)
     best = tab.texts(css(".entry:nth-of-type(2) dd"))[0].replace("°", "")
     advice = "The printed side faces the sky. Turn {best} on the dial to the north, "
       + "for the least glare on a companion that's 6\u{2033} away toward 60°. "
@@ -132,8 +132,8 @@ test "the template is the card alone, and each sheet names the telescope after i
 test "the dialog gives the light at the recommended rotation, or else at 0°, wherever the slider is" {
   set_time_limit(120s)
   tab = open_with(mask: Mask.drawn(cell => if cell / 128 < 64 { :clear } else { :blocked }))
-  for (field, entry) in [("Struts", "1"), ("Strut thickness", "5"), ("Direction", "90")] {
-    enter(tab, field, entry)
+  for (label, entry) in [("Struts", "1"), ("Strut thickness", "5"), ("Direction", "90")] {
+    enter(tab, label, entry)
   }
 
   tab.type("Rotation", "10")
@@ -150,8 +150,8 @@ test "the dialog gives the light at the recommended rotation, or else at 0°, wh
 test "a template that's opened at once never gives the last telescope's rotation or light" {
   tab = open_tab("/")
   enter_newtonian(tab)
-  (field, entry) = each(("Secondary", "40"), ("Struts", "3"), ("Strut direction", "30"))
-  tab.type(field, entry)
+  (label, entry) = each(("Secondary", "40"), ("Struts", "3"), ("Strut direction", "30"))
+  tab.type(label, entry)
   tab.press("enter")
   tab.click("Print template")
   expect not tab.has_text(css("dialog"), "on the dial")

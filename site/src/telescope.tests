@@ -13,7 +13,7 @@ import ./save_helpers { earlier_setup, open_with, saved_mask, saved_shelf }
 
 with test_tabs
 
-const fields = ["Secondary", "Struts", "Strut thickness", "Strut direction"]
+const obstruction_inputs = ["Secondary", "Struts", "Strut thickness", "Strut direction"]
 
 fn open_newtonian() -> BrowserTab {
   tab = open_tab("/")
@@ -95,7 +95,7 @@ test "three struts make a half turn differ, and that's saved and shared until th
   set_time_limit(120s)
   tab = open_with(mask: half_eye())
   entries: List<Text> = ["25", "3", "2", "20"]
-  for at, field in fields { enter(tab, field, entries[at]) }
+  for at, label in obstruction_inputs { enter(tab, label, entries[at]) }
 
   enter(tab, "Direction", "110")
   expect best_rotation(tab).is_near(200.0, 2.0)
@@ -116,7 +116,7 @@ test "three struts make a half turn differ, and that's saved and shared until th
   wait(100ms)
   for it in [tab, other] {
     expect it.value("Rotation") == "200" and it.attribute("Rotation", "max") == "359"
-    expect fields.map(field => it.value(field)) == entries
+    expect obstruction_inputs.map(label => it.value(label)) == entries
     expect it.attribute(css("circle.now"), "cx") == "200"
     expect_sacrificed(it, 76.2)
   }
@@ -232,7 +232,7 @@ test "the card under the secondary can be painted, and only the card is kept or 
   expect tab.texts(css(".loose")) == ["1 piece would fall out. Add a strut to the rim."]
   tab.click("Undo")
   expect drawn_cells(tab) == hexagon.cells and tab.is_disabled("Undo")
-  expect fields.map(field => tab.value(field)) == ["25", "4", "1", "0"]
+  expect obstruction_inputs.map(label => tab.value(label)) == ["25", "4", "1", "0"]
 
   tab.click("Keep")
   expect tab.stored(:local, "mask") == saved_mask(hexagon)
@@ -242,7 +242,7 @@ test "the card under the secondary can be painted, and only the card is kept or 
 test "what an earlier build saved opens with no secondary and no struts" {
   tab = open_with(setup: earlier_setup(200, 145))
   wait(100ms)
-  expect fields.map(field => tab.value(field)) == ["0", "0", "1", "0"]
+  expect obstruction_inputs.map(label => tab.value(label)) == ["0", "0", "1", "0"]
   expect tab.has_text(css(".verdict p"), "At 145°, the companion is 14× as bright")
   expect tab.is_disabled("At its best") and text_of(tab, ".sacrificed") == "18.7%"
 }
@@ -252,7 +252,7 @@ test "behind one thin strut, Bahtinov is best in the second half turn, and the s
   tab = open_tab("/")
   tab.click("Bahtinov")
   enter(tab, "Telescope", "150")
-  for at, entry in ["8", "1", "0.5", "200"] { enter(tab, fields[at], entry) }
+  for at, entry in ["8", "1", "0.5", "200"] { enter(tab, obstruction_inputs[at], entry) }
 
   expect text_of(tab, ".recommendation b") == "The least glare is at 223°."
   expect tab.texts(css(".entry:nth-of-type(2) dd")) == ["223°", "2.1×10⁻⁵", "0.33×", "53.0%"]

@@ -70,7 +70,7 @@ fn name_for(mask: Mask) -> Text {
   "Mask {number}"
 }
 
-// A blank name is turned down, and the field goes back to the old one.
+// A blank name is turned down, and the input goes back to the old one.
 pub fn rename(digits: Text, typed: Text) {
   if typed.is_blank() { return }
   change(all => {

@@ -7,7 +7,7 @@ import ../state/bench
 import ../state/shelf
 import ./cells { SecondaryAndStruts, Thumbnail }
 import ./eyepiece { CompanionRing }
-import ./observation { Legend }
+import ./legend { Legend }
 import ./photo { Photo }
 import ./words { percent, scientific, times, tone }
 
