@@ -6,19 +6,10 @@ import ../rules/sheets { sheets }
 import ../rules/template { Template }
 import ../state/bench
 import ../state/results
+import ./instruction { instruction }
 import ./loose_warning { LooseWarning }
 import ./template_sheets { Card, InkKey, PrintedSheets }
-import ./words { arcsecond_mark, condition, millimeters, percent }
-
-// How to mount the mask. It only names a rotation that was worked out for this mask, telescope and
-// companion.
-fn mounting() -> Text {
-  facing = "The printed side faces the sky."
-  if results.is_rotation_pending { return "{facing} The rotation is still being worked out." }
-  best = results.best else return facing
-  companion = bench.setup.companion
-  "{facing} Turn {best} on the dial to the north, for the least glare on a companion that's {companion.separation}{arcsecond_mark} away toward {companion.bearing}°. {condition(bench.setup.obstruction)}"
-}
+import ./words { millimeters, percent }
 
 pub view TemplateDialog(on.close) {
   var is_print_wanted = false
@@ -65,7 +56,7 @@ pub view TemplateDialog(on.close) {
             <li>"Trim the sheets at the dashed lines, and tape them edge to edge."</li>
           }
           <li>"Glue the template to card, and cut along the black lines."</li>
-          <li>{mounting()}</li>
+          <li>{instruction()}</li>
         </ol>
         <div class="row">
           <button
@@ -81,7 +72,7 @@ pub view TemplateDialog(on.close) {
         </div>
       </div>
     </div>
-    <PrintedSheets template={@template} diameter={@diameter} mounting={mounting()}/>
+    <PrintedSheets template={@template} diameter={@diameter} instruction={instruction()}/>
   </dialog.Dialog>
 }
 

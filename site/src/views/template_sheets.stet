@@ -58,7 +58,7 @@ view Ink(shade: Shade, children: view()) {
 }
 
 // These show only on paper.
-pub view PrintedSheets(template: Template, diameter: Int, mounting: Str) {
+pub view PrintedSheets(template: Template, diameter: Int, instruction: Str) {
   live all = sheets(diameter)
 
   for index, sheet in @all key index {
@@ -69,7 +69,7 @@ pub view PrintedSheets(template: Template, diameter: Int, mounting: Str) {
           "Sheet {index + 1} of {@all.size}: row {sheet.row.number}, column {sheet.column.number}"
         </span>
       </header>
-      <p>{mounting}</p>
+      <p>{instruction}</p>
       <Tile template={template} sheet={sheet}/>
       <footer>
         <div class="measure">"This bar is 100 mm long at full size."</div>

@@ -1,7 +1,6 @@
 // How the page words its figures.
 import ../rules/brightness { Brightness }
 import ../rules/mask { open_area, side }
-import ../rules/obstruction { Obstruction }
 import ../rules/search { Verdict }
 
 pub const arcsecond_mark = "\u{2033}"
@@ -83,45 +82,4 @@ pub table tone(verdict: Verdict) -> Literal {
   :visible  => "success"
   :marginal => "warning"
   else      => "danger"
-}
-
-// The telescope that a printed rotation holds for.
-pub fn condition(obstruction: Obstruction) -> Text {
-  if obstruction.is_absent() {
-    return "This holds if the telescope has no secondary and no struts, or if they're painted on this mask and the tube turns with it."
-  }
-
-  secondary = match obstruction.secondary {
-    0 => "no secondary"
-    8 | 11 | 18 => "an {obstruction.secondary}% secondary"
-    else => "a {obstruction.secondary}% secondary"
-  }
-
-  struts = if obstruction.struts == 0 {
-    "no struts"
-  } else {
-    "{obstruction.struts.with_noun("strut", "struts")}, {obstruction.thickness} mm thick, one toward {obstruction.direction}°"
-  }
-
-  "This holds with {secondary} and {struts}. Turn only the card."
-}
-
-expect condition(Obstruction { struts: 1, thickness: 0.5, direction: 200 })
-  == "This holds with no secondary and 1 strut, 0.5 mm thick, one toward 200°. Turn only the card."
-
-expect condition(Obstruction { secondary: 18 })
-  == "This holds with an 18% secondary and no struts. Turn only the card."
-
-test "a condition rules out a secondary or struts just when the rotation was found without them" (
-  obstruction: Obstruction,
-) {
-  for it in [
-    obstruction,
-    Obstruction { ..obstruction, secondary: 0 },
-    Obstruction { ..obstruction, struts: 0 },
-    Obstruction { ..obstruction, secondary: 0, struts: 0 },
-  ] {
-    expect condition(it).contains("no secondary") == (it.secondary == 0)
-    expect condition(it).contains("no struts") == (it.struts == 0)
-  }
 }
