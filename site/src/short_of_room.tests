@@ -133,6 +133,22 @@ test "a tab that couldn't save its mask doesn't jump over what another has saved
   }
 }
 
+test "a tab that couldn't save its mask drops its stroke when another saves one" {
+  set_time_limit(120s)
+  (first, second) = (open_with_room(1_000), open_tab("/"))
+  first.click("Segments")
+  first.focus(css("#opening"))
+  for key in ["c", "space", "shift+up"] { first.press(key) }
+
+  expect drawn_cells(first) != Pattern.segments.mask().cells
+  first.store(:local, "junk", none)
+  second.click("Cat's eye")
+  wait(10ms)
+  expect [first, second].all(tab => drawn_cells(tab) == Pattern.cats_eye.mask().cells)
+  first.click("Undo")
+  expect drawn_cells(first) == Pattern.segments.mask().cells
+}
+
 test "Undo and Redo go on working if the browser stops saving" {
   tab = open_tab("/")
   tab.click("Segments")
