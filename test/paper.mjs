@@ -4,6 +4,7 @@
 import assert from "node:assert/strict";
 import { withTab } from "./support/chromium.mjs";
 import { colorAt, isInBox, readPages } from "./support/pdf.mjs";
+import { textsOf } from "./support/tab.mjs";
 
 const papers = { A4: { width: 210, height: 297 }, Letter: { width: 215.9, height: 279.4 } };
 const [black, white] = ["0 0 0", "1 1 1"];
@@ -167,11 +168,6 @@ function checkSheets(pages, { diameter, across, down }) {
   }
 }
 
-function click(tab, label) {
-  const buttons = `[...document.querySelectorAll("button")]`;
-  return tab.run(`${buttons}.find((it) => it.textContent === "${label}").click()`);
-}
-
 await withTab(process.env.SITE, 180, async (tab) => {
   for (const layout of layouts) {
     const { diameter, obstruction } = layout;
@@ -179,10 +175,10 @@ await withTab(process.env.SITE, 180, async (tab) => {
     // It's painted from inside the telescope, where left and right are the other way round.
     const mask = cells.map(([column, row]) => shadeAt(127 - column, row)).join("");
     await tab.open({ mask, setup: { diameter, obstruction, rotation: 40 } });
-    await click(tab, "Print template");
+    await tab.click("Print template");
 
     // The advice makes the heading taller.
-    await tab.until(`document.querySelector(".sheet p")?.textContent.includes("on the dial")`);
+    await tab.until(`${textsOf(".sheet p")}[0]?.includes("on the dial")`);
 
     // While the dialog fades in, Chromium prints it as a group, which `readPages` can't see into.
     await tab.until(`document.getAnimations().length === 0`);
@@ -195,7 +191,7 @@ await withTab(process.env.SITE, 180, async (tab) => {
     }
 
     console.log(`${diameter} mm as a file`);
-    await tab.openDownload(`mask-${diameter}mm.svg`, () => click(tab, "Download SVG"));
+    await tab.openDownload(`mask-${diameter}mm.svg`, () => tab.click("Download SVG"));
 
     // Chromium stretches an SVG file to the nearest whole number of pixels.
     const size = diameter + 20, pixels = (size * 96) / 25.4;

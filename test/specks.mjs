@@ -3,15 +3,11 @@
 // that weren't painted. A page test can only ask for one pixel at a time.
 import assert from "node:assert/strict";
 import { withTab } from "./support/chromium.mjs";
+import { element } from "./support/tab.mjs";
 
-// This is one step, since a redraw would put the slider back.
 async function turnTo(tab, degrees) {
-  await tab.run(`{
-    const slider = document.querySelector('input[aria-label="Rotation"]');
-    slider.value = ${degrees};
-    slider.dispatchEvent(new Event("input", { bubbles: true }));
-  }`);
-  await tab.until(`document.querySelector('#opening .turned[transform="rotate(${-degrees})"]')`);
+  await tab.enter("Rotation", degrees);
+  await tab.until(element(`#opening .turned[transform="rotate(${-degrees})"]`));
 }
 
 // This runs in the page, since a browser can read a PNG file. The opening is 156 cells wide.
@@ -34,7 +30,7 @@ async function colorsInMiddle(png, cells) {
 
 // Every color that shows within so many cells of the opening's middle.
 async function colorsOnOpening(tab, cells) {
-  const box = await tab.run(`document.querySelector("#opening").getBoundingClientRect().toJSON()`);
+  const box = await tab.boxOf("#opening");
   const { data } = await tab.send("Page.captureScreenshot", { clip: { ...box, scale: 1 } });
   return tab.run(`(${colorsInMiddle})("${data}", ${cells})`);
 }
@@ -59,9 +55,8 @@ const windows = [[1280, 800, 1], [1920, 1200, 1], [800, 1400, 2]];
 await withTab(process.env.SITE, 180, async (tab) => {
   for (const { name, saved, cells, colors } of masks) {
     await tab.open(saved);
-    for (const [width, height, deviceScaleFactor] of windows) {
-      const screen = { width, height, deviceScaleFactor, mobile: false };
-      await tab.send("Emulation.setDeviceMetricsOverride", screen);
+    for (const [width, height, density] of windows) {
+      await tab.resize(width, height, density);
       for (const degrees of [145, 97, 0, 1, 30, 45, 90, 179]) {
         await turnTo(tab, degrees);
         const found = await colorsOnOpening(tab, cells);

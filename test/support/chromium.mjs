@@ -6,7 +6,7 @@ import { rm } from "node:fs/promises";
 import { createServer } from "node:http";
 import { tmpdir } from "node:os";
 import { delimiter, extname, join } from "node:path";
-import { pathToFileURL } from "node:url";
+import { tabOf } from "./tab.mjs";
 
 const types = {
   ".html": "text/html",
@@ -87,51 +87,4 @@ export async function withTab(site, seconds, use) {
     server.close();
     await rm(profile, { recursive: true, force: true, maxRetries: 10 });
   }
-}
-
-function tabOf(url, downloads, send) {
-  async function run(expression) {
-    const options = { returnByValue: true, awaitPromise: true };
-    const reply = await send("Runtime.evaluate", { expression, ...options });
-    const { result, exceptionDetails } = reply;
-    if (exceptionDetails) throw new Error(`${expression} threw ${result.description}`);
-    return result.value;
-  }
-
-  async function until(expression) {
-    while (!(await run(`Boolean(${expression})`))) await new Promise((it) => setTimeout(it, 20));
-  }
-
-  return {
-    send,
-    run,
-    until,
-
-    // Loads the page with these values in its storage.
-    async open(saved) {
-      await send("Page.navigate", { url: `${url}index.html` });
-      for (const [key, value] of Object.entries(saved)) {
-        await run(`localStorage.setItem("${key}", ${JSON.stringify(JSON.stringify(value))})`);
-      }
-
-      await send("Page.navigate", { url });
-      await until(`location.href === "${url}" && document.querySelector("#opening")`);
-    },
-
-    // Calls `download`, and shows the file that it saves.
-    async openDownload(name, download) {
-      const file = join(downloads, name);
-      await rm(file, { force: true });
-      await download();
-      while (!existsSync(file)) await run("null");
-      await send("Page.navigate", { url: pathToFileURL(file).href });
-      await until(`location.protocol === "file:" && document.readyState === "complete"`);
-    },
-
-    // The paper's size is in millimeters.
-    async print({ width, height }) {
-      const paper = { paperWidth: width / 25.4, paperHeight: height / 25.4 };
-      return Buffer.from((await send("Page.printToPDF", paper)).data, "base64");
-    },
-  };
 }
