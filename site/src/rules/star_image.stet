@@ -20,7 +20,7 @@ const tolerance = 1e-9
 // `beyond` is the light that falls past their edge.
 pub type StarImage { samples: List<F64>, unit: F64, beyond: F64 }
 
-// The image through a telescope that has no secondary and no struts.
+// The image through a plain telescope.
 pub fn StarImage.of(mask: Mask) -> StarImage {
   claim (result.total_light() - mask.light()).abs() <= tolerance * mask.light()
 
