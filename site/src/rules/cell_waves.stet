@@ -12,8 +12,8 @@ pub type CellWaves { samples: List<Wave> }
 pub fn CellWaves.of(amplitude_of: fn(Cell) -> F64) -> CellWaves {
   grid = transform_rows(1.0, (column, row) => amplitude_of(row * side + column))
   shifts = List.filled_by(size, at => Wave.delayed_by(-F64(at * side / 2) / F64(size)))
-  samples = transform_columns([grid], Wave {}, (column, row, waves) => {
-    waves[0].times(shifts[(column + row).floor_mod(size)])
+  samples = transform_columns([grid], Wave {}, sample => {
+    sample.wave(0).times(shifts[(sample.column + sample.row).floor_mod(size)])
   })
 
   CellWaves { samples }
@@ -24,16 +24,19 @@ pub fn CellWaves.of(amplitude_of: fn(Cell) -> F64) -> CellWaves {
 pub fn CellWaves.at(self, offset: Point) -> Wave {
   (column, across) = locate(offset.x)
   (row, down) = locate(offset.y)
-  Wave {
-    re: cubic(across, right => cubic(down, below => @sample(column + right, row + below).re)),
-    im: cubic(across, right => cubic(down, below => @sample(column + right, row + below).im)),
-  }.times(Wave.delayed_by((offset.x + offset.y) / F64(2 * side)))
+  cubic(across, right => cubic(down, below => @sample(column + right, row + below)))
+    .times(Wave.delayed_by((offset.x + offset.y) / F64(2 * side)))
 }
 
-// The cubic through the values at -1, 0, 1 and 2, at `t` between the middle two.
-fn cubic(t: F64, value: fn(Int) -> F64) -> F64 {
-  outer = (t - 1.0) * t * ((t + 1.0) * value(2) - (t - 2.0) * value(-1)) / 6.0
-  inner = (t + 1.0) * (t - 2.0) * ((t - 1.0) * value(0) - t * value(1)) / 2.0
+// The cubic through the waves at -1, 0, 1 and 2, at `t` between the middle two.
+fn cubic(t: F64, wave_at: fn(Int) -> Wave) -> Wave {
+  (a, b, c, d) = (wave_at(-1), wave_at(0), wave_at(1), wave_at(2))
+  Wave { re: cubic_part(t, a.re, b.re, c.re, d.re), im: cubic_part(t, a.im, b.im, c.im, d.im) }
+}
+
+fn cubic_part(t: F64, a: F64, b: F64, c: F64, d: F64) -> F64 {
+  outer = (t - 1.0) * t * ((t + 1.0) * d - (t - 2.0) * a) / 6.0
+  inner = (t + 1.0) * (t - 2.0) * ((t - 1.0) * b - t * c) / 2.0
   outer + inner
 }
 

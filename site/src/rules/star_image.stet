@@ -43,7 +43,7 @@ pub fn StarImage.holding(light: F64, take samples: List<F64>, unit: F64, beyond:
 // The light at each sample, with each cell as a point.
 fn diffract_cells(mask: Mask) -> List<F64> {
   grid = transform_rows(F64(open_area), (column, row) => mask.at(column, row).amplitude())
-  transform_columns([grid], 0.0, (_, _, waves) => waves[0].light())
+  transform_columns([grid], 0.0, sample => sample.wave(0).light())
 }
 
 // A transform of tiles goes twice as far from the star as one of cells. `samples` has as many as an
@@ -63,18 +63,18 @@ pub fn diffract_tiles(peak: F64, amplitude_of: fn(Tile) -> F64) -> TileLight {
   }) else panic("there are two")
 
   var outer_light = 0.0
-  samples = transform_columns(grids, 0.0, (column, row, waves) => {
-    (left, right) = (first[middle + column], second[middle + column])
-    (upper, lower) = (first[middle + row], second[middle + row])
-    top_left = waves[0].times(left).times(upper)
-    top_right = waves[1].times(right).times(upper)
-    bottom_left = waves[2].times(left).times(lower)
-    bottom_right = waves[3].times(right).times(lower)
+  samples = transform_columns(grids, 0.0, sample => {
+    (left, right) = (first[middle + sample.column], second[middle + sample.column])
+    (upper, lower) = (first[middle + sample.row], second[middle + sample.row])
+    top_left = sample.wave(0).times(left).times(upper)
+    top_right = sample.wave(1).times(right).times(upper)
+    bottom_left = sample.wave(2).times(left).times(lower)
+    bottom_right = sample.wave(3).times(right).times(lower)
     (top, bottom) = (top_left.plus(top_right), bottom_left.plus(bottom_right))
 
     // A whole image farther across or down, every other tile's wave is reversed.
     (top_across, bottom_across) = (top_left.minus(top_right), bottom_left.minus(bottom_right))
-    outer_light += twins(column) * (
+    outer_light += twins(sample.column) * (
       top.minus(bottom).light() + top_across.plus(bottom_across).light()
         + top_across.minus(bottom_across).light()
     )

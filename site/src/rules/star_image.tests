@@ -5,7 +5,7 @@ import ./samples { patchwork, uneven_amplitude }
 import ./slow_optics { summed_brightness }
 import ./tiles { tile_count }
 
-type Sample = Int where -500 <= it <= 500
+type Eighths = Int where -500 <= it <= 500
 
 // The brightness on a cubic through the sixteen nearest samples. A picture's straight lines between
 // them would fill in the dark rings.
@@ -67,8 +67,8 @@ test "a solid card gives no light, and a single cell gives a cell's worth" {
 test "the image is the sum of the cells' waves, and holds their light" (
   first: Shade,
   rest: List<Shade>,
-  x: Sample,
-  y: Sample,
+  x: Eighths,
+  y: Eighths,
 ) {
   set_time_limit(120s)
   mask = patchwork(first, rest)

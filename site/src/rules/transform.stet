@@ -12,8 +12,10 @@ import ./wave { Wave }
 pub const size = spectrum_size
 pub const middle = size / 2
 
-// Samples are kept column by column from the star outward, each from the top down. `column` is from
-// 0 to `middle`, and `row` from `-middle` to just short of `middle`.
+type Column = Int where 0 <= it <= middle
+type Row = Int where -middle <= it < middle
+
+// Samples are kept column by column from the star outward, each from the top down.
 pub fn index_of(column: Int, row: Int) -> Int { column * size + middle + row }
 
 // Each column stands for its twin on the left too, except the two that are their own twins.
@@ -47,15 +49,22 @@ pub fn transform_rows(peak: F64, amplitude_at: fn(Line, Line) -> F64) -> Rows {
   Rows { re, im }
 }
 
-// The second pass, over one grid or several side by side. `sample_of` makes each sample from its
-// column, its row and each grid's wave there, so that no waves are kept that aren't wanted.
+// One place in the transform, with the waves that each grid sends there.
+pub type Sample { pub readonly column: Column, pub readonly row: Row, spectra: [Spectrum] }
+
+pub fn Sample.wave(self, grid: Int) -> Wave {
+  entry = @row.floor_mod(size)
+  Wave { re: @spectra[grid].re[entry], im: @spectra[grid].im[entry] }
+}
+
+// The second pass, over one grid or several side by side. `keep` says what's wanted of each sample,
+// which is quicker than storing every grid's waves.
 pub fn transform_columns<T: Copy + Owned>(
   grids: [Rows],
   blank: T,
-  sample_of: fn(Int, Int, [Wave]) -> T,
+  keep: fn(Sample) -> T,
 ) -> List<T> {
-  var spectra = grids.map(_ => Spectrum()), waves = grids.map(_ => Wave {})
-  var samples = List.filled((middle + 1) * size, blank)
+  var spectra = grids.map(_ => Spectrum()), kept = List.filled((middle + 1) * size, blank)
   for column in 0..=middle {
     (start, end) = (column * side, (column + 1) * side)
     for at, grid in grids {
@@ -63,14 +72,9 @@ pub fn transform_columns<T: Copy + Owned>(
     }
 
     for row in -middle..middle {
-      entry = row.floor_mod(size)
-      for at, spectrum in spectra {
-        waves[at] = Wave { re: spectrum.re[entry], im: spectrum.im[entry] }
-      }
-
-      samples[index_of(column, row)] = sample_of(column, row, waves)
+      kept[index_of(column, row)] = keep(Sample { column, row, spectra })
     }
   }
 
-  samples
+  kept
 }

@@ -7,8 +7,7 @@ test "each grid's waves are the sum of its cells' own, in their phases too" {
   })
 
   grid = each(0, 1)
-  samples =
-    transform_columns(grids, (0, 0, Wave {}), (column, row, waves) => (column, row, waves[grid]))
+  samples = transform_columns(grids, (0, 0, Wave {}), it => (it.column, it.row, it.wave(grid)))
   for (column, row) in [(0, 0), (1, -3), (26, 62), (399, 96), (160, -364), (512, -512), (7, 511)] {
     var re = 0.0, im = 0.0
     for cell in 0..128 * 128 {
